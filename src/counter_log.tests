@@ -1,0 +1,71 @@
+import ./helpers { at, header, log }
+
+fn refusal(text: Str) -> Text {
+  _ = parse("log", text) catch e { return e.message }
+  "accepted"
+}
+
+fn places(take logs: List<List<Row>>) -> List<Text> {
+  histories(logs).map(rows => rows.map(row => "{row.place}").join(" "))
+}
+
+test "a spreadsheet's export is read by its column names" {
+  text = "\u{feff}Machine, Time,Event,Counter,Job,Sheet,Pass,Note\r\n,,,,,,,\r\n"
+    + "press 1,2027-01-04T08:30:00, setup ,120,7,cover,front,\"new plates, again\"\r\n"
+  row = Row {
+    place: Place { file: "log", line: 3 },
+    time: at("08:30"),
+    machine: "press 1",
+    event: :setup,
+    counter: 120,
+    work: Work { job: "7", sheet: "cover", pass: "front" },
+  }
+
+  expect parse("log", text) == [row]
+}
+
+table BadRow    | cells: Str                              | reason: Str {
+  date_alone    | "2027-01-04,press,run,1,,,"             | "expected a time"
+  no_such_day   | "2027-02-30 08:00,press,run,1,,,"       | "expected a time"
+  no_machine    | "2027-01-04 08:00,,run,1,,,"            | "machine"
+  unknown_event | "2027-01-04 08:00,press,go,1,,,"        | "event"
+  negative      | "2027-01-04 08:00,press,run,-1,,,"      | "counter"
+  no_counter    | "2027-01-04 08:00,press,reset,,,,"      | "counter"
+  no_pass       | "2027-01-04 08:00,press,run,1,7,cover," | "give all of job, sheet and pass"
+  too_short     | "2027-01-04 08:00,press,run,1"          | "cells"
+}
+
+test "a bad row is refused with its line and the reason" {
+  bad = each(BadRow.all)
+  message = refusal("{header}\n{bad.cells}")
+  expect message.contains("line 2") and message.contains(bad.reason)
+}
+
+test "a file that isn't a log isn't taken for an empty one" {
+  expect refusal(each("", "hello")) == "line 1: there's no column called time"
+  expect parse("log", header) == []
+}
+
+test "one machine's times can't go back" {
+  rows = "{header}\n2027-01-04 09:00,press,read,1,,,\n2027-01-04 08:00,folder,read,2,,,"
+  expect refusal(rows) == "accepted"
+  expect refusal(rows.replace("folder", "press"))
+    == "line 3: this is earlier than the row before it for press"
+}
+
+test "a reading stays before the reset that opens the next log" {
+  morning = log("08:00 press run 0; 12:00 press read 500", "z")
+  afternoon = log("12:00 press reset 0; 12:00 folder read 9; 13:00 press stop 40", "a")
+  expect places([afternoon, [], morning]) == ["a:3", "z:2 z:3 a:2 a:4"]
+}
+
+test "rows that two logs share are taken once" {
+  first = log("08:00 press run 0; 09:00 press read 500; 09:00 press reset 0", "a")
+  second = log("09:00 press read 500; 09:00 press reset 0; 10:00 press stop 40", "b")
+  expect places([first, second, first]) == ["a:2 a:3 a:4 b:4"]
+}
+
+test "a restart within a minute isn't taken for an overlap" {
+  rows = log("08:00 press run 5; 08:00 press stop 5; 08:00 press run 5", "a")
+  expect places([rows, rows]) == ["a:2 a:3 a:4"]
+}

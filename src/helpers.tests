@@ -1,0 +1,26 @@
+// A shorthand for logs in tests.
+import time
+import ./counter_log { Row }
+
+pub const header = "time,machine,event,counter,job,sheet,pass"
+
+pub fn at(clock: Str) -> Moment {
+  time.parse("2027-01-04T{clock}:00Z") else panic("not a time")
+}
+
+// Turns rows such as "08:00 press run 0 7/cover/print; 09:00 press stop 50" into CSV. A line break
+// also separates rows.
+pub fn log_text(shorthand: Str) -> Text {
+  var text = "{header}\n"
+  for row in shorthand.replace("\n", ";").split(';') {
+    words = row.words().list()
+    work = words.get(4) else "//"
+    text.add("2027-01-04 {words[..4].join(",")},{work.replace("/", ",")}\n")
+  }
+
+  text
+}
+
+pub fn log(shorthand: Str, file: Str = "log") -> List<Row> {
+  counter_log.parse(file, log_text(shorthand))
+}
