@@ -1,0 +1,27 @@
+// Places where a log can't be taken at its word. A doubtful count is left out of every total.
+import ./counter_log { Place }
+import ./pile { Count }
+
+pub data Doubt { place: Place, machine: Text, reason: Reason }
+
+pub type Reason =
+  | counter_fell
+  | reset_unread
+  | jump_at_reset
+  | counted_while_stopped(Count)
+  | unannounced_change(Count)
+
+fn Reason.message(self) -> Text {
+  match self {
+    :counter_fell => "had its counter go back, so what it fed since its last reading is unknown"
+    :reset_unread => "was reset while working, so what it fed since its last reading is unknown"
+    :jump_at_reset => "had its counter rise at the very time of a reset"
+    :counted_while_stopped(count) => "counted {count.with_commas()} outside any setup or run"
+    :unannounced_change(count) =>
+      "counted {count.with_commas()}, but began on one pass and ended on another"
+  }
+}
+
+Doubt is Shown {
+  fn text(self) -> Text { "{@place}: {@machine} {@reason.message()}." }
+}

@@ -1,0 +1,137 @@
+// Turns one machine's counter readings and job changes into what it did for a job.
+import ./counter_log { Place, Row, Work }
+import ./doubt { Doubt, Reason }
+import ./pile { Count, Outcome }
+
+// What a machine fed between one row of its log and the next.
+pub data Stretch {
+  machine: Text,
+  work: Work,
+  outcome: Outcome,
+  count: Count,
+  start: Moment,
+  end: Moment,
+  place: Place,  // the row that ends it
+}
+
+// An operator found no more paper for a pass.
+pub data EmptyPile { work: Work, time: Moment }
+
+pub data Activity {
+  stretches: List<Stretch> = [],
+  empty_piles: List<EmptyPile> = [],
+  doubts: List<Doubt> = [],
+}
+
+// A stopped machine has no outcome, but keeps its work so that it can resume.
+data State { work: Work? = none, outcome: Outcome? = none }
+
+fn State.after(self, row: Row) -> State {
+  work = row.work else @work
+  outcome: Outcome? = match row.event {
+    :setup => :setup_waste
+    :run => :good
+    :spoil => :run_waste
+    :stop | :empty => none
+    :read | :reset => if work == @work { @outcome } else { none }
+  }
+
+  State { work, outcome }
+}
+
+fn State.is_on(self, job: Str) -> Bool { @work is some(work) and work.job == job }
+
+// The pieces fed between two neighboring rows. A reading that has the same time as the reset before
+// it may really have been taken first, so it isn't trusted.
+fn fed_between(earlier: Row, later: Row) -> Count {
+  claim if later.event == :reset or later.counter < earlier.counter { result == 0 }
+  claim if earlier.event != :reset and later.event != :reset and earlier.counter <= later.counter {
+    result == later.counter - earlier.counter
+  }
+
+  if later.event == :reset or is_at_reset(earlier, later) { return 0 }
+  max(later.counter - earlier.counter, 0)
+}
+
+fn is_at_reset(earlier: Row, later: Row) -> Bool {
+  earlier.event == :reset and earlier.time == later.time
+}
+
+// How far the counter rose in all, leaving out every step to a reset.
+spec fn rise_without_resets(rows: [Row]) -> Int {
+  if rows.size < 2 { return 0 }
+  last = rows[rows.size - 1]
+  step = last.counter - rows[rows.size - 2].counter
+  rise_without_resets(rows[..rows.size - 1])
+    + if last.event != :reset and step > 0 { step } else { 0 }
+}
+
+// `rows` are one machine's, in time order.
+pub fn activity(rows: [Row], job: Str) -> Activity {
+  // However the counter is reset, up or down, the job is credited with none of that jump.
+  claim result.stretches.sum(stretch => stretch.count) <= rise_without_resets(rows)
+
+  var found = Activity {}, state = State {}
+  for at, row in rows {
+    invariant found.stretches.sum(stretch => stretch.count) <= rise_without_resets(rows[..at])
+
+    next = state.after(row)
+    if at > 0 and (state.is_on(job) or next.is_on(job)) {
+      match judge(rows[at - 1], row, state, job) {
+        :counted(stretch) => found.stretches.push(stretch)
+        :doubtful(reason) =>
+          found.doubts.push(Doubt { place: row.place, machine: row.machine, reason })
+        :nothing => {}
+      }
+    }
+
+    if row.event == :empty and next.work is some(work) and work.job == job {
+      found.empty_piles.push(EmptyPile { work, time: row.time })
+    }
+
+    state = next
+  }
+
+  found
+}
+
+type Verdict = counted(Stretch) | doubtful(Reason) | nothing
+
+// Says what the job gets from the time between two rows, which the machine spent in `state`.
+fn judge(earlier: Row, later: Row, state: State, job: Str) -> Verdict {
+  count = fed_between(earlier, later)
+  (some(work), some(outcome)) = (state.work, state.outcome) else {
+    return if count > 0 { :doubtful(:counted_while_stopped(count)) } else { :nothing }
+  }
+
+  if count > 0 and contradicts(later, work) { return :doubtful(:unannounced_change(count)) }
+  if work.job != job { return :nothing }
+  if counter_doubt(earlier, later) is some(reason) { return :doubtful(reason) }
+  if count == 0 { return :nothing }
+
+  :counted(Stretch {
+    machine: later.machine,
+    work,
+    outcome,
+    count,
+    start: earlier.time,
+    end: later.time,
+    place: later.place,
+  })
+}
+
+// Only a row that starts something can announce new work. Any other speaks of the work in hand.
+fn contradicts(row: Row, work: Work) -> Bool {
+  row.event is not :setup | :run | :spoil and row.work is some(named) and named != work
+}
+
+fn counter_doubt(earlier: Row, later: Row) -> Reason? {
+  if later.event == :reset {
+    return if later.time > earlier.time { :reset_unread } else { none }
+  }
+
+  if later.counter < earlier.counter { return :counter_fell }
+  if later.counter > earlier.counter and is_at_reset(earlier, later) { return :jump_at_reset }
+
+  none
+}
