@@ -1,0 +1,86 @@
+import ./helpers { at }
+
+fn hour(number: Int) -> Moment { at("00:00") + 1h * number }
+
+fn run(pass: Size, count: Count, start: Int, end: Int, outcome: Outcome = :good) -> Feed {
+  Feed { pass, outcome, unmatched: count, start: hour(start), end: hour(end) }
+}
+
+// Follows a sheet that's printed, cut in two and folded.
+fn follow_sheet(feeds: [Feed], ran_out: [RanOut] = []) -> Trace {
+  follow([1, 2, 1], feeds, ran_out)
+}
+
+fn Trace.unmatched(self) -> List<Count> { @feeds.map(feed => feed.unmatched) }
+fn Trace.waiting(self) -> List<Count> { @route.piles.map(pile => pile.waiting) }
+
+test "later passes may use paper from a run that hasn't been read yet" {
+  found = follow_sheet([run(0, 100, 8, 12), run(1, 60, 9, 11), run(2, 75, 9, 10)])
+  expect found.unmatched() == [0, 0, 0]
+  expect found.waiting() == [0, 40, 45]
+  expect found.route.finished == 75
+}
+
+test "a setup that hasn't been read yet supplies nothing" {
+  expect follow_sheet([run(0, 100, 8, 12, :setup_waste), run(1, 60, 9, 11)]).unmatched() == [0, 60]
+}
+
+test "an earlier miscount doesn't finish a later reprint" {
+  first: List<Feed> = [run(0, 100, 8, 9), run(1, 100, 9, 10), run(2, 220, 10, 11)]
+  reprint: List<Feed> = [run(0, 10, 11, 12), run(1, 10, 11, 13)]
+  found = follow_sheet(first + reprint)
+  expect found.unmatched() == [0, 0, 20, 0, 0]
+  expect found.waiting() == [0, 0, 20]
+  expect found.route.finished == 200
+  expect follow_sheet(first + reprint + [run(2, 20, 13, 14)]).route.finished == 220
+}
+
+test "a cutter that was on all day doesn't let the folder go before the press" {
+  found = follow_sheet([run(0, 100, 10, 11), run(1, 100, 7, 17), run(2, 200, 8, 9)])
+  expect found.unmatched() == [0, 0, 200]
+  expect found.route.finished == 0
+}
+
+test "passes that are logged at one time are taken in the ticket's order" {
+  expect follow_sheet([run(2, 2, 8, 8), run(1, 1, 8, 8), run(0, 1, 8, 8)]).route.finished == 2
+}
+
+test "of two cutters, the one that's read sooner has the paper first" {
+  found = follow_sheet([
+    run(0, 50, 6, 7),
+    run(1, 50, 7, 20),
+    run(1, 50, 8, 11),
+    run(2, 100, 9, 10),
+    run(0, 50, 14, 15),
+  ])
+  expect found.unmatched() == [0, 0, 0, 0, 0]
+}
+
+test "when a pile runs out, what no machine fed is missing, and a later reprint isn't" {
+  feeds = [run(0, 100, 6, 7), run(1, 40, 8, 9), run(1, 45, 8, 12), run(0, 20, 10, 11)]
+  pile = follow_sheet(feeds, [RanOut { pass: 1, time: hour(9) }]).route.piles[1]
+  expect (pile.passed_on, pile.missing, pile.waiting) == (85, 15, 20)
+}
+
+type PassNumber = Int where 0 <= it <= 2
+type Hours = Int where 0 <= it <= 5
+
+data AnyFeed { pass: PassNumber, count: u8, start: Hours, length: Hours, outcome: Outcome }
+
+fn AnyFeed.from_hour(self, first: Int) -> Feed {
+  run(@pass, @count, first + @start, first + @start + @length, @outcome)
+}
+
+test "whatever was logged before, a reprint that misses a pass finishes nothing" (
+  earlier: List<AnyFeed>,
+  reprint: List<AnyFeed>,
+  missed: PassNumber,
+) {
+  // The last two finish all that's waiting, and count far more than that.
+  before =
+    earlier.map(feed => feed.from_hour(0)) + [run(1, 1 << 40, 11, 12), run(2, 1 << 40, 11, 12)]
+  after = reprint
+    .filter(feed => feed.pass != missed or feed.outcome != :good)
+    .map(feed => feed.from_hour(13))
+  expect follow_sheet(before + after).route.finished == follow_sheet(before).route.finished
+}
