@@ -1,5 +1,5 @@
 // Places where a log can't be taken at its word. A doubtful count is left out of every total.
-import ./counter_log { Place }
+import ./counter_log { Place, Work }
 import ./pile { Count }
 
 pub data Doubt { place: Place, machine: Text, reason: Reason }
@@ -10,6 +10,8 @@ pub type Reason =
   | jump_at_reset
   | counted_while_stopped(Count)
   | unannounced_change(Count)
+  | not_on_ticket(Work, Count)
+  | no_paper(Work, Count)
 
 fn Reason.message(self) -> Text {
   match self {
@@ -19,6 +21,10 @@ fn Reason.message(self) -> Text {
     :counted_while_stopped(count) => "counted {count.with_commas()} outside any setup or run"
     :unannounced_change(count) =>
       "counted {count.with_commas()}, but began on one pass and ended on another"
+    :not_on_ticket(work, count) =>
+      "counted {count.with_commas()} for {work.sheet} / {work.pass}, which isn't on the ticket"
+    :no_paper(work, count) =>
+      "counted {count.with_commas()} more than had reached {work.sheet} / {work.pass}"
   }
 }
 

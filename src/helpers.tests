@@ -1,6 +1,8 @@
 // A shorthand for logs in tests.
 import time
 import ./counter_log { Row }
+import ./job { Job }
+import ./ticket
 
 pub const header = "time,machine,event,counter,job,sheet,pass"
 
@@ -24,3 +26,13 @@ pub fn log_text(shorthand: Str) -> Text {
 pub fn log(shorthand: Str, file: Str = "log") -> List<Row> {
   counter_log.parse(file, log_text(shorthand))
 }
+
+// Job 7 is 100 booklets. Each has a cover, which is printed four up, and two inner leaves.
+pub const ticket_text = """
+  \{"job": "7", "booklets": 100, "sheets": [
+    \{"name": "cover", "passes": [
+      \{"name": "print"}, \{"name": "cut", "cuts_into": 4}, \{"name": "fold"}]},
+    \{"name": "inner", "per_booklet": 2, "passes": [\{"name": "print"}]}]}
+  """
+
+pub fn job_from(shorthand: Str) -> Job { job.rebuild(ticket.parse(ticket_text), [log(shorthand)]) }

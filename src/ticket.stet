@@ -45,7 +45,7 @@ fn check_sheet(sheet: Sheet, booklets: Positive) {
 }
 
 // Returns none if the number is too large for an Int.
-fn pieces_per_sheet(sheet: Sheet) -> Int? {
+pub fn pieces_per_sheet(sheet: Sheet) -> Int? {
   var pieces = 1
   for pass in sheet.passes { pieces = try pieces.checked_mul(pass.cuts_into) }
   pieces

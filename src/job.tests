@@ -1,0 +1,45 @@
+import ./helpers { job_from }
+
+fn Job.finished(self) -> List<Int> { @accounts.map(account => account.route.finished) }
+fn Job.messages(self) -> List<Text> { @doubts.map(doubt => "{doubt}") }
+
+test "each sheet is followed from machine to machine" {
+  job = job_from("""
+    08:00 press run 0 7/cover/print; 09:00 press run 25 7/inner/print; 10:00 press stop 175
+    09:00 cutter setup 0 7/cover/cut; 09:05 cutter run 1; 09:30 cutter stop 25
+    10:00 folder run 0 7/cover/fold; 11:00 folder empty 90
+    """)
+  expect job.finished() == [90, 150]
+  expect job.accounts[0].route.piles.map(pile => pile.missing) == [0, 0, 6]
+  expect job.messages() == []
+}
+
+test "a pile that skips the cutter isn't finished" {
+  job = job_from("""
+    08:00 press run 0 7/cover/print; 09:00 press stop 25
+    10:00 folder run 0 7/cover/fold; 11:00 folder stop 25
+    """)
+  expect job.finished() == [0, 0]
+  expect job.messages() == ["log:5: folder counted 25 more than had reached cover / fold."]
+}
+
+test "work that isn't on the ticket is doubted, in the order of the log" {
+  job = job_from("""
+    08:00 press run 0 7/covr/print; 09:00 press run 25 7/inner/fold; 10:00 press stop 30
+    07:00 cutter run 9 7/cover/cut; 07:30 cutter stop 3
+    """)
+  expect job.finished() == [0, 0]
+  expect job.messages() == [
+    "log:3: press counted 25 for covr / print, which isn't on the ticket.",
+    "log:4: press counted 5 for inner / fold, which isn't on the ticket.",
+    "log:6: cutter had its counter go back, so what it fed since its last reading is unknown.",
+  ]
+}
+
+test "counts are refused only when they're too large to add up" {
+  most = Int.max_value()
+  once = "08:00 a run 0 7/inner/print; 09:00 a stop {most}"
+  expect job_from(once).finished() == [0, most]
+  expect job_from("{once}; {once.replace(" a ", " b ")}") fails TooManyPieces { sheet: "inner" }
+  expect job_from(once.replace("inner", "cover")) fails TooManyPieces { sheet: "cover" }
+}
