@@ -1,0 +1,85 @@
+// Words a rebuilt job for the person who has to get it to the binder.
+import printf
+import unicode { Align }
+import ./booklets
+import ./job { Account, Job }
+
+pub fn render(job: Job) -> Text {
+  var sections: List<Text> = [headline(job), sheet_table(job)]
+  sections += job.accounts.map(pass_table)
+  sections.push(doubts(job))
+
+  sections.filter(section => not section.is_empty()).join("\n")
+}
+
+fn headline(job: Job) -> Text {
+  possible = booklets.possible(job.accounts)
+  ordered = job.ticket.booklets
+  var text = "Job {job.ticket.job}: {possible.with_noun("complete booklet")}"
+  text += " for an order of {ordered.with_commas()}"
+  text += if possible < ordered { ", {(ordered - possible).with_commas()} short.\n" } else { ".\n" }
+
+  if not job.doubts.is_empty() {
+    text += "Check {job.doubts.size.with_noun("doubt")} about the logs, listed at the end.\n"
+  } else if job.accounts.all(account => account.route.piles[0].entered == 0) {
+    text += "The logs count nothing for this job.\n"
+  }
+
+  text
+}
+
+fn sheet_table(job: Job) -> Text {
+  possible = booklets.possible(job.accounts)
+  var rows: List<List<Text>> = [["Sheet", "Needed", "Finished", "Booklets"]]
+  for account in job.accounts {
+    needed = job.ticket.booklets * account.sheet.per_booklet
+    supplied = booklets.supplied_by(account)
+    var row = table_row([account.sheet.name], [needed, account.route.finished, supplied])
+    if supplied == possible { row.push("<- scarcest") }
+    rows.push(row)
+  }
+
+  section("Finished sheets", aligned(rows, name_columns: 1))
+}
+
+fn pass_table(account: Account) -> Text {
+  var rows: List<List<Text>> = [
+    ["Pass", "Entered", "Setup waste", "Run waste", "Missing", "Waiting", "Passed on", "Cut into"],
+  ]
+  for at, pile in account.route.piles {
+    var row = table_row(
+      [account.sheet.passes[at].name],
+      [pile.entered, pile.setup_waste, pile.run_waste, pile.missing, pile.waiting, pile.passed_on],
+    )
+    if pile.cuts_into > 1 { row.push(pile.output().with_commas()) }
+    rows.push(row)
+  }
+
+  section("Passes of {account.sheet.name}", aligned(rows, name_columns: 1))
+}
+
+fn doubts(job: Job) -> Text {
+  lines = job.doubts.map(doubt => printf.replace_control_chars("{doubt}"))
+  section("Doubts (these pieces are in no total)", lines.join("\n"))
+}
+
+// A section with no body is left out.
+fn section(title: Str, body: Str) -> Text {
+  if body.is_empty() { return "" }
+  "{title}\n" + body.lines().map(line => "  {line}\n").join("")
+}
+
+fn table_row(take names: List<Text>, numbers: [Int]) -> List<Text> {
+  names + numbers.map(number => number.with_commas())
+}
+
+// The first row has the headings. The columns after the names hold numbers.
+fn aligned(rows: [List<Text>], name_columns: Int) -> Text {
+  alignments = List.filled_by(rows[0].size, column => if column < name_columns {
+    Align.left
+  } else {
+    Align.right
+  })
+
+  unicode.format_table(rows, alignments)
+}
