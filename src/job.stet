@@ -3,11 +3,12 @@ import ./counter_log { Row }
 import ./doubt { Doubt, Reason }
 import ./machine { Activity, Stretch }
 import ./route { Route }
+import ./sittings { Sitting }
 import ./ticket { Sheet, Ticket, pieces_per_sheet }
 import ./tracing { Feed, RanOut }
 
-// What became of one of the ticket's sheets.
-pub data Account { sheet: Sheet, route: Route }
+// What became of one of the ticket's sheets. `sittings` has a list for each pass.
+pub data Account { sheet: Sheet, route: Route, sittings: List<List<Sitting>> }
 
 pub data Job { ticket: Ticket, accounts: List<Account>, doubts: List<Doubt> }
 
@@ -51,14 +52,16 @@ fn account_for(sheet: Sheet, activity: Activity, edit doubts: List<Doubt>) -> Ac
   })
 
   found = tracing.follow(sheet.passes.map(pass => pass.cuts_into), feeds, ran_out)
-  for at, stretch in stretches {
+  for at, edit stretch in stretches {
     unmatched = found.feeds[at].unmatched
+    stretch.count -= unmatched
     if unmatched > 0 {
       doubts.push(doubt_about(stretch, :no_paper(stretch.work, unmatched)))
     }
   }
 
-  Account { sheet, route: found.route }
+  by_pass = sheet.passes.map(pass => stretches.filter(stretch => stretch.work.pass == pass.name))
+  Account { sheet, route: found.route, sittings: by_pass.map(own => sittings.join(own)) }
 }
 
 fn find_pass(sheet: Sheet, work: counter_log.Work) -> Size? {

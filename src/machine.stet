@@ -12,6 +12,7 @@ pub data Stretch {
   start: Moment,
   end: Moment,
   place: Place,  // the row that ends it
+  sitting: Int,  // goes up each time the machine restarts or changes its work
 }
 
 // An operator found no more paper for a pass.
@@ -24,7 +25,7 @@ pub data Activity {
 }
 
 // A stopped machine has no outcome, but keeps its work so that it can resume.
-data State { work: Work? = none, outcome: Outcome? = none }
+data State { work: Work? = none, outcome: Outcome? = none, sitting: Int = 0 }
 
 fn State.after(self, row: Row) -> State {
   work = row.work else @work
@@ -36,7 +37,8 @@ fn State.after(self, row: Row) -> State {
     :read | :reset => if work == @work { @outcome } else { none }
   }
 
-  State { work, outcome }
+  carries_on = @outcome is not none and work == @work
+  State { work, outcome, sitting: if carries_on { @sitting } else { @sitting + 1 } }
 }
 
 fn State.is_on(self, job: Str) -> Bool { @work is some(work) and work.job == job }
@@ -117,6 +119,7 @@ fn judge(earlier: Row, later: Row, state: State, job: Str) -> Verdict {
     start: earlier.time,
     end: later.time,
     place: later.place,
+    sitting: state.sitting,
   })
 }
 

@@ -1,5 +1,6 @@
 // Words a rebuilt job for the person who has to get it to the binder.
 import printf
+import time
 import unicode { Align }
 import ./booklets
 import ./job { Account, Job }
@@ -7,7 +8,7 @@ import ./job { Account, Job }
 pub fn render(job: Job) -> Text {
   var sections: List<Text> = [headline(job), sheet_table(job)]
   sections += job.accounts.map(pass_table)
-  sections.push(doubts(job))
+  sections += [interrupted_passes(job), doubts(job)]
 
   sections.filter(section => not section.is_empty()).join("\n")
 }
@@ -58,6 +59,27 @@ fn pass_table(account: Account) -> Text {
   section("Passes of {account.sheet.name}", aligned(rows, name_columns: 1))
 }
 
+fn interrupted_passes(job: Job) -> Text {
+  var rows: List<List<Text>> = [["Sheet", "Pass", "Machine", "From", "To", "Fed", "Setup waste"]]
+  for account in job.accounts {
+    for at, sittings in account.sittings {
+      if sittings.size < 2 { continue }
+      pass: List<Text> = [account.sheet.name, account.sheet.passes[at].name]
+      for sitting in sittings {
+        names = pass + [sitting.machine, to_minute(sitting.start), to_minute(sitting.end)]
+        rows.push(table_row(names, [sitting.fed, sitting.setup_waste]))
+      }
+    }
+  }
+
+  section("Interrupted passes, joined above", aligned(rows, name_columns: 5))
+}
+
+fn to_minute(moment: Moment) -> Text {
+  clock = time.time_of_day(moment)
+  "{time.date(moment)} {clock.hour.zero_pad(2)}:{clock.minute.zero_pad(2)}"
+}
+
 fn doubts(job: Job) -> Text {
   lines = job.doubts.map(doubt => printf.replace_control_chars("{doubt}"))
   section("Doubts (these pieces are in no total)", lines.join("\n"))
@@ -73,8 +95,10 @@ fn table_row(take names: List<Text>, numbers: [Int]) -> List<Text> {
   names + numbers.map(number => number.with_commas())
 }
 
-// The first row has the headings. The columns after the names hold numbers.
+// The first row has the headings, which aren't shown alone. The columns after the names hold
+// numbers.
 fn aligned(rows: [List<Text>], name_columns: Int) -> Text {
+  if rows.size == 1 { return "" }
   alignments = List.filled_by(rows[0].size, column => if column < name_columns {
     Align.left
   } else {
