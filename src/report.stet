@@ -4,9 +4,11 @@ import time
 import unicode { Align }
 import ./booklets
 import ./job { Account, Job }
+import ./pile { Count }
+import ./reprint
 
 pub fn render(job: Job) -> Text {
-  var sections: List<Text> = [headline(job), sheet_table(job)]
+  var sections: List<Text> = [headline(job), sheet_table(job), remedies(job)]
   sections += job.accounts.map(pass_table)
   sections += [interrupted_passes(job), doubts(job)]
 
@@ -33,7 +35,7 @@ fn sheet_table(job: Job) -> Text {
   possible = booklets.possible(job.accounts)
   var rows: List<List<Text>> = [["Sheet", "Needed", "Finished", "Booklets"]]
   for account in job.accounts {
-    needed = job.ticket.booklets * account.sheet.per_booklet
+    needed = job.ticket.needs(account.sheet)
     supplied = booklets.supplied_by(account)
     var row = table_row([account.sheet.name], [needed, account.route.finished, supplied])
     if supplied == possible { row.push("<- scarcest") }
@@ -41,6 +43,42 @@ fn sheet_table(job: Job) -> Text {
   }
 
   section("Finished sheets", aligned(rows, name_columns: 1))
+}
+
+fn remedies(job: Job) -> Text {
+  var lines = List<Text>()
+  for account in job.accounts {
+    needed = job.ticket.needs(account.sheet)
+    if account.route.finished >= needed { continue }
+    for at, pile in account.route.piles {
+      if pile.waiting == 0 { continue }
+      pass = account.sheet.passes[at].name
+      lines.push("{account.sheet.name}: finish the {pile.waiting.with_commas()} waiting at {pass}.")
+    }
+
+    lines.push("{account.sheet.name}: {reprint_advice(account, needed)}.")
+  }
+
+  section("To fill the order", lines.join("\n"))
+}
+
+fn reprint_advice(account: Account, needed: Count) -> Text {
+  least = reprint.least(account.route, needed)
+  if least == 0 {
+    spare = account.route.finished + reprint.on_the_way(account.route) - needed
+    return "no reprint yet, with {spare.with_noun("finished piece")} to spare"
+  }
+
+  verb = if account.route.piles[0].entered == 0 { "print" } else { "reprint" }
+  worst_setups: List<Count> =
+    account.sittings.map(pass => pass.map(sitting => sitting.setup_waste).max() else 0)
+  allowance = match reprint.with_waste(account.route, needed, worst_setups) {
+    some(sheets) if sheets == least => ""
+    some(sheets) => ", or {sheets.with_commas()} to allow for waste as before"
+    none => ", though at this rate of waste that won't be enough"
+  }
+
+  "{verb} at least {least.with_noun("sheet")}{allowance}"
 }
 
 fn pass_table(account: Account) -> Text {

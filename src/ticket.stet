@@ -19,6 +19,9 @@ Ticket is Json
 
 pub data InvalidTicket { message: Text }
 
+// The finished pieces of a sheet that the order takes.
+pub fn Ticket.needs(self, sheet: Sheet) -> Positive { @booklets * sheet.per_booklet }
+
 pub fn is_name(text: Str) -> Bool {
   not text.is_empty() and text.trim() == text and not text.chars.any(c => c.is_unsafe_to_print())
 }

@@ -1,0 +1,34 @@
+import ./helpers { job_from }
+
+test "a reprint stays on the list until it has been through every pass" {
+  short = """
+    08:00 press setup 0 7/cover/print; 08:30 press run 9; 09:00 press run 32 7/inner/print
+    10:00 press stop 232
+    09:00 cutter run 0 7/cover/cut; 09:30 cutter stop 23
+    10:00 folder run 0 7/cover/fold; 11:00 folder stop 90
+    """
+  expect remedies(job_from(short)).lines() == [
+    "To fill the order",
+    "  cover: finish the 2 waiting at fold.",
+    "  cover: reprint at least 2 sheets, or 11 to allow for waste as before.",
+  ]
+
+  printed = "{short}; 12:00 press run 232 7/cover/print; 12:30 press stop 235"
+  expect remedies(job_from(printed)).lines() == [
+    "To fill the order",
+    "  cover: finish the 3 waiting at cut.",
+    "  cover: finish the 2 waiting at fold.",
+    "  cover: no reprint yet, with 4 finished pieces to spare.",
+  ]
+
+  cut = "{printed}; 13:00 cutter run 23; 13:10 cutter stop 26"
+  expect remedies(job_from("{cut}; 14:00 folder run 90; 14:10 folder stop 100")) == ""
+}
+
+test "a sheet that hasn't been started, or has only been spoiled, gets no allowance" {
+  expect remedies(job_from("08:00 press spoil 0 7/inner/print; 09:00 press stop 5")).lines() == [
+    "To fill the order",
+    "  cover: print at least 25 sheets.",
+    "  inner: reprint at least 200 sheets, though at this rate of waste that won't be enough.",
+  ]
+}
