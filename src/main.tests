@@ -30,6 +30,10 @@ test "an order that can be bound exits with 0" with scenarios {
       cover     100       100       100  <- scarcest
       inner     200       210       105
 
+    Where the paper went
+      Sheet  Pass   Cause        Pieces  Booklets' worth
+      cover  print  setup waste       5               20
+
     Passes of cover
       Pass   Entered  Setup waste  Run waste  Missing  Waiting  Passed on  Cut into
       print       30            5          0        0        0         25

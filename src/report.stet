@@ -4,11 +4,12 @@ import time
 import unicode { Align }
 import ./booklets
 import ./job { Account, Job }
+import ./losses
 import ./pile { Count }
 import ./reprint
 
 pub fn render(job: Job) -> Text {
-  var sections: List<Text> = [headline(job), sheet_table(job), remedies(job)]
+  var sections: List<Text> = [headline(job), sheet_table(job), remedies(job), loss_table(job)]
   sections += job.accounts.map(pass_table)
   sections += [interrupted_passes(job), doubts(job)]
 
@@ -79,6 +80,15 @@ fn reprint_advice(account: Account, needed: Count) -> Text {
   }
 
   "{verb} at least {least.with_noun("sheet")}{allowance}"
+}
+
+fn loss_table(job: Job) -> Text {
+  var rows: List<List<Text>> = [["Sheet", "Pass", "Cause", "Pieces", "Booklets' worth"]]
+  for loss in losses.worst_first(job.accounts) {
+    rows.push(table_row([loss.sheet, loss.pass, loss.cause.label], [loss.pieces, loss.booklets]))
+  }
+
+  section("Where the paper went", aligned(rows, name_columns: 3))
 }
 
 fn pass_table(account: Account) -> Text {

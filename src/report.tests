@@ -32,3 +32,18 @@ test "a sheet that hasn't been started, or has only been spoiled, gets no allowa
     "  inner: reprint at least 200 sheets, though at this rate of waste that won't be enough.",
   ]
 }
+
+test "losses are ranked by the booklets that they cost, and not by pieces" {
+  job = job_from("""
+    08:00 press run 0 7/cover/print; 09:00 press setup 40 7/inner/print; 09:10 press stop 71
+    09:00 cutter spoil 0 7/cover/cut; 09:10 cutter run 6; 09:30 cutter stop 40
+    10:00 folder run 0 7/cover/fold; 11:00 folder empty 116
+    """)
+  expect loss_table(job).lines() == [
+    "Where the paper went",
+    "  Sheet  Pass   Cause                    Pieces  Booklets' worth",
+    "  cover  cut    run waste                     6               24",
+    "  cover  fold   missing before the pass      20               20",
+    "  inner  print  setup waste                  31               15",
+  ]
+}
