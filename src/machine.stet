@@ -25,7 +25,12 @@ pub data Activity {
 }
 
 // A stopped machine has no outcome, but keeps its work so that it can resume.
-data State { work: Work? = none, outcome: Outcome? = none, sitting: Int = 0 }
+data State {
+  work: Work? = none,
+  outcome: Outcome? = none,
+  sitting: Int = 0,
+  last_reset: Moment? = none,
+}
 
 fn State.after(self, row: Row) -> State {
   work = row.work else @work
@@ -38,25 +43,25 @@ fn State.after(self, row: Row) -> State {
   }
 
   carries_on = @outcome is not none and work == @work
-  State { work, outcome, sitting: if carries_on { @sitting } else { @sitting + 1 } }
+  State {
+    work,
+    outcome,
+    sitting: if carries_on { @sitting } else { @sitting + 1 },
+    last_reset: if row.event == :reset { row.time } else { @last_reset },
+  }
 }
 
 fn State.is_on(self, job: Str) -> Bool { @work is some(work) and work.job == job }
 
-// The pieces fed between two neighboring rows. A reading that has the same time as the reset before
-// it may really have been taken first, so it isn't trusted.
+// The pieces fed between two neighboring rows.
 fn fed_between(earlier: Row, later: Row) -> Count {
-  claim if later.event == :reset or later.counter < earlier.counter { result == 0 }
-  claim if earlier.event != :reset and later.event != :reset and earlier.counter <= later.counter {
+  claim if later.event == :reset or later.counter < earlier.counter {
+    result == 0
+  } else {
     result == later.counter - earlier.counter
   }
 
-  if later.event == :reset or is_at_reset(earlier, later) { return 0 }
-  max(later.counter - earlier.counter, 0)
-}
-
-fn is_at_reset(earlier: Row, later: Row) -> Bool {
-  earlier.event == :reset and earlier.time == later.time
+  if later.event == :reset { 0 } else { max(later.counter - earlier.counter, 0) }
 }
 
 // How far the counter rose in all, leaving out every step to a reset.
@@ -108,7 +113,7 @@ fn judge(earlier: Row, later: Row, state: State, job: Str) -> Verdict {
 
   if count > 0 and contradicts(later, work) { return :doubtful(:unannounced_change(count)) }
   if work.job != job { return :nothing }
-  if counter_doubt(earlier, later) is some(reason) { return :doubtful(reason) }
+  if counter_doubt(earlier, later, state.last_reset) is some(reason) { return :doubtful(reason) }
   if count == 0 { return :nothing }
 
   :counted(Stretch {
@@ -128,13 +133,15 @@ fn contradicts(row: Row, work: Work) -> Bool {
   row.event is not :setup | :run | :spoil and row.work is some(named) and named != work
 }
 
-fn counter_doubt(earlier: Row, later: Row) -> Reason? {
+fn counter_doubt(earlier: Row, later: Row, last_reset: Moment?) -> Reason? {
   if later.event == :reset {
     return if later.time > earlier.time { :reset_unread } else { none }
   }
 
   if later.counter < earlier.counter { return :counter_fell }
-  if later.counter > earlier.counter and is_at_reset(earlier, later) { return :jump_at_reset }
+
+  // A reading with the same time as a reset may really have been taken before it.
+  if later.counter > earlier.counter and last_reset == later.time { return :jump_at_reset }
 
   none
 }
