@@ -11,7 +11,7 @@ import ./report
 import ./ticket { Ticket }
 
 // Rebuilds a print job from its counter logs, and says where the paper went. Exits with 0 if the
-// order can be bound, 1 if it's short, and 2 if an input can't be used.
+// order can be bound, 1 if it's short, 2 for bad input, and 3 if the report can't be written.
 data Options {
   ticket: cli.File,  // the job ticket, in JSON
   logs: Logs,        // the machines' counter logs, in CSV
@@ -51,7 +51,9 @@ fn main() -> u8 {
     return io.report(2, "sheets: {system.unquoted_line(e.message)}")
   }
 
-  Console.print(report.render(rebuilt).trim_end())
+  io.write_stdout(report.render(rebuilt)) catch e {
+    return io.report(3, "sheets: the report is incomplete: {e.unquoted()}")
+  }
 
   if booklets.possible(rebuilt.accounts) < rebuilt.ticket.booklets { 1 } else { 0 }
 }

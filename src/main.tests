@@ -1,5 +1,5 @@
 // These tests run the real main on a simulated machine.
-import server/scenarios { CommandResult, run_command, write_file }
+import server/scenarios { CommandResult, run_command, start_command, write_file }
 import ./helpers { log_text, ticket_text }
 
 const full_order = """
@@ -80,6 +80,14 @@ test "input that can't be used exits with 2, and prints no report" with scenario
     expect run_command("ticket log late")
       == refused("late: line 2: expected a time such as 2027-01-04 08:30")
     expect run_command("ticket").exit_code == 2
+  })
+}
+
+test "a report that's lost isn't taken for a verdict" with scenarios {
+  with_log(full_order, () => {
+    process = start_command("ticket log")
+    process.close_output()
+    expect process.wait_for_exit(1m) == 3
   })
 }
 
