@@ -105,3 +105,14 @@ test "a damaged ticket or log gets a report or a refusal, and never a panic" (
     expect ran.exit_code <= 2 and ran.stdout.is_empty() == (ran.exit_code == 2)
   })
 }
+
+const example_files = embed "../example/"
+const example_report: [u8] = embed "../example/report.txt"
+
+test "the example prints the report that's kept beside it" with scenarios {
+  scenarios.run(main, autostart: false, () => {
+    for (name, contents) in example_files { write_file("{name}", contents) }
+    expect run_command("ticket.json press.csv finishing.csv")
+      == CommandResult { exit_code: 1, stdout: example_report.utf8_lossy() }
+  })
+}
