@@ -14,3 +14,20 @@ SPEC.md gives no file formats, so README.md's are our own. These guesses need th
 5. The scarcest sheet limits the booklets: we never promise one that lacks a sheet, or hold back one that's complete.
 6. The least reprint that we ask for covers the shortage, and one sheet fewer wouldn't.
 7. Interrupting a pass, or giving the same log twice, changes no total.
+
+## Other rules
+- Names of jobs, sheets, passes and machines match exactly, case included. A log's cells are trimmed, its headings may be in any case or order, and extra columns are ignored.
+- A ticket with an unknown field or a repeated name is refused, and so is a log with any bad row, even another job's.
+- Within one file, a machine's times can't go back. A log that spans the clocks going back needs its times mended first.
+- A row that an earlier file has too is taken once. Rows with the same time keep their order, and those of the file that starts earlier go first.
+- The first pass draws on unlimited stock, so nothing ever waits there.
+- A pass can use the pieces of a good run at the pass before, even if that run has yet to be read. A run that begins at the very time of a reading supplies it only if it ends then too.
+- When two machines count more than one pile held, the one that was read first gets the paper. A tie goes by name.
+- Missing pieces count as found again if their pass later feeds more than is waiting or coming off the pass before.
+- A counter that goes back is taken as reset, and counting goes on from the new reading. That's a doubt only if the machine was working on the job.
+- A rise that's logged after a reset, but with the same time, is a doubt, since the reading may be from before it.
+- Counts on a stopped machine are a doubt for the job that it had and the job that the next row names.
+- Only `setup`, `run` and `spoil` start new work. Another event that names a different pass stops the machine, and the count since the last row is a doubt.
+- Counts for a sheet or a pass that isn't on the ticket are doubts. Doubts don't change the exit code.
+- The allowance for waste gives each pass its worst setup in any one sitting, and its share of run waste so far. It allows nothing for missing paper, or for a pass that hasn't run.
+- A loss's "booklets' worth" is rounded down. Booklets beyond the order are counted too.
