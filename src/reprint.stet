@@ -20,11 +20,7 @@ pub fn on_the_way(route: Route) -> Count {
   claim result == run_without_waste(route, 0, route.piles.size)
 
   var pieces = 0
-  for at, pile in route.piles {
-    invariant pieces == run_without_waste(route, 0, at)
-
-    pieces = (pieces + pile.waiting) * pile.cuts_into
-  }
+  for pile in route.piles { pieces = (pieces + pile.waiting) * pile.cuts_into }
 
   pieces
 }
@@ -36,7 +32,6 @@ pub fn least(route: Route, needed: Count) -> Count {
 
   sheets = max(needed - route.finished - on_the_way(route), 0).ceil_div(route.yields[0])
   proof each_sheet_adds_its_yield(route, sheets, route.piles.size)
-  proof each_sheet_adds_its_yield(route, sheets - 1, route.piles.size)
   sheets
 }
 

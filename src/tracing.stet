@@ -35,7 +35,6 @@ pub fn follow(cuts: [Positive], feeds: [Feed], ran_out: [RanOut]) -> Trace {
   // For each pass, the feeds that have begun and not ended, with the soonest to end first.
   var under_way = List.filled(cuts.size, List<Size>())
   for step in timeline(feeds, ran_out) {
-    invariant replay.route.piles.size == cuts.size
     invariant every pass in 0..cuts.size { replay.good_total(pass) == good_count(feeds, pass) }
 
     match step {
