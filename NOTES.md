@@ -23,6 +23,7 @@ SPEC.md gives no file formats, so README.md's are our own. These guesses need th
 - The first pass draws on unlimited stock, so nothing ever waits there.
 - A pass can use the pieces of a good run at the pass before, even if that run has yet to be read. A run that begins at the very time of a reading supplies it only if it ends then too.
 - When two machines count more than one pile held, the one that was read first gets the paper. A tie goes by name.
+- `empty` covers all that's known to have reached the pass by then, even a reprint. Pieces from a run that's read later count as waiting.
 - Missing pieces count as found again if their pass later feeds more than is waiting or coming off the pass before.
 - A counter that goes back is taken as reset, and counting goes on from the new reading. That's a doubt only if the machine was working on the job.
 - A rise that's logged after a reset, but with the same time, is a doubt, since the reading may be from before it.
