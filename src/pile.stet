@@ -29,22 +29,17 @@ pub fn Pile.receive(edit self, pieces: Count) {
   @waiting += pieces
 }
 
-// Feeds as many of the wanted pieces as there are, and returns how many that was. Feeding more
-// than were waiting shows that missing ones have turned up.
+// Feeds as many of the wanted pieces as there are, and returns how many that was.
 pub fn Pile.feed(edit self, wanted: Count, outcome: Outcome) -> Count {
-  claim result == min(wanted, old @waiting + old @missing)
-  claim @waiting == max(old @waiting - wanted, 0)
+  claim result == min(wanted, old @waiting)
+  claim @waiting == old @waiting - result
   claim @passed_on == old @passed_on + if outcome == :good { result } else { 0 }
   claim @setup_waste == old @setup_waste + if outcome == :setup_waste { result } else { 0 }
   claim @run_waste == old @run_waste + if outcome == :run_waste { result } else { 0 }
   claim @entered == old @entered and @cuts_into == old @cuts_into
 
-  taken = min(wanted, @waiting)
-  found = min(wanted - taken, @missing)
-  @waiting -= taken
-  @missing -= found
-
-  fed = taken + found
+  fed = min(wanted, @waiting)
+  @waiting -= fed
   match outcome {
     :setup_waste => @setup_waste += fed
     :run_waste => @run_waste += fed
@@ -54,10 +49,11 @@ pub fn Pile.feed(edit self, wanted: Count, outcome: Outcome) -> Count {
   fed
 }
 
-// Records that nothing is left to feed, so whatever should be waiting has gone missing.
-pub fn Pile.mark_empty(edit self) {
-  claim @waiting == 0 and @missing == old @missing + old @waiting
+// Records that some of the pieces that should be waiting can't be found.
+pub fn Pile.mark_missing(edit self, pieces: Count) {
+  require pieces <= @waiting
+  claim @waiting == old @waiting - pieces and @missing == old @missing + pieces
 
-  @missing += @waiting
-  @waiting = 0
+  @missing += pieces
+  @waiting -= pieces
 }

@@ -14,14 +14,3 @@ test "a pass can't feed more than it received" {
   expect pile.feed(10, :good) == 7
   expect pile.feed(1, :good) == 0
 }
-
-test "missing pieces turn up only once the waiting ones are used" {
-  var pile = Pile(1)
-  pile.receive(30)
-  pile.mark_empty()
-  pile.receive(10)
-  expect pile.feed(8, :good) == 8
-  expect (pile.waiting, pile.missing) == (2, 30)
-  expect pile.feed(8, :good) == 8
-  expect (pile.waiting, pile.missing) == (0, 24)
-}

@@ -59,10 +59,10 @@ pub fn Route.feed(edit self, pass: Size, wanted: Count, outcome: Outcome) -> Cou
   fed
 }
 
-pub fn Route.mark_empty(edit self, pass: Size) {
+pub fn Route.mark_missing(edit self, pass: Size, pieces: Count) {
   require pass < @piles.size
 
-  @piles[pass].mark_empty()
+  @piles[pass].mark_missing(pieces)
 }
 
 // No pass can be skipped: each has passed on enough good pieces to make all that are finished.

@@ -2,65 +2,120 @@
 // from those logs has to match what's lying on the floor.
 import random
 import ./booklets
-import ./counter_log
+import ./counter_log { Row }
 import ./helpers { header }
-import ./job
+import ./job { Job }
 import ./ticket
 
+// The two sheets' passes have the same names, so that mixing them up would show.
 const ticket_text = """
-  \{"job": "7", "booklets": 5, "sheets": [\{"name": "leaf", "per_booklet": 2, "passes": [
-    \{"name": "0"}, \{"name": "1", "cuts_into": 3}, \{"name": "2", "cuts_into": 2}]}]}
+  \{"job": "7", "booklets": 5, "sheets": [
+    \{"name": "leaf", "per_booklet": 2, "passes": [
+      \{"name": "0"}, \{"name": "1", "cuts_into": 3}, \{"name": "2", "cuts_into": 2}]},
+    \{"name": "cover", "passes": [\{"name": "0", "cuts_into": 2}, \{"name": "1"}]}]}
   """
 
-const cuts = [1, 3, 2]
-const other_job = 3
+table Task  | work: Str   | sheet: Size? | pass: Size | cuts_into: Int {
+  leaf_0    | "7,leaf,0"  | 0            | 0          | 1
+  leaf_1    | "7,leaf,1"  | 0            | 1          | 3
+  leaf_2    | "7,leaf,2"  | 0            | 2          | 2
+  cover_0   | "7,cover,0" | 1            | 0          | 2
+  cover_1   | "7,cover,1" | 1            | 1          | 1
+  other_job | "8,leaf,0"  | none         | 0          | 1
+}
 
-type MachineNumber = Int where 0 <= it <= 3
-type Task = Int where 0 <= it <= other_job  // a pass, or another job
+const machine_count = 6
+
 type Mode = setup | run | spoil | stop
-
 type Machine { task: Task, mode: Mode, counter: Int = 500, rows: List<Text> = [] }
 
-// A finished piece is waiting at pass 3.
-type Piece { pass: Int, fate: Fate }
-type Fate = waiting | used_in_setup | spoiled
+// A finished piece is waiting at the pass after the last. A mislaid one is missing once an operator
+// has logged that its pile is empty.
+type Piece { sheet: Size?, pass: Int, fate: Fate }
+type Fate = waiting | used_in_setup | spoiled | mislaid | missing
 
-type Shop { machines: List<Machine>, pieces: List<Piece> = [], minute: Int = 0 }
+fn Task.piece(self, fate: Fate) -> Piece { Piece { sheet: @sheet, pass: @pass, fate } }
 
-fn Shop.write(edit self, number: MachineNumber, event: Str, work: Str = ",,") {
+// A careful shop reads every machine before it logs `empty`, and runs found paper by itself. Only
+// then can the logs show exactly how much is missing.
+type Shop { is_careful: Bool, machines: List<Machine>, pieces: List<Piece> = [], minute: Int = 0 }
+
+fn Shop.write(edit self, number: Size, event: Str, work: Str = ",,") {
   edit machine = @machines[number]
   clock = "{(@minute / 60).zero_pad(2)}:{(@minute % 60).zero_pad(2)}"
   machine.rows.push("2027-01-04 {clock},m{number},{event},{machine.counter},{work}")
 }
 
-fn Shop.start(edit self, number: MachineNumber, task: Task, mode: Mode) {
-  @machines[number].task = task
-  @machines[number].mode = mode
-  @write(number, mode.name, if task == other_job { "8,leaf,0" } else { "7,leaf,{task}" })
+fn Shop.read_all(edit self) {
+  for number in 0..machine_count { @write(number, "read") }
 }
 
-fn Shop.feed_one(edit self, number: MachineNumber) {
+fn Shop.start(edit self, number: Size, task: Task, mode: Mode) {
+  @machines[number].task = task
+  @machines[number].mode = mode
+  @write(number, mode.name, task.work)
+}
+
+fn Shop.count(self, piece: Piece) -> Int { @pieces.count(other => other == piece) }
+
+// Changes the fate of at most `limit` of the pieces at a pass.
+fn Shop.move(edit self, task: Task, from: Fate, to: Fate, limit: Int) {
+  for _ in 0..limit {
+    at = @pieces.find(task.piece(from)) else return
+    @pieces[at].fate = to
+  }
+}
+
+fn Shop.feed(edit self, number: Size, limit: Int) {
+  for _ in 0..limit { @feed_one(number) }
+  @minute += 1  // Only feeding takes time, so many rows share a minute.
+}
+
+fn Shop.feed_one(edit self, number: Size) {
   Machine { task, mode, .. } = @machines[number]
   if mode == :stop { return }
-  if task == 1 or task == 2 {
-    at = @pieces.find(Piece { pass: task, fate: :waiting }) else return
+  if task.pass > 0 {
+    at = @pieces.find(task.piece(:waiting)) else return
     _ = @pieces.remove(at)
   }
 
   @machines[number].counter += 1
-  if task == other_job { return }
   if mode == :run {
-    @pieces.grow_by(cuts[task], Piece { pass: task + 1, fate: :waiting })
+    @pieces.grow_by(task.cuts_into, Piece { ..task.piece(:waiting), pass: task.pass + 1 })
   } else {
-    @pieces.push(Piece { pass: task, fate: if mode == :setup { :used_in_setup } else { :spoiled } })
+    @pieces.push(task.piece(if mode == :setup { :used_in_setup } else { :spoiled }))
+  }
+}
+
+// Feeds all that can be found for the machine's pass, and logs that there's no more.
+fn Shop.run_out(edit self, number: Size) {
+  task = @machines[number].task
+  if @machines[number].mode == :stop { @start(number, task, :run) }
+  @feed(number, @count(task.piece(:waiting)))
+  if @is_careful { @read_all() }
+
+  @machines[number].mode = :stop
+  @write(number, "empty")
+  @move(task, :mislaid, :missing, @pieces.size)
+}
+
+fn Shop.find_paper(edit self, number: Size, limit: Int) {
+  task = @machines[number].task
+  if @is_careful { @run_out(number) }
+  @move(task, :missing, :waiting, limit)
+  if @is_careful {
+    @start(number, task, :run)
+    @feed(number, limit)
+    @read_all()
   }
 }
 
 fn Shop.act_at_random(edit self, edit rng: random.Rng) {
-  number = rng.below(4)
-  match rng.below(10) {
-    0 => @start(number, rng.below(4), :setup)
-    1 | 2 => @start(number, rng.below(4), :run)
+  number = rng.below(machine_count)
+  task = Task.all[rng.below(Task.all.size)]
+  match rng.below(14) {
+    0 => @start(number, task, :setup)
+    1 | 2 => @start(number, task, :run)
     3 => {
       mode = Mode.all[rng.below(4)]
       @machines[number].mode = mode
@@ -71,44 +126,57 @@ fn Shop.act_at_random(edit self, edit rng: random.Rng) {
       @machines[number].counter = rng.below(1000)
       @write(number, "reset")
     }
-    else => {
-      // Only feeding takes time, so many rows share a minute.
-      for _ in 0..rng.below(8) { @feed_one(number) }
-      @minute += 1
-    }
+    5 => @move(task, :waiting, :mislaid, rng.below(4))
+    6 => @run_out(number)
+    7 => @find_paper(number, rng.below(4))
+    else => @feed(number, rng.below(8))
   }
 }
 
-fn Shop.count(self, pass: Int, fate: Fate) -> Int {
-  @pieces.count(piece => piece == Piece { pass, fate })
+fn shop_after(actions: Int, is_careful: Bool, edit rng: random.Rng) -> Shop {
+  idle = Machine { task: :other_job, mode: :stop }
+  var shop = Shop { is_careful, machines: List.filled(machine_count, idle) }
+  for number, task in Task.all { shop.start(number, task, :run) }
+  for _ in 0..actions { shop.act_at_random(edit rng) }
+  for number in 0..machine_count { shop.write(number, "stop") }
+  shop
 }
 
-test "a rebuilt job matches the paper on the floor" (seed: u64, actions: u8) {
-  var rng = random.new(seed)
-  var shop = Shop { machines: List.filled(4, Machine { task: 0, mode: :stop }) }
-  for number in 0..4 { shop.start(number, number, :run) }
-  for _ in 0..actions { shop.act_at_random(edit rng) }
-  for number in 0..4 { shop.write(number, "stop") }
-
-  // Each machine's log comes whole, and again as an export that was taken earlier.
-  var logs = List<List<counter_log.Row>>()
-  for machine in shop.machines {
+// Each machine's log comes whole, and again as an export that was taken earlier.
+fn Shop.logs(self, edit rng: random.Rng) -> List<List<Row>> {
+  var logs = List<List<Row>>()
+  for machine in @machines {
     for size in [machine.rows.size, rng.below(machine.rows.size)] {
       logs.push(counter_log.parse("{rng.below(99)}", "{header}\n{machine.rows[..size].join("\n")}"))
     }
   }
 
   rng.shuffle(edit logs)
+  logs
+}
 
-  rebuilt = job.rebuild(ticket.parse(ticket_text), logs)
-  account = rebuilt.accounts[0]
+fn Shop.expect_match(self, rebuilt: Job) {
+  leaves = @count(Piece { sheet: 0, pass: 3, fate: :waiting })
+  covers = @count(Piece { sheet: 1, pass: 2, fate: :waiting })
   expect rebuilt.doubts == []
-  expect account.route.finished == shop.count(3, :waiting)
-  expect booklets.possible(rebuilt.accounts) == shop.count(3, :waiting) / 2
-  for pass, pile in account.route.piles {
-    expect pile.waiting == shop.count(pass, :waiting)
-    expect pile.setup_waste == shop.count(pass, :used_in_setup)
-    expect pile.run_waste == shop.count(pass, :spoiled)
-    expect account.sittings[pass].sum(sitting => sitting.fed) == pile.entered - pile.waiting
+  expect rebuilt.accounts.map(account => account.route.finished) == [leaves, covers]
+  expect booklets.possible(rebuilt.accounts) == min(leaves / 2, covers)
+
+  for task in Task.all {
+    account = rebuilt.accounts[task.sheet else continue]
+    pile = account.route.piles[task.pass]
+    missing = @count(task.piece(:missing))
+    unused = @count(task.piece(:waiting)) + @count(task.piece(:mislaid)) + missing
+    expect pile.setup_waste == @count(task.piece(:used_in_setup))
+    expect pile.run_waste == @count(task.piece(:spoiled))
+    expect pile.waiting + pile.missing == unused
+    expect account.sittings[task.pass].sum(sitting => sitting.fed) == pile.entered - unused
+    if @is_careful { expect pile.missing == missing }
   }
+}
+
+test "a rebuilt job matches the paper on the floor" (seed: u64, actions: u8, is_careful: Bool) {
+  var rng = random.new(seed)
+  shop = shop_after(actions, is_careful, edit rng)
+  shop.expect_match(job.rebuild(ticket.parse(ticket_text), shop.logs(edit rng)))
 }

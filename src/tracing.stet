@@ -34,6 +34,9 @@ pub fn follow(cuts: [Positive], feeds: [Feed], ran_out: [RanOut]) -> Trace {
 
   // For each pass, the feeds that have begun and not ended, with the soonest to end first.
   var under_way = List.filled(cuts.size, List<Size>())
+
+  // Missing pieces stay in their piles until the end, since any machine may find and feed them.
+  var missing = List<Count>.filled(cuts.size, 0)
   for step in timeline(feeds, ran_out) {
     invariant every pass in 0..cuts.size { replay.good_total(pass) == good_count(feeds, pass) }
 
@@ -48,14 +51,19 @@ pub fn follow(cuts: [Positive], feeds: [Feed], ran_out: [RanOut]) -> Trace {
         under_way[pass].retain(other => other != at)
         replay.draw_from_earlier_passes(under_way, pass, wanted)
         replay.feed([at], wanted)
+        for other, edit pieces in missing {
+          if pieces > 0 { pieces = replay.still_missing(under_way, other, pieces) }
+        }
       }
       :runs_out(pass) => {
         // Another machine that's still on this pass may have fed what looks to be waiting.
-        replay.feed(under_way[pass], replay.route.piles[pass].waiting)
-        replay.route.mark_empty(pass)
+        unread = under_way[pass].sum(at => replay.feeds[at].unmatched)
+        missing[pass] = max(missing[pass], replay.route.piles[pass].waiting - unread)
       }
     }
   }
+
+  for pass, pieces in missing { replay.route.mark_missing(pass, pieces) }
 
   replay
 }
@@ -80,6 +88,14 @@ fn timeline(feeds: [Feed], ran_out: [RanOut]) -> List<Step> {
 // The good pieces counted at a pass, whether or not they've been matched with paper.
 spec fn Trace.good_total(self, pass: Int) -> Int {
   (@route.piles.get(pass)?.passed_on else 0) + good_count(@feeds, pass)
+}
+
+// A pass that has fed more than was waiting, or is coming off the pass before, has found some of
+// its missing pieces. `pass` isn't the first, where nothing is ever missing.
+fn Trace.still_missing(self, under_way: [List<Size>], pass: Size, missing: Count) -> Count {
+  runs = under_way[pass - 1].filter(at => @feeds[at].outcome == :good)
+  coming = runs.sum(at => @feeds[at].unmatched) * @route.piles[pass - 1].cuts_into
+  min(missing, @route.piles[pass].waiting + coming)
 }
 
 // Advances the good runs that are under way at earlier passes, just far enough to have the wanted

@@ -14,6 +14,10 @@ fn follow_sheet(feeds: [Feed], ran_out: [RanOut] = []) -> Trace {
 fn Trace.unmatched(self) -> List<Count> { @feeds.map(feed => feed.unmatched) }
 fn Trace.waiting(self) -> List<Count> { @route.piles.map(pile => pile.waiting) }
 
+fn Trace.left_at(self, pass: Size) -> (Count, Count) {
+  (@route.piles[pass].waiting, @route.piles[pass].missing)
+}
+
 test "later passes may use paper from a run that hasn't been read yet" {
   found = follow_sheet([run(0, 100, 8, 12), run(1, 60, 9, 11), run(2, 75, 9, 10)])
   expect found.unmatched() == [0, 0, 0]
@@ -60,6 +64,35 @@ test "when a pile runs out, what no machine fed is missing, and a later reprint 
   feeds = [run(0, 100, 6, 7), run(1, 40, 8, 9), run(1, 45, 8, 12), run(0, 20, 10, 11)]
   pile = follow_sheet(feeds, [RanOut { pass: 1, time: hour(9) }]).route.piles[1]
   expect (pile.passed_on, pile.missing, pile.waiting) == (85, 15, 20)
+}
+
+test "missing pieces turn up only once the waiting ones are used" {
+  feeds: List<Feed> = [run(0, 30, 6, 7), run(0, 10, 8, 9), run(1, 8, 9, 10)]
+  ran_out = [RanOut { pass: 1, time: hour(8) }]
+  expect follow_sheet(feeds, ran_out).left_at(1) == (2, 30)
+  expect follow_sheet(feeds + [run(1, 8, 10, 11)], ran_out).left_at(1) == (0, 24)
+}
+
+test "pieces that are coming off the pass before aren't taken for missing ones" {
+  feeds = [run(0, 30, 6, 7), run(0, 10, 8, 12), run(1, 8, 9, 10)]
+  expect follow_sheet(feeds, [RanOut { pass: 1, time: hour(8) }]).left_at(1) == (2, 30)
+}
+
+test "found pieces aren't doubted because another machine was waiting for a reprint" {
+  lost_and_found: List<Feed> = [run(0, 100, 6, 7), run(1, 90, 7, 8), run(1, 10, 9, 10)]
+  reprint: List<Feed> = [run(0, 50, 11, 12), run(1, 50, 7, 13)]
+  found = follow_sheet(lost_and_found + reprint, [RanOut { pass: 1, time: hour(8) }])
+  expect found.unmatched() == [0, 0, 0, 0, 0]
+  expect found.left_at(1) == (0, 0)
+}
+
+test "an empty pile only changes whether pieces are called waiting or missing" (
+  any_feeds: List<AnyFeed>,
+  empties: List<(PassNumber, Hours)>,
+) {
+  feeds = any_feeds.map(feed => feed.from_hour(0))
+  ran_out = empties.map(((pass, time)) => RanOut { pass, time: hour(time) })
+  expect follow_sheet(feeds, ran_out).unmatched() == follow_sheet(feeds).unmatched()
 }
 
 type PassNumber = Int where 0 <= it <= 2
