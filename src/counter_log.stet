@@ -1,4 +1,4 @@
-// Reads the machines' counter logs, and gathers each machine's rows in the order they happened.
+// Reads the machines' counter logs.
 import csv
 import zone
 import ./pile { Count }
@@ -107,45 +107,3 @@ fn check_time_order(rows: [Row]) {
 fn invalid_line(line: Int, reason: Str) -> InvalidLog {
   InvalidLog { message: "line {line}: {reason}" }
 }
-
-// Returns each machine's rows in time order. The logs may overlap, and may come in any order.
-pub fn histories(take logs: List<List<Row>>) -> List<List<Row>> {
-  // Where one log ends in the minute that the next begins, the earlier log's rows go first.
-  logs.retain(log => not log.is_empty())
-  logs.sort_by(log => (log[0].time, log[0].place.file[..]))
-
-  var by_machine = Map<Text, List<Row>>()
-  for row in take without_overlap(logs) {
-    machine = row.machine
-    by_machine.get_or_insert(machine, []).push(row)
-  }
-
-  var machines = List<List<Row>>()
-  for _, rows in take by_machine { machines.push(rows) }
-  for edit rows in machines { rows.sort_by(row => row.time) }
-  machines.sort_by(rows => rows[0].machine[..])
-
-  machines
-}
-
-// Drops the rows that an earlier log has already given. A row that one log repeats is kept, since a
-// machine can start, stop and start again within a minute.
-fn without_overlap(take logs: List<List<Row>>) -> List<Row> {
-  var rows = List<Row>(), kept = Map<Entry, Int>()
-  for log in take logs {
-    var seen = Map<Entry, Int>()
-    for row in take log {
-      entry: Entry = (row.machine, row.time, row.event, row.counter, row.work)
-      seen.increment(entry)
-      if seen[entry] > (kept.get(entry) else 0) {
-        kept.increment(entry)
-        rows.push(row)
-      }
-    }
-  }
-
-  rows
-}
-
-// What a row says, apart from where it was written.
-type Entry = (Text, Moment, Event, Int, Work?)

@@ -1,12 +1,8 @@
-import ./helpers { at, header, log }
+import ./helpers { at, header }
 
 fn refusal(text: Str) -> Text {
   _ = parse("log", text) catch e { return e.message }
   "accepted"
-}
-
-fn places(take logs: List<List<Row>>) -> List<Text> {
-  histories(logs).map(rows => rows.map(row => "{row.place}").join(" "))
 }
 
 test "a spreadsheet's export is read by its column names" {
@@ -51,21 +47,4 @@ test "one machine's times can't go back" {
   expect refusal(rows) == "accepted"
   expect refusal(rows.replace("folder", "press"))
     == "line 3: this is earlier than the row before it for press"
-}
-
-test "a reading stays before the reset that opens the next log" {
-  morning = log("08:00 press run 0; 12:00 press read 500", "z")
-  afternoon = log("12:00 press reset 0; 12:00 folder read 9; 13:00 press stop 40", "a")
-  expect places([afternoon, [], morning]) == ["a:3", "z:2 z:3 a:2 a:4"]
-}
-
-test "rows that two logs share are taken once" {
-  first = log("08:00 press run 0; 09:00 press read 500; 09:00 press reset 0", "a")
-  second = log("09:00 press read 500; 09:00 press reset 0; 10:00 press stop 40", "b")
-  expect places([first, second, first]) == ["a:2 a:3 a:4 b:4"]
-}
-
-test "a restart within a minute isn't taken for an overlap" {
-  rows = log("08:00 press run 5; 08:00 press stop 5; 08:00 press run 5", "a")
-  expect places([rows, rows]) == ["a:2 a:3 a:4"]
 }

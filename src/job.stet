@@ -1,6 +1,7 @@
 // Rebuilds a job from its ticket and the machines' logs.
 import ./counter_log { Row }
 import ./doubt { Doubt, Reason }
+import ./history
 import ./machine { Activity, Stretch }
 import ./route { Route }
 import ./sittings { Sitting }
@@ -16,8 +17,8 @@ pub data TooManyPieces { sheet: Text }
 
 pub fn rebuild(ticket: Ticket, take logs: List<List<Row>>) -> Job {
   var all = Activity {}
-  for history in counter_log.histories(logs) {
-    found = machine.activity(history, ticket.job)
+  for rows in history.of_each_machine(logs) {
+    found = machine.activity(rows, ticket.job)
     all.stretches += found.stretches
     all.empty_piles += found.empty_piles
     all.doubts += found.doubts

@@ -143,16 +143,46 @@ fn shop_after(actions: Int, is_careful: Bool, edit rng: random.Rng) -> Shop {
 }
 
 // Each machine's log comes whole, and again as an export that was taken earlier.
-fn Shop.logs(self, edit rng: random.Rng) -> List<List<Row>> {
+fn whole_and_early(rows: [Text], edit rng: random.Rng) -> List<List<Text>> {
+  [rows, rows[..rng.below(rows.size)]]
+}
+
+// Cuts a log at any rows, into as many as four parts. Half of the parts overlap the one before.
+fn cut_up(rows: [Text], edit rng: random.Rng) -> List<List<Text>> {
+  ends = List.filled_by(rng.below(4), _ => rng.below(rows.size)).sorted() + [rows.size]
+  var parts = List<List<Text>>(), start = 0
+  for end in ends {
+    overlap = if rng.below(2) == 0 { 0 } else { rng.below(min(start, 8) + 1) }
+    parts.push(rows[start - overlap..end])
+    start = end
+  }
+
+  parts.filter(part => not part.is_empty())
+}
+
+fn time_of(row: Str) -> Str { row.cut(',').0 }
+fn is_of_one_minute(part: [Text]) -> Bool { part.all(row => time_of(row) == time_of(part[0])) }
+
+// Deals the parts of each machine's log into different files, which then mix the machines.
+fn into_files(machines: [List<List<Text>>], edit rng: random.Rng) -> List<List<Row>> {
+  var files = List.filled(5, List<Text>())
+  for parts in machines {
+    rng.shuffle(edit files)
+    for at, part in parts { files[at].extend(part) }
+  }
+
   var logs = List<List<Row>>()
-  for machine in @machines {
-    for size in [machine.rows.size, rng.below(machine.rows.size)] {
-      logs.push(counter_log.parse("{rng.below(99)}", "{header}\n{machine.rows[..size].join("\n")}"))
-    }
+  for at, edit rows in files {
+    if rng.below(2) == 0 { rows.sort_by(row => time_of(row)) }
+    logs.push(counter_log.parse("{at}", "{header}\n{rows.join("\n")}"))
   }
 
   rng.shuffle(edit logs)
   logs
+}
+
+fn rebuild(machines: [List<List<Text>>], edit rng: random.Rng) -> Job {
+  job.rebuild(ticket.parse(ticket_text), into_files(machines, edit rng))
 }
 
 fn Shop.expect_match(self, rebuilt: Job) {
@@ -178,5 +208,17 @@ fn Shop.expect_match(self, rebuilt: Job) {
 test "a rebuilt job matches the paper on the floor" (seed: u64, actions: u8, is_careful: Bool) {
   var rng = random.new(seed)
   shop = shop_after(actions, is_careful, edit rng)
-  shop.expect_match(job.rebuild(ticket.parse(ticket_text), shop.logs(edit rng)))
+  machines = shop.machines.map(machine => whole_and_early(machine.rows, edit rng))
+  shop.expect_match(rebuild(machines, edit rng))
+}
+
+test "so does one whose logs are cut up, overlapped and mixed" (seed: u64, actions: u8) {
+  var rng = random.new(seed)
+  shop = shop_after(actions, is_careful: true, edit rng)
+  machines = shop.machines.map(machine => {
+    parts = cut_up(machine.rows, edit rng)
+    if parts.any(part => is_of_one_minute(part)) { [machine.rows] } else { parts }
+  })
+
+  shop.expect_match(rebuild(machines, edit rng))
 }
