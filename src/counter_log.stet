@@ -20,7 +20,8 @@ Place is Shown {
   fn text(self) -> Text { "{@file}:{@line}" }
 }
 
-// `time` is what the shop's clock showed, held as if that were UTC.
+// `time` is what the shop's clock showed, held as if that were UTC. `is_order_known` is false
+// once merging has found rows of the same time in other logs, and can't tell which came first.
 pub data Row {
   place: Place,
   time: Moment,
@@ -28,6 +29,7 @@ pub data Row {
   event: Event,
   counter: Count,
   work: Work?,
+  is_order_known: Bool = true,
 }
 
 pub data InvalidLog { message: Text }

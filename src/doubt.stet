@@ -8,6 +8,8 @@ pub type Reason =
   | counter_fell
   | reset_unread
   | jump_at_reset
+  | order_unknown(Count)
+  | after_unknown_order(Count)
   | counted_while_stopped(Count)
   | unannounced_change(Count)
   | not_on_ticket(Work, Count)
@@ -18,6 +20,8 @@ fn Reason.message(self) -> Text {
     :counter_fell => "had its counter go back, so what it fed since its last reading is unknown"
     :reset_unread => "was reset while working, so what it fed since its last reading is unknown"
     :jump_at_reset => "had its counter rise at the very time of a reset"
+    :order_unknown(count) => "counted {count.with_commas()} up to this row, whose order among others of that time is unknown"
+    :after_unknown_order(count) => "counted {count.with_commas()} after rows whose order is unknown"
     :counted_while_stopped(count) => "counted {count.with_commas()} outside any setup or run"
     :unannounced_change(count) =>
       "counted {count.with_commas()}, but began on one pass and ended on another"

@@ -18,7 +18,7 @@ pub fn of_each_machine(take logs: List<List<Row>>) -> List<List<Row>> {
 
   parts
     .chunks_by(part => part.rows[0].machine[..])
-    .map(own => own.chunks_by(part => part.rows[0].time).flat_map(splice))
+    .map(own => own.chunks_by(part => part.rows[0].time).flat_map(merge))
 }
 
 // `log` is sorted by machine and time.
@@ -34,21 +34,68 @@ fn parts_of(log: [Row]) -> List<Part> {
   parts
 }
 
-// `parts` are of one machine at one time. A log that has earlier rows shows how that time began,
-// and one that has later rows shows how it ended. Any other log's rows go between those.
-fn splice(parts: [Part]) -> List<Row> {
+// `parts` are of one machine at one time.
+fn merge(parts: [Part]) -> List<Row> {
+  if parts.size == 1 { return parts[0].rows }
+  splice(parts) else with_readings(parts) else in_unknown_order(parts)
+}
+
+// Takes each log for an unbroken excerpt. One that has earlier rows shows how this time began, and
+// one that has later rows shows how it ended. There's room for one more between those, since
+// nothing would say which of two came first.
+fn splice(parts: [Part]) -> List<Row>? {
   opening = longest(parts, part => part.has_earlier)
   closing = longest(parts, part => part.has_later)
   middle = longest(parts, part => {
     part.is_loose() and not includes(opening, part.rows) and not includes(closing, part.rows)
   })
 
-  var rows = join(join(opening, middle), closing)
+  rows = join(join(opening, middle), closing)
+  if parts.all(part => part.is_excerpt_of(rows)) { rows } else { none }
+}
+
+fn Part.is_excerpt_of(self, whole: [Row]) -> Bool {
+  match (@has_earlier, @has_later) {
+    (true, true) => are_the_same(whole, @rows)
+    (true, false) => includes_at(whole, @rows, 0)
+    (false, true) => includes_at(whole, @rows, whole.size - @rows.size)
+    (false, false) => includes(whole, @rows)
+  }
+}
+
+// For logs that run side by side, and differ only in their readings. The counter shows where those
+// go, unless it was reset.
+fn with_readings(parts: [Part]) -> List<Row>? {
+  fullest = (try parts.max_by(part => (events_of(part.rows).size, part.rows.size))).rows
+  events = events_of(fullest)
+  known = Set.of(fullest.filter(is_reading).map(row => row.counter))
+
+  var others = List<Row>()
   for part in parts {
+    own = events_of(part.rows)
+    if not own.is_empty() and not are_the_same(own, events) { return none }
+    others += part.rows.filter(row => is_reading(row) and not known.has(row.counter))
+  }
+
+  if others.is_empty() { return copy fullest }
+  if not parts.all(part => only_rises(part.rows)) { return none }
+  (others + fullest).sorted_by(row => row.counter)
+}
+
+fn is_reading(row: Row) -> Bool { row.event == :read and row.work is none }
+fn events_of(rows: [Row]) -> List<Row> { rows.filter(row => not is_reading(row)) }
+
+fn only_rises(rows: [Row]) -> Bool {
+  rows.all(row => row.event != :reset) and rows.map(row => row.counter).is_sorted()
+}
+
+fn in_unknown_order(parts: [Part]) -> List<Row> {
+  var rows = List<Row>()
+  for part in parts.sorted_by(part => (not part.has_earlier, part.has_later)) {
     if not includes(rows, part.rows) { rows = join(rows, part.rows) }
   }
 
-  rows
+  rows.map(row => Row { ..row, is_order_known: false })
 }
 
 fn Part.is_loose(self) -> Bool { not @has_earlier and not @has_later }
@@ -68,6 +115,8 @@ fn join(first: [Row], second: [Row]) -> List<Row> {
   while not includes_at(first, second[..overlap], first.size - overlap) { overlap -= 1 }
   first + second[overlap..]
 }
+
+fn are_the_same(a: [Row], b: [Row]) -> Bool { a.size == b.size and includes_at(a, b, 0) }
 
 fn includes(rows: [Row], some_rows: [Row]) -> Bool {
   for at in 0..=rows.size - some_rows.size {

@@ -1,3 +1,4 @@
+import ./doubt { Reason }
 import ./helpers { log, ticket_text }
 import ./job { Job }
 import ./ticket
@@ -47,4 +48,53 @@ test "a log of one minute goes between the log that ends then and the one that b
   expect places([third, second, first]) == ["c:2 c:3 b:2 a:2 a:3"]
   expect places([second, first]) == ["c:2 c:3 b:2"]
   expect places([third, second]) == ["b:2 a:2 a:3"]
+}
+
+fn Job.reasons(self) -> List<Reason> { @doubts.map(doubt => doubt.reason) }
+
+test "readings that are kept in a log of their own go by the counter" {
+  events = log(
+    "08:00 press setup 0 7/inner/print; 09:00 press run 40; 10:00 press stop 90",
+    each("a", "z"),
+  )
+  readings = log("07:00 press read 0; 09:00 press read {each(38, 40, 43)}; 11:00 press read 90")
+  rebuilt = job_of([events, readings, events])
+  expect (rebuilt.leaves(), rebuilt.doubts) == (50, [])
+}
+
+test "a copy of a log without its readings changes nothing" {
+  whole = "08:00 press run 100 7/inner/print; 12:00 press read 600; 12:00 press reset 0"
+    + "; 13:00 press stop 200"
+  events = log(whole.replace("; 12:00 press read 600", ""), each("a", "z"))
+  rebuilt = job_of([events, log(whole)])
+  expect (rebuilt.leaves(), rebuilt.doubts) == (700, [])
+}
+
+test "a reading that could be on either side of a reset ends no run, and begins none" {
+  base = each(0, 300, 90_000)
+  events = log(
+    "08:00 press run 100 7/inner/print; 12:00 press reset {base}; 14:00 press stop {base + 970}",
+    each("a", "z"),
+  )
+  reading = each(600, base + 5)
+  readings = log("11:00 press read 500; 12:00 press read {reading}; 13:00 press read {base + 900}")
+  rebuilt = job_of([events, readings])
+  expect rebuilt.leaves() == 400 + 70
+  expect rebuilt.reasons().count(reason => reason is :order_unknown(_)) == 2
+}
+
+test "after changes in an unknown order, nothing counts until a row names the work" {
+  rebuilt = job_of([
+    log("07:00 press run 0 8/flyer/print; 08:00 press read 10", "a"),
+    log("09:00 press run 10 7/inner/print", "b"),
+    log("09:00 press setup 10 8/flyer/print", "c"),
+    log("10:00 press run 50; 11:00 press run 75 7/inner/print; 12:00 press stop 80", "d"),
+  ])
+  expect rebuilt.leaves() == 5
+  expect rebuilt.doubts.map(doubt => "{doubt}") == [
+    "b:2: press counted 0 up to this row, whose order among others of that time is unknown.",
+    "c:2: press counted 0 up to this row, whose order among others of that time is unknown.",
+    "d:2: press counted 40 after rows whose order is unknown.",
+    "d:3: press counted 25 after rows whose order is unknown.",
+  ]
 }

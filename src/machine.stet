@@ -24,17 +24,27 @@ pub data Activity {
   doubts: List<Doubt> = [],
 }
 
-// A stopped machine has no outcome, but keeps its work so that it can resume.
+// A stopped machine has no outcome, but keeps its work so that it can resume. A machine is lost if
+// rows in an unknown order changed what it was doing, and no row has named its work since.
 data State {
   work: Work? = none,
   outcome: Outcome? = none,
+  is_lost: Bool = false,
   sitting: Int = 0,
   last_reset: Moment? = none,
 }
 
-fn State.after(self, row: Row) -> State {
-  work = row.work else @work
+fn State.after(self, row: Row, job: Str) -> State {
+  is_lost = if row.is_order_known {
+    @is_lost and row.work is none
+  } else {
+    @is_lost or row.work is not none or row.event is not :read | :reset
+  }
+
+  // A lost machine that may be on the job is taken to be, so that the job hears of its counts.
+  work = if is_lost and @is_on(job) { @work } else { row.work else @work }
   outcome: Outcome? = match row.event {
+    _ if is_lost => none
     :setup => :setup_waste
     :run => :good
     :spoil => :run_waste
@@ -46,6 +56,7 @@ fn State.after(self, row: Row) -> State {
   State {
     work,
     outcome,
+    is_lost,
     sitting: if carries_on { @sitting } else { @sitting + 1 },
     last_reset: if row.event == :reset { row.time } else { @last_reset },
   }
@@ -82,7 +93,7 @@ pub fn activity(rows: [Row], job: Str) -> Activity {
   for at, row in rows {
     invariant found.stretches.sum(stretch => stretch.count) <= rise_without_resets(rows[..at])
 
-    next = state.after(row)
+    next = state.after(row, job)
     if at > 0 and (state.is_on(job) or next.is_on(job)) {
       match judge(rows[at - 1], row, state, job) {
         :counted(stretch) => found.stretches.push(stretch)
@@ -92,7 +103,7 @@ pub fn activity(rows: [Row], job: Str) -> Activity {
       }
     }
 
-    if row.event == :empty and next.work is some(work) and work.job == job {
+    if row.event == :empty and not next.is_lost and next.work is some(work) and work.job == job {
       found.empty_piles.push(EmptyPile { work, time: row.time })
     }
 
@@ -107,6 +118,11 @@ type Verdict = counted(Stretch) | doubtful(Reason) | nothing
 // Says what the job gets from the time between two rows, which the machine spent in `state`.
 fn judge(earlier: Row, later: Row, state: State, job: Str) -> Verdict {
   count = fed_between(earlier, later)
+  if not later.is_order_known { return :doubtful(:order_unknown(count)) }
+  if count > 0 and (state.is_lost or not earlier.is_order_known) {
+    return :doubtful(:after_unknown_order(count))
+  }
+
   (some(work), some(outcome)) = (state.work, state.outcome) else {
     return if count > 0 { :doubtful(:counted_while_stopped(count)) } else { :nothing }
   }

@@ -38,7 +38,13 @@ fn Task.piece(self, fate: Fate) -> Piece { Piece { sheet: @sheet, pass: @pass, f
 
 // A careful shop reads every machine before it logs `empty`, and runs found paper by itself. Only
 // then can the logs show exactly how much is missing.
-type Shop { is_careful: Bool, machines: List<Machine>, pieces: List<Piece> = [], minute: Int = 0 }
+type Shop {
+  is_careful: Bool,
+  machines: List<Machine>,
+  pieces: List<Piece> = [],
+  passed_on: List<Int> = List.filled(Task.all.size, 0),
+  minute: Int = 0,
+}
 
 fn Shop.write(edit self, number: Size, event: Str, work: Str = ",,") {
   edit machine = @machines[number]
@@ -81,6 +87,7 @@ fn Shop.feed_one(edit self, number: Size) {
 
   @machines[number].counter += 1
   if mode == :run {
+    @passed_on[Int(task)] += 1
     @pieces.grow_by(task.cuts_into, Piece { ..task.piece(:waiting), pass: task.pass + 1 })
   } else {
     @pieces.push(task.piece(if mode == :setup { :used_in_setup } else { :spoiled }))
@@ -149,7 +156,15 @@ fn whole_and_early(rows: [Text], edit rng: random.Rng) -> List<List<Text>> {
 
 // Cuts a log at any rows, into as many as four parts. Half of the parts overlap the one before.
 fn cut_up(rows: [Text], edit rng: random.Rng) -> List<List<Text>> {
-  ends = List.filled_by(rng.below(4), _ => rng.below(rows.size)).sorted() + [rows.size]
+  // Cuts that are close together leave parts that lie within one minute.
+  near = rng.below(rows.size)
+  cuts = List.filled_by(rng.below(4), _ => if rng.below(4) == 0 {
+    min(near + rng.below(4), rows.size)
+  } else {
+    rng.below(rows.size)
+  })
+
+  ends = cuts.sorted() + [rows.size]
   var parts = List<List<Text>>(), start = 0
   for end in ends {
     overlap = if rng.below(2) == 0 { 0 } else { rng.below(min(start, 8) + 1) }
@@ -185,6 +200,16 @@ fn rebuild(machines: [List<List<Text>>], edit rng: random.Rng) -> Job {
   job.rebuild(ticket.parse(ticket_text), into_files(machines, edit rng))
 }
 
+// With doubts about the logs, a job may come out with less than the floor has, but never more.
+fn Shop.expect_no_more(self, rebuilt: Job) {
+  for task in Task.all {
+    pile = rebuilt.accounts[task.sheet else continue].route.piles[task.pass]
+    expect pile.passed_on <= @passed_on[Int(task)]
+    expect pile.setup_waste <= @count(task.piece(:used_in_setup))
+    expect pile.run_waste <= @count(task.piece(:spoiled))
+  }
+}
+
 fn Shop.expect_match(self, rebuilt: Job) {
   leaves = @count(Piece { sheet: 0, pass: 3, fate: :waiting })
   covers = @count(Piece { sheet: 1, pass: 2, fate: :waiting })
@@ -197,6 +222,7 @@ fn Shop.expect_match(self, rebuilt: Job) {
     pile = account.route.piles[task.pass]
     missing = @count(task.piece(:missing))
     unused = @count(task.piece(:waiting)) + @count(task.piece(:mislaid)) + missing
+    expect pile.passed_on == @passed_on[Int(task)]
     expect pile.setup_waste == @count(task.piece(:used_in_setup))
     expect pile.run_waste == @count(task.piece(:spoiled))
     expect pile.waiting + pile.missing == unused
@@ -221,4 +247,27 @@ test "so does one whose logs are cut up, overlapped and mixed" (seed: u64, actio
   })
 
   shop.expect_match(rebuild(machines, edit rng))
+}
+
+test "a part that lies within one minute changes no total, unless it's doubted" (
+  seed: u64,
+  actions: u8,
+) {
+  var rng = random.new(seed)
+  shop = shop_after(actions, is_careful: true, edit rng)
+  var machines = shop.machines.map(machine => List.filled(1, machine.rows))
+  rows = shop.machines[0].rows
+  machines[0] = cut_up(rows, edit rng)
+  short_parts = machines[0].filter(part => is_of_one_minute(part))
+
+  // If such a part repeats a row of its minute, no program could tell it from an overlap.
+  if short_parts.any(part => part.any(row => rows.count(other => other == row) > 1)) { return }
+
+  rebuilt = rebuild(machines, edit rng)
+  if rebuilt.doubts.any(doubt => doubt.reason is :order_unknown(_)) {
+    expect short_parts.size > 1
+    shop.expect_no_more(rebuilt)
+  } else {
+    shop.expect_match(rebuilt)
+  }
 }
