@@ -8,6 +8,8 @@ pub type Reason =
   | counter_fell
   | reset_unread
   | jump_at_reset
+  | came_back(Count)
+  | taken_back(Count)
   | order_unknown(Count)
   | after_unknown_order(Count)
   | counted_while_stopped(Count)
@@ -20,6 +22,9 @@ fn Reason.message(self) -> Text {
     :counter_fell => "had its counter go back, so what it fed since its last reading is unknown"
     :reset_unread => "was reset while working, so what it fed since its last reading is unknown"
     :jump_at_reset => "had its counter rise at the very time of a reset"
+    :came_back(count) =>
+      "counted {count.with_commas()} in getting back to a number that it fell from"
+    :taken_back(count) => "counted {count.with_commas()} up to this row, but then went back"
     :order_unknown(count) => "counted {count.with_commas()} up to this row, whose order among others of that time is unknown"
     :after_unknown_order(count) => "counted {count.with_commas()} after rows whose order is unknown"
     :counted_while_stopped(count) => "counted {count.with_commas()} outside any setup or run"

@@ -1,4 +1,5 @@
 // Turns one machine's counter readings and job changes into what it did for a job.
+import ./counter { Suspicion }
 import ./counter_log { Place, Row, Work }
 import ./doubt { Doubt, Reason }
 import ./pile { Count, Outcome }
@@ -89,13 +90,14 @@ pub fn activity(rows: [Row], job: Str) -> Activity {
   // However the counter is reset, up or down, the job is credited with none of that jump.
   claim result.stretches.sum(stretch => stretch.count) <= rise_without_resets(rows)
 
+  suspicions = counter.suspicions(rows)
   var found = Activity {}, state = State {}
   for at, row in rows {
     invariant found.stretches.sum(stretch => stretch.count) <= rise_without_resets(rows[..at])
 
     next = state.after(row, job)
     if at > 0 and (state.is_on(job) or next.is_on(job)) {
-      match judge(rows[at - 1], row, state, job) {
+      match judge(rows[at - 1], row, suspicions[at], state, job) {
         :counted(stretch) => found.stretches.push(stretch)
         :doubtful(reason) =>
           found.doubts.push(Doubt { place: row.place, machine: row.machine, reason })
@@ -116,7 +118,7 @@ pub fn activity(rows: [Row], job: Str) -> Activity {
 type Verdict = counted(Stretch) | doubtful(Reason) | nothing
 
 // Says what the job gets from the time between two rows, which the machine spent in `state`.
-fn judge(earlier: Row, later: Row, state: State, job: Str) -> Verdict {
+fn judge(earlier: Row, later: Row, suspicion: Suspicion?, state: State, job: Str) -> Verdict {
   count = fed_between(earlier, later)
   if not later.is_order_known { return :doubtful(:order_unknown(count)) }
   if count > 0 and (state.is_lost or not earlier.is_order_known) {
@@ -131,6 +133,11 @@ fn judge(earlier: Row, later: Row, state: State, job: Str) -> Verdict {
   if work.job != job { return :nothing }
   if counter_doubt(earlier, later, state.last_reset) is some(reason) { return :doubtful(reason) }
   if count == 0 { return :nothing }
+  match suspicion {
+    some(:comes_back) => return :doubtful(:came_back(count))
+    some(:taken_back) => return :doubtful(:taken_back(count))
+    none => {}
+  }
 
   :counted(Stretch {
     machine: later.machine,
