@@ -7,7 +7,7 @@ pub data Doubt { place: Place, machine: Text, reason: Reason }
 pub type Reason =
   | counter_fell
   | reset_unread
-  | jump_at_reset
+  | jump_at_reset(Count)
   | came_back(Count)
   | taken_back(Count)
   | order_unknown(Count)
@@ -17,11 +17,24 @@ pub type Reason =
   | not_on_ticket(Work, Count)
   | no_paper(Work, Count)
 
+// The pieces that a counter showed, and that this doubt keeps out of the totals.
+pub spec fn Doubt.pieces(self) -> Int {
+  claim result >= 0
+
+  match @reason {
+    :counter_fell | :reset_unread => 0
+    :jump_at_reset(count) | :came_back(count) | :taken_back(count) => count
+    :order_unknown(count) | :after_unknown_order(count) => count
+    :counted_while_stopped(count) | :unannounced_change(count) => count
+    :not_on_ticket(_, count) | :no_paper(_, count) => count
+  }
+}
+
 fn Reason.message(self) -> Text {
   match self {
     :counter_fell => "had its counter go back, so what it fed since its last reading is unknown"
     :reset_unread => "was reset while working, so what it fed since its last reading is unknown"
-    :jump_at_reset => "had its counter rise at the very time of a reset"
+    :jump_at_reset(count) => "counted {count.with_commas()} at the very time of a reset"
     :came_back(count) =>
       "counted {count.with_commas()} in getting back to a number that it fell from"
     :taken_back(count) => "counted {count.with_commas()} up to this row, but then went back"

@@ -2,6 +2,7 @@
 import ./counter { Suspicion }
 import ./counter_log { Place, Row, Work }
 import ./doubt { Doubt, Reason }
+import ./logged
 import ./pile { Count, Outcome }
 
 // What a machine fed between one row of its log and the next.
@@ -76,28 +77,79 @@ fn fed_between(earlier: Row, later: Row) -> Count {
   if later.event == :reset { 0 } else { max(later.counter - earlier.counter, 0) }
 }
 
-// How far the counter rose in all, leaving out every step to a reset.
-spec fn rise_without_resets(rows: [Row]) -> Int {
-  if rows.size < 2 { return 0 }
-  last = rows[rows.size - 1]
-  step = last.counter - rows[rows.size - 2].counter
-  rise_without_resets(rows[..rows.size - 1])
-    + if last.event != :reset and step > 0 { step } else { 0 }
+pub spec fn credited(stretches: [Stretch], work: Work, outcome: Outcome) -> Int {
+  stretches.sum(stretch => if stretch.work == work and stretch.outcome == outcome {
+    stretch.count
+  } else {
+    0
+  })
+}
+
+pub spec fn Activity.accounted_for(self) -> Int {
+  @stretches.sum(stretch => stretch.count) + @doubts.sum(doubt => doubt.pieces())
+}
+
+// Holds if `state` agrees with the rows before `at`, as far as it claims to know.
+spec fn State.follows(self, rows: [Row], at: Int, job: Str) -> Bool {
+  (@is_lost or @work == logged.work_before(rows, at))
+    and (@outcome is none or (not @is_lost and @outcome == logged.outcome_before(rows, at)))
+    and (not logged.is_on_job(rows, at, job) or (@work is some(work) and work.job == job))
+}
+
+spec fn State.is_exact(self, rows: [Row], at: Int) -> Bool {
+  not @is_lost and @outcome == logged.outcome_before(rows, at)
 }
 
 // `rows` are one machine's, in time order.
 pub fn activity(rows: [Row], job: Str) -> Activity {
-  // However the counter is reset, up or down, the job is credited with none of that jump.
-  claim result.stretches.sum(stretch => stretch.count) <= rise_without_resets(rows)
+  // All that the machine counted on the job is credited or doubted, and no jump to a reset is.
+  claim logged.total_on_job(rows, rows.size, job) <= result.accounted_for()
+  claim result.accounted_for() <= logged.total(rows, rows.size)
+
+  // Each pass and kind of waste gets only its own counts, and none that a slip could have made.
+  claim every work: Work, outcome: Outcome {
+    credited(result.stretches, work, outcome)
+      <= logged.sound_total_for(rows, rows.size, work, outcome)
+  }
+
+  // It gets them all unless there's a doubt, and a well-kept log raises none.
+  claim every work: Work, outcome: Outcome {
+    if result.doubts.is_empty() and work.job == job {
+      credited(result.stretches, work, outcome) == logged.total_for(rows, rows.size, work, outcome)
+    }
+  }
+
+  claim if logged.is_well_kept(rows) { result.doubts.is_empty() }
+  claim every stretch in result.stretches { stretch.work.job == job }
 
   suspicions = counter.suspicions(rows)
   var found = Activity {}, state = State {}
   for at, row in rows {
-    invariant found.stretches.sum(stretch => stretch.count) <= rise_without_resets(rows[..at])
+    invariant state.follows(rows, at, job)
+    invariant if found.doubts.is_empty() and state.is_on(job) { state.is_exact(rows, at) }
+    invariant if logged.is_well_kept(rows) { state.is_exact(rows, at) and found.doubts.is_empty() }
+    invariant if state.last_reset is some(time) {
+      any before in 0..at { rows[before].event == :reset and rows[before].time == time }
+    }
+
+    invariant logged.total_on_job(rows, at, job) <= found.accounted_for()
+    invariant found.accounted_for() <= logged.total(rows, at)
+    invariant every work: Work, outcome: Outcome {
+      credited(found.stretches, work, outcome) <= logged.sound_total_for(rows, at, work, outcome)
+    }
+
+    invariant every work: Work, outcome: Outcome {
+      if found.doubts.is_empty() and work.job == job {
+        credited(found.stretches, work, outcome) == logged.total_for(rows, at, work, outcome)
+      }
+    }
+
+    invariant every stretch in found.stretches { stretch.work.job == job }
 
     next = state.after(row, job)
-    if at > 0 and (state.is_on(job) or next.is_on(job)) {
-      match judge(rows[at - 1], row, suspicions[at], state, job) {
+    if state.is_on(job) or next.is_on(job) {
+      // Nothing was fed before the first row, so that's compared with itself.
+      match judge(rows[max(at - 1, 0)], row, suspicions[at], state, job) {
         :counted(stretch) => found.stretches.push(stretch)
         :doubtful(reason) =>
           found.doubts.push(Doubt { place: row.place, machine: row.machine, reason })
@@ -164,7 +216,8 @@ fn counter_doubt(earlier: Row, later: Row, last_reset: Moment?) -> Reason? {
   if later.counter < earlier.counter { return :counter_fell }
 
   // A reading with the same time as a reset may really have been taken before it.
-  if later.counter > earlier.counter and last_reset == later.time { return :jump_at_reset }
+  count = later.counter - earlier.counter
+  if count > 0 and last_reset == later.time { return :jump_at_reset(count) }
 
   none
 }

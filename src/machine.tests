@@ -59,14 +59,14 @@ test "a counter that goes back was reset, though the log doesn't say so" {
 test "a reading that's logged just after its reset isn't a run from zero" {
   found = after_start("09:00 m reset 0; 09:00 m read 150; 10:00 m stop 30")
   expect found.counts() == ""
-  expect found.reasons() == [:reset_unread, :jump_at_reset, :counter_fell]
+  expect found.reasons() == [:reset_unread, :jump_at_reset(150), :counter_fell]
 }
 
 test "a reset that's pasted into a log twice isn't a run from zero" {
   minute = "09:00 m read 150; 09:00 m reset 0; 09:00 m run 0"
   found = after_start("{minute}; {minute}; 10:00 m stop 30")
   expect found.counts() == "front good 50, front good 30"
-  expect found.reasons() == [:jump_at_reset]
+  expect found.reasons() == [:jump_at_reset(150)]
 }
 
 test "pieces that no pass can claim are doubted" {
