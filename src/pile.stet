@@ -24,6 +24,15 @@ pub fn Pile.new(cuts_into: Positive) -> Pile { Pile { cuts_into } }
 // The good pieces that have left the pass, after cutting.
 pub fn Pile.output(self) -> Count { @passed_on * @cuts_into }
 
+// The pieces that the pass has fed with this outcome.
+pub spec fn Pile.fed(self, outcome: Outcome) -> Int {
+  match outcome {
+    :setup_waste => @setup_waste
+    :run_waste => @run_waste
+    :good => @passed_on
+  }
+}
+
 pub fn Pile.receive(edit self, pieces: Count) {
   @entered += pieces
   @waiting += pieces

@@ -41,12 +41,20 @@ pub fn Route.new(cuts: [Positive]) -> Route {
 // draws fresh sheets from stock, so it never runs out.
 pub fn Route.feed(edit self, pass: Size, wanted: Count, outcome: Outcome) -> Count {
   require pass < @piles.size
-  claim result <= wanted and @piles.size == old @piles.size
+  claim result == if pass == 0 { wanted } else { min(wanted, (old @piles)[pass].waiting) }
+  claim @piles.size == old @piles.size
 
-  // Only a good run passes anything on, and only at its own pass.
+  // The pieces go to their own pass and outcome, so only a good run passes anything on.
   claim every other in 0..@piles.size {
-    @piles[other].passed_on
-      == (old @piles)[other].passed_on + if other == pass and outcome == :good { result } else { 0 }
+    every kind: Outcome {
+      @piles[other].fed(kind)
+        == (old @piles)[other].fed(kind)
+          + if other == pass and kind == outcome { result } else { 0 }
+    }
+  }
+
+  claim every other, pile in @piles {
+    pile.cuts_into == (old @piles)[other].cuts_into and pile.missing == (old @piles)[other].missing
   }
 
   if pass == 0 { @piles[0].receive(wanted) }
@@ -61,6 +69,11 @@ pub fn Route.feed(edit self, pass: Size, wanted: Count, outcome: Outcome) -> Cou
 
 pub fn Route.mark_missing(edit self, pass: Size, pieces: Count) {
   require pass < @piles.size
+  claim @piles.size == old @piles.size
+  claim every other, pile in @piles {
+    pile.cuts_into == (old @piles)[other].cuts_into
+      and every outcome: Outcome { pile.fed(outcome) == (old @piles)[other].fed(outcome) }
+  }
 
   @piles[pass].mark_missing(pieces)
 }

@@ -3,6 +3,8 @@
 //
 // A log only says that pieces were fed at some time between two readings. We take them to be fed as
 // late as they could be: at the second reading, or sooner if a later pass has already used them.
+part proofs/tracing
+
 import ./pile { Count, Outcome, Positive }
 import ./route { Route }
 
@@ -17,17 +19,60 @@ pub data Trace { route: Route, feeds: List<Feed> }
 // The first two hold a position in the list of feeds.
 type Step = begins(Size) | ends(Size) | runs_out(pass: Size)
 
-spec fn good_count(feeds: [Feed], pass: Int) -> Int {
-  feeds.sum(feed => if feed.pass == pass and feed.outcome == :good { feed.unmatched } else { 0 })
+pub spec fn counted(feeds: [Feed], pass: Int, outcome: Outcome) -> Int {
+  feeds.sum(feed => if feed.pass == pass and feed.outcome == outcome { feed.unmatched } else { 0 })
+}
+
+// Each count that `feeds` began with is in its own pile, under its own outcome, or still unmatched.
+pub spec fn Trace.accounts_for(self, cuts: [Positive], feeds: [Feed]) -> Bool {
+  @route.piles.size == cuts.size
+    and are_left_of(@feeds, feeds)
+    and every pass, pile in @route.piles {
+      pile.cuts_into == cuts[pass] and every outcome: Outcome {
+        pile.fed(outcome) + counted(@feeds, pass, outcome) == counted(feeds, pass, outcome)
+      }
+    }
+}
+
+pub spec fn are_left_of(left: [Feed], feeds: [Feed]) -> Bool {
+  left.size == feeds.size and every at, feed in feeds {
+    left[at].unmatched <= feed.unmatched
+      and left[at] == Feed { ..feed, unmatched: left[at].unmatched }
+  }
+}
+
+// By each reading, the pass before has passed on enough for all the feeds that have begun here.
+pub spec fn has_paper(cuts: [Positive], feeds: [Feed]) -> Bool {
+  every feed in feeds {
+    feed.pass == 0
+      or begun_by(feeds, feed.pass, feed.end)
+        <= passed_on_by(feeds, feed.pass - 1, feed.end) * (cuts.get(feed.pass - 1) else 0)
+  }
+}
+
+pub spec fn begun_by(feeds: [Feed], pass: Int, time: Moment) -> Int {
+  feeds.sum(feed => if feed.pass == pass and (feed.start < time or feed.end <= time) {
+    feed.unmatched
+  } else {
+    0
+  })
+}
+
+pub spec fn passed_on_by(feeds: [Feed], pass: Int, time: Moment) -> Int {
+  feeds.sum(feed => if feed.pass == pass and feed.outcome == :good and feed.end <= time {
+    feed.unmatched
+  } else {
+    0
+  })
 }
 
 pub fn follow(cuts: [Positive], feeds: [Feed], ran_out: [RanOut]) -> Trace {
   require cuts.size > 0
-  claim result.route.piles.size == cuts.size
+  claim result.accounts_for(cuts, feeds)
 
-  // A pass passes on no more than its good runs counted.
-  claim every pass in 0..cuts.size {
-    result.route.piles[pass].passed_on <= good_count(feeds, pass)
+  // No count is left unmatched for want of paper that was there.
+  claim every feed in result.feeds {
+    if feed.pass == 0 or has_paper(cuts, feeds) { feed.unmatched == 0 }
   }
 
   var replay = Trace { route: Route(cuts), feeds }
@@ -37,8 +82,23 @@ pub fn follow(cuts: [Positive], feeds: [Feed], ran_out: [RanOut]) -> Trace {
 
   // Missing pieces stay in their piles until the end, since any machine may find and feed them.
   var missing = List<Count>.filled(cuts.size, 0)
-  for step in timeline(feeds, ran_out) {
-    invariant every pass in 0..cuts.size { replay.good_total(pass) == good_count(feeds, pass) }
+  steps = timeline(feeds, ran_out)
+  for done, step in steps {
+    invariant replay.accounts_for(cuts, feeds)
+    invariant every pile in replay.route.piles { pile.missing == 0 }
+    invariant every active in under_way {
+      every at in active { has_begun(steps, done, at) }
+    }
+
+    invariant every at, feed in feeds {
+      replay.feeds[at].unmatched == feed.unmatched or has_begun(steps, done, at)
+    }
+
+    invariant every at, feed in feeds {
+      if has_ended(steps, done, at) and (feed.pass == 0 or has_paper(cuts, feeds)) {
+        replay.feeds[at].unmatched == 0
+      }
+    }
 
     match step {
       :begins(at) => {
@@ -50,7 +110,13 @@ pub fn follow(cuts: [Positive], feeds: [Feed], ran_out: [RanOut]) -> Trace {
         wanted = replay.feeds[at].unmatched
         under_way[pass].retain(other => other != at)
         replay.draw_from_earlier_passes(under_way, pass, wanted)
-        replay.feed([at], wanted)
+        prove if pass > 0 and has_paper(cuts, feeds) {
+          replay.feeds[at].unmatched <= replay.route.piles[pass].waiting
+        } by {
+          paper_is_waiting(replay, cuts, feeds, steps, done, at)
+        }
+
+        _ = replay.feed_one(at, wanted)
         for other, edit pieces in missing {
           if pieces > 0 { pieces = replay.still_missing(under_way, other, pieces) }
         }
@@ -63,7 +129,11 @@ pub fn follow(cuts: [Positive], feeds: [Feed], ran_out: [RanOut]) -> Trace {
     }
   }
 
-  for pass, pieces in missing { replay.route.mark_missing(pass, pieces) }
+  for pass, pieces in missing {
+    invariant replay.accounts_for(cuts, feeds)
+
+    replay.route.mark_missing(pass, pieces)
+  }
 
   replay
 }
@@ -71,23 +141,32 @@ pub fn follow(cuts: [Positive], feeds: [Feed], ran_out: [RanOut]) -> Trace {
 // At one time, feeds end in the order of their passes, then piles run out, and then feeds begin. So
 // a run that has only just begun supplies nothing.
 fn timeline(feeds: [Feed], ran_out: [RanOut]) -> List<Step> {
+  claim is_timeline(result, feeds)
+
   var steps = List<((Moment, Int, Size), Step)>()
   for at, feed in feeds {
+    invariant every entry in steps { is_keyed(entry.0, entry.1, feeds) }
+    invariant every done in 0..at {
+      steps.any(entry => entry.1 is :ends(other) and other == done)
+    }
+
     steps.push(((feed.end, 0, feed.pass), :ends(at)))
     if feed.start < feed.end { steps.push(((feed.start, 2, feed.pass), :begins(at))) }
   }
 
   for event in ran_out {
+    invariant every entry in steps { is_keyed(entry.0, entry.1, feeds) }
+    invariant every at in 0..feeds.size {
+      steps.any(entry => entry.1 is :ends(other) and other == at)
+    }
+
     steps.push(((event.time, 1, event.pass), :runs_out(event.pass)))
   }
 
   steps.sort_by(((order, _)) => order)
+  prove every entry in steps { is_keyed(entry.0, entry.1, feeds) }
+  prove every at in 0..feeds.size { steps.any(entry => entry.1 is :ends(other) and other == at) }
   steps.map(((_, step)) => step)
-}
-
-// The good pieces counted at a pass, whether or not they've been matched with paper.
-spec fn Trace.good_total(self, pass: Int) -> Int {
-  (@route.piles.get(pass)?.passed_on else 0) + good_count(@feeds, pass)
 }
 
 // A pass that has fed more than was waiting, or is coming off the pass before, has found some of
@@ -101,11 +180,17 @@ fn Trace.still_missing(self, under_way: [List<Size>], pass: Size, missing: Count
 // Advances the good runs that are under way at earlier passes, just far enough to have the wanted
 // pieces waiting at this one.
 fn Trace.draw_from_earlier_passes(edit self, under_way: [List<Size>], pass: Size, wanted: Count) {
-  claim @route.piles.size == old @route.piles.size
-  claim every other in 0..@route.piles.size { @good_total(other) == (old self).good_total(other) }
+  claim @has_advanced(old self)
+  claim every at, feed in old @feeds {
+    @feeds[at].unmatched == feed.unmatched or under_way.any(active => active.has(at))
+  }
 
   var demands = List<(List<Size>, Count)>(), needed = wanted
   for earlier in reverse 0..pass {
+    invariant every demand in demands {
+      every at in demand.0 { under_way.any(active => active.has(at)) }
+    }
+
     lacking = needed - @route.piles[earlier + 1].waiting
     if lacking <= 0 { break }
     runs = under_way[earlier].filter(at => @feeds[at].outcome == :good)
@@ -114,19 +199,39 @@ fn Trace.draw_from_earlier_passes(edit self, under_way: [List<Size>], pass: Size
     demands.push((runs, needed))
   }
 
-  for (runs, pieces) in reverse demands { @feed(runs, pieces) }
+  for (runs, pieces) in reverse demands {
+    invariant every at, feed in old @feeds {
+      @feeds[at].unmatched == feed.unmatched or under_way.any(active => active.has(at))
+    }
+
+    @feed(runs, pieces)
+  }
 }
 
 // Matches these feeds with paper in turn, up to `limit` pieces in all.
 fn Trace.feed(edit self, positions: [Size], limit: Count) {
-  claim @route.piles.size == old @route.piles.size
-  claim every pass in 0..@route.piles.size { @good_total(pass) == (old self).good_total(pass) }
+  claim @has_advanced(old self)
+  claim every at, feed in old @feeds { @feeds[at].unmatched == feed.unmatched or positions.has(at) }
 
   var left = limit
-  for at in positions {
-    feed = @feeds[at]
-    fed = @route.feed(feed.pass, min(feed.unmatched, left), feed.outcome)
-    @feeds[at].unmatched -= fed
-    left -= fed
+  for at in positions { left -= @feed_one(at, left) }
+}
+
+// Matches as much of one feed as there's paper for, up to `limit`, and returns how much that was.
+fn Trace.feed_one(edit self, at: Size, limit: Count) -> Count {
+  claim @has_advanced(old self) and at < @feeds.size and result <= limit
+  claim every other, feed in old @feeds {
+    @feeds[other].unmatched == feed.unmatched - if other == at { result } else { 0 }
   }
+
+  claim @feeds[at].pass < @route.piles.size
+  claim if @feeds[at].pass == 0
+      or (old @feeds)[at].unmatched <= (old self).route.piles[@feeds[at].pass].waiting {
+    result == min(limit, (old @feeds)[at].unmatched)
+  }
+
+  feed = @feeds[at]
+  fed = @route.feed(feed.pass, min(feed.unmatched, limit), feed.outcome)
+  @feeds[at].unmatched -= fed
+  fed
 }
