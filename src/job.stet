@@ -1,11 +1,15 @@
 // Rebuilds a job from its ticket and the machines' logs.
-import ./counter_log { Row }
+part proofs/job
+
+import ./counter_log { Row, Work }
 import ./doubt { Doubt, Reason }
 import ./history
+import ./logged
 import ./machine { Activity, Stretch }
+import ./pile { Outcome }
 import ./route { Route }
 import ./sittings { Sitting }
-import ./ticket { Sheet, Ticket, pieces_per_sheet }
+import ./ticket { Name, Sheet, Ticket, pieces_per_sheet }
 import ./tracing { Feed, RanOut }
 
 // What became of one of the ticket's sheets. `sittings` has a list for each pass.
@@ -15,31 +19,150 @@ pub data Job { ticket: Ticket, accounts: List<Account>, doubts: List<Doubt> }
 
 pub data TooManyPieces { sheet: Text }
 
+// There's an account for each of the ticket's sheets, with a pile for each pass and its cut.
+pub spec fn Job.follows_ticket(self) -> Bool {
+  @accounts.size == @ticket.sheets.size
+    and every at, account in @accounts { account.is_of(@ticket.sheets[at]) }
+}
+
+pub spec fn Account.is_of(self, sheet: Sheet) -> Bool {
+  @sheet == sheet
+    and @route.piles.size == sheet.passes.size
+    and every at, pass in sheet.passes { @route.piles[at].cuts_into == pass.cuts_into }
+}
+
+// Every count for the job is in a total or in a doubt, and no jump to a reset is in either.
+pub spec fn Job.accounts_for(self, machines: [List<Row>]) -> Bool {
+  pieces = @accounts.sum(account => account.route.fed()) + @doubts.sum(doubt => doubt.pieces())
+  machines.sum(rows => logged.total_on_job(rows, rows.size, @ticket.job))
+    <= pieces
+    <= machines.sum(rows => logged.total(rows, rows.size))
+}
+
+// A pass's good pieces, setup waste and run waste are no more than were soundly counted for each.
+// If there's no doubt, they're all that were counted.
+pub spec fn Job.credits_rightly(self, machines: [List<Row>]) -> Bool {
+  every account in @accounts {
+    every at, pass in account.sheet.passes {
+      work = Work { job: @ticket.job, sheet: account.sheet.name, pass: pass.name }
+      account.route.piles.get(at) is some(pile) and every outcome: Outcome {
+        pile.fed(outcome) <= soundly_counted(machines, work, outcome)
+          and (@doubts.size > 0 or pile.fed(outcome) == counted(machines, work, outcome))
+      }
+    }
+  }
+}
+
+pub spec fn counted(machines: [List<Row>], work: Work, outcome: Outcome) -> Int {
+  machines.sum(rows => logged.total_for(rows, rows.size, work, outcome))
+}
+
+pub spec fn soundly_counted(machines: [List<Row>], work: Work, outcome: Outcome) -> Int {
+  machines.sum(rows => logged.sound_total_for(rows, rows.size, work, outcome))
+}
+
 pub fn rebuild(ticket: Ticket, take logs: List<List<Row>>) -> Job {
+  proved require ticket.has_distinct_names()
+  claim if succeeds { result.ticket == ticket and result.follows_ticket() }
+  claim if succeeds and history.of_each_machine(old logs) returns machines {
+    result.accounts_for(machines) and result.credits_rightly(machines)
+  }
+
+  from_histories(ticket, history.of_each_machine(logs))
+}
+
+fn from_histories(ticket: Ticket, machines: [List<Row>]) -> Job {
+  proved require ticket.has_distinct_names()
+  claim if succeeds { result.ticket == ticket and result.follows_ticket() }
+  claim if succeeds { result.accounts_for(machines) }
+  claim if succeeds { result.credits_rightly(machines) }
+
+  all = activity_of(machines, ticket.job)
+  var accounts = List<Account>(), doubts = all.doubts + not_on_ticket(ticket, all.stretches)
+  for done, sheet in ticket.sheets {
+    invariant accounts.size == done and doubts.size >= all.doubts.size
+    invariant every at, account in accounts { account.is_of(ticket.sheets[at]) }
+    invariant every account in accounts {
+      account.draws_on(all.stretches, ticket.job, doubts.size == 0)
+    }
+
+    invariant accounts.sum(account => account.route.fed()) + doubts.sum(doubt => doubt.pieces())
+      == all.accounted_for()
+        - counted_on(ticket.sheets, all.stretches)
+        + counted_on(ticket.sheets[..done], all.stretches)
+
+    (account, unmatched) = account_for(sheet, all, ticket.job)
+    proof one_more_sheet(ticket.sheets, done, all.stretches)
+    accounts.push(account)
+    doubts += unmatched
+  }
+
+  doubts.sort_by(doubt => (doubt.place.file[..], doubt.place.line))
+  Job { ticket, accounts, doubts }
+}
+
+fn activity_of(machines: [List<Row>], job: Name) -> Activity {
+  claim is_activity_of(result, machines, job)
+
   var all = Activity {}
-  for rows in history.of_each_machine(logs) {
-    found = machine.activity(rows, ticket.job)
+  for done, rows in machines {
+    invariant is_activity_of(all, machines[..done], job)
+
+    found = machine.activity(rows, job)
     all.stretches += found.stretches
     all.empty_piles += found.empty_piles
     all.doubts += found.doubts
   }
 
-  var doubts = all.doubts + not_on_ticket(ticket, all.stretches)
-  accounts = ticket.sheets.map(sheet => account_for(sheet, all, edit doubts))
-  doubts.sort_by(doubt => (doubt.place.file[..], doubt.place.line))
-
-  Job { ticket, accounts, doubts }
+  all
 }
 
 fn not_on_ticket(ticket: Ticket, stretches: [Stretch]) -> List<Doubt> {
-  stretches
-    .filter(stretch => ticket.sheets.all(sheet => find_pass(sheet, stretch.work) is none))
-    .map(stretch => doubt_about(stretch, :not_on_ticket(stretch.work, stretch.count)))
+  claim result.sum(doubt => doubt.pieces())
+    == stretches.sum(stretch => stretch.count) - counted_on(ticket.sheets, stretches)
+
+  var doubts = List<Doubt>()
+  for done, stretch in stretches {
+    invariant doubts.sum(doubt => doubt.pieces())
+      == stretches[..done].sum(stretch => stretch.count)
+        - counted_on(ticket.sheets, stretches[..done])
+
+    if ticket.sheets.all(sheet => find_pass(sheet, stretch.work) is none) {
+      doubts.push(doubt_about(stretch, :not_on_ticket(stretch.work, stretch.count)))
+    }
+  }
+
+  doubts
 }
 
-fn account_for(sheet: Sheet, activity: Activity, edit doubts: List<Doubt>) -> Account {
+// Also returns a doubt for each count that had no paper.
+fn account_for(sheet: Sheet, activity: Activity, job: Name) -> (Account, List<Doubt>) {
+  proved require sheet.has_distinct_names()
+  proved require every stretch in activity.stretches { stretch.work.job == job }
+  claim if succeeds { result.0.is_of(sheet) }
+  claim if succeeds {
+    result.0.draws_on(activity.stretches, job, result.1.size == 0)
+  }
+
+  claim if succeeds {
+    result.0.route.fed() + result.1.sum(doubt => doubt.pieces())
+      == counted_for(sheet, activity.stretches)
+  }
+
   var stretches = List<Stretch>(), feeds = List<Feed>()
-  for stretch in activity.stretches {
+  for done, stretch in activity.stretches {
+    invariant feeds.size == stretches.size
+    invariant feeds.sum(feed => feed.unmatched) == counted_for(sheet, activity.stretches[..done])
+    invariant every at, pass in sheet.passes {
+      every outcome: Outcome {
+        tracing.counted(feeds, at, outcome) == machine.credited(
+          activity.stretches[..done],
+          Work { job, sheet: sheet.name, pass: pass.name },
+          outcome,
+        )
+      }
+    }
+
     pass = find_pass(sheet, stretch.work) else continue
     Stretch { outcome, count, start, end, .. } = stretch
     feeds.push(Feed { pass, outcome, unmatched: count, start, end })
@@ -53,7 +176,13 @@ fn account_for(sheet: Sheet, activity: Activity, edit doubts: List<Doubt>) -> Ac
   })
 
   found = tracing.follow(sheet.passes.map(pass => pass.cuts_into), feeds, ran_out)
+  var doubts = List<Doubt>()
   for at, edit stretch in stretches {
+    invariant doubts.sum(doubt => doubt.pieces()) == found.feeds[..at].sum(feed => feed.unmatched)
+    invariant if doubts.size == 0 {
+      every feed in found.feeds[..at] { feed.unmatched == 0 }
+    }
+
     unmatched = found.feeds[at].unmatched
     stretch.count -= unmatched
     if unmatched > 0 {
@@ -62,10 +191,10 @@ fn account_for(sheet: Sheet, activity: Activity, edit doubts: List<Doubt>) -> Ac
   }
 
   by_pass = sheet.passes.map(pass => stretches.filter(stretch => stretch.work.pass == pass.name))
-  Account { sheet, route: found.route, sittings: by_pass.map(own => sittings.join(own)) }
+  (Account { sheet, route: found.route, sittings: by_pass.map(own => sittings.join(own)) }, doubts)
 }
 
-fn find_pass(sheet: Sheet, work: counter_log.Work) -> Size? {
+fn find_pass(sheet: Sheet, work: Work) -> Size? {
   if work.sheet != sheet.name { return none }
   sheet.passes.find_where(pass => pass.name == work.pass)
 }

@@ -18,10 +18,15 @@ pub type Route {
   // Only what the last pass has passed on is finished.
   claim @finished == @piles[@piles.size - 1].passed_on * @piles[@piles.size - 1].cuts_into
 
+// All that the passes have fed, each in its own pieces.
+pub spec fn Route.fed(self) -> Int {
+  @piles.sum(pile => pile.setup_waste + pile.run_waste + pile.passed_on)
+}
+
 // `cuts` says how many pieces each pass makes of one.
 pub fn Route.new(cuts: [Positive]) -> Route {
   require cuts.size > 0
-  claim result.finished == 0 and result.piles.size == cuts.size
+  claim result.finished == 0 and result.fed() == 0 and result.piles.size == cuts.size
   claim every pass, pile in result.piles { pile.cuts_into == cuts[pass] and pile.entered == 0 }
 
   var yields = List<Positive>.filled(cuts.size + 1, 1)
@@ -42,7 +47,7 @@ pub fn Route.new(cuts: [Positive]) -> Route {
 pub fn Route.feed(edit self, pass: Size, wanted: Count, outcome: Outcome) -> Count {
   require pass < @piles.size
   claim result == if pass == 0 { wanted } else { min(wanted, (old @piles)[pass].waiting) }
-  claim @piles.size == old @piles.size
+  claim @piles.size == old @piles.size and @fed() == (old self).fed() + result
 
   // The pieces go to their own pass and outcome, so only a good run passes anything on.
   claim every other in 0..@piles.size {
@@ -69,7 +74,7 @@ pub fn Route.feed(edit self, pass: Size, wanted: Count, outcome: Outcome) -> Cou
 
 pub fn Route.mark_missing(edit self, pass: Size, pieces: Count) {
   require pass < @piles.size
-  claim @piles.size == old @piles.size
+  claim @piles.size == old @piles.size and @fed() == (old self).fed()
   claim every other, pile in @piles {
     pile.cuts_into == (old @piles)[other].cuts_into
       and every outcome: Outcome { pile.fed(outcome) == (old @piles)[other].fed(outcome) }

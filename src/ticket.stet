@@ -26,7 +26,23 @@ pub fn is_name(text: Str) -> Bool {
   not text.is_empty() and text.trim() == text and not text.chars.any(c => c.is_unsafe_to_print())
 }
 
+// A log's row can then mean only one pass of one sheet.
+pub spec fn Ticket.has_distinct_names(self) -> Bool {
+  are_distinct(@sheets.map(sheet => sheet.name))
+    and @sheets.all(sheet => sheet.has_distinct_names())
+}
+
+pub spec fn Sheet.has_distinct_names(self) -> Bool { are_distinct(@passes.map(pass => pass.name)) }
+
+pub spec fn are_distinct(names: [Name]) -> Bool {
+  every second in 0..names.size {
+    every first in 0..second { names[first] != names[second] }
+  }
+}
+
 pub fn parse(text: Str) -> Ticket {
+  claim if succeeds { result.has_distinct_names() }
+
   ticket = json.decode_strict<Ticket>(text) catch e { fail InvalidTicket { message: "{e}" } }
   if first_repeat(ticket.sheets.map(sheet => sheet.name)) is some(name) {
     fail InvalidTicket { message: "two sheets are called {name}" }
@@ -38,6 +54,8 @@ pub fn parse(text: Str) -> Ticket {
 }
 
 fn check_sheet(sheet: Sheet, booklets: Positive) {
+  claim if succeeds { sheet.has_distinct_names() }
+
   if first_repeat(sheet.passes.map(pass => pass.name)) is some(name) {
     fail InvalidTicket { message: "two passes of {sheet.name} are called {name}" }
   }
@@ -55,8 +73,12 @@ pub fn pieces_per_sheet(sheet: Sheet) -> Int? {
 }
 
 fn first_repeat(names: [Name]) -> Text? {
+  claim if result is none { are_distinct(names) }
+
   var seen = Set<Text>()
-  for name in names {
+  for at, name in names {
+    invariant are_distinct(names[..at]) and every earlier in names[..at] { seen.has(earlier) }
+
     if seen.has(name) { return name }
     seen.add(name)
   }

@@ -27,6 +27,7 @@ pub spec fn counted(feeds: [Feed], pass: Int, outcome: Outcome) -> Int {
 pub spec fn Trace.accounts_for(self, cuts: [Positive], feeds: [Feed]) -> Bool {
   @route.piles.size == cuts.size
     and are_left_of(@feeds, feeds)
+    and @route.fed() + @feeds.sum(feed => feed.unmatched) == feeds.sum(feed => feed.unmatched)
     and every pass, pile in @route.piles {
       pile.cuts_into == cuts[pass] and every outcome: Outcome {
         pile.fed(outcome) + counted(@feeds, pass, outcome) == counted(feeds, pass, outcome)

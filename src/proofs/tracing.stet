@@ -5,6 +5,8 @@ part of tracing
 spec fn Trace.has_advanced(self, before: Trace) -> Bool {
   @route.piles.size == before.route.piles.size
     and are_left_of(@feeds, before.feeds)
+    and @route.fed() + @feeds.sum(feed => feed.unmatched)
+      == before.route.fed() + before.feeds.sum(feed => feed.unmatched)
     and every pass, pile in before.route.piles {
       @route.piles[pass].cuts_into == pile.cuts_into
         and @route.piles[pass].missing == pile.missing
