@@ -1,6 +1,8 @@
 // How many complete booklets the finished sheets make.
-import ./job { Account }
+import ./counter_log { Row, Work }
+import ./job { Account, Job }
 import ./pile { Count }
+import ./route
 
 pub fn supplied_by(account: Account) -> Count { account.route.finished / account.sheet.per_booklet }
 
@@ -16,4 +18,42 @@ pub fn possible(accounts: [Account]) -> Count {
   }
 
   supplied_by(accounts.min_by(supplied_by) else never)
+}
+
+// The logs bear out this many booklets. Every pass of every sheet soundly counted enough good
+// pieces for them. Unless there's a doubt, some sheet's last pass counted too few for one more.
+pub spec fn are_borne_out(count: Int, rebuilt: Job, machines: [List<Row>]) -> Bool {
+  (every account in rebuilt.accounts {
+    every at, pass in account.sheet.passes {
+      work = Work { job: rebuilt.ticket.job, sheet: account.sheet.name, pass: pass.name }
+      account.route.yields.get(at) is some(pieces)
+        and count * account.sheet.per_booklet <= job.soundly_counted(machines, work, :good) * pieces
+    }
+  })
+    and (rebuilt.doubts.size > 0 or any sheet in rebuilt.ticket.sheets {
+      pass = sheet.passes[sheet.passes.size - 1]
+      work = Work { job: rebuilt.ticket.job, sheet: sheet.name, pass: pass.name }
+      (count + 1) * sheet.per_booklet > job.counted(machines, work, :good) * pass.cuts_into
+    })
+}
+
+pub proof fn follow_from_logs(count: Int, rebuilt: Job, machines: [List<Row>]) {
+  require rebuilt.follows_ticket() and rebuilt.credits_rightly(machines)
+  require every account in rebuilt.accounts {
+    count * account.sheet.per_booklet <= account.route.finished
+  }
+
+  require any account in rebuilt.accounts {
+    (count + 1) * account.sheet.per_booklet > account.route.finished
+  }
+
+  claim are_borne_out(count, rebuilt, machines)
+
+  prove every account in rebuilt.accounts {
+    every at in 0..account.route.piles.size {
+      account.route.finished <= account.route.piles[at].fed(:good) * account.route.yields[at]
+    }
+  } by {
+    route.finished_went_through(account.route, at)
+  }
 }

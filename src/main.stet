@@ -6,6 +6,7 @@ import io
 import system
 import ./booklets
 import ./counter_log { Row }
+import ./history
 import ./job { Job }
 import ./report
 import ./ticket { Ticket }
@@ -24,28 +25,97 @@ Options is cli.Cli { ticket as "TICKET", logs as "LOG" }
 type BadInput { message: Text }
 
 fn read_text(file: cli.File) -> Text {
+  claim if succeeds {
+    any io.read_text(path, _) returned text { path == file.path() and text == result }
+  }
+
   io.read_text(file.path()) catch e { fail BadInput { message: "{e.unquoted()}" } }
 }
 
 fn read_ticket(file: cli.File) -> Ticket {
+  claim if succeeds {
+    result.has_distinct_names()
+      and any read_text(read) returned text { read == file and ticket.parse(text) == result }
+  }
+
   text = read_text(file)
   ticket.parse(text) catch e { fail BadInput { message: "{file.text()}: {e.message}" } }
 }
 
 fn read_log(file: cli.File) -> List<Row> {
+  claim if succeeds {
+    any read_text(read) returned text {
+      read == file and counter_log.parse(file.text(), text) == result
+    }
+  }
+
   text = read_text(file)
   counter_log.parse(file.text(), text) catch e {
     fail BadInput { message: "{file.text()}: {e.message}" }
   }
 }
 
+fn read_logs(files: [cli.File]) -> List<List<Row>> {
+  claim if succeeds {
+    result.size == files.size and every at, file in files {
+      any read_log(read) returned rows { read == file and rows == result[at] }
+    }
+  }
+
+  files.map(read_log)
+}
+
 fn read_job(options: Options) -> Job {
-  job.rebuild(read_ticket(options.ticket), options.logs.map(read_log)) catch job.TooManyPieces(e) {
+  claim if succeeds {
+    any read_ticket(file) returned given { file == options.ticket and result.ticket == given }
+  }
+
+  claim if succeeds {
+    any read_logs(files) returned logs {
+      files == options.logs
+        and if history.of_each_machine(logs) returns machines {
+          result.follows_ticket()
+            and result.accounts_for(machines)
+            and result.credits_rightly(machines)
+            and booklets.are_borne_out(booklets.possible(result.accounts), result, machines)
+        }
+    }
+  }
+
+  given = read_ticket(options.ticket)
+  logs = read_logs(options.logs)
+  spec machines = history.of_each_machine(logs)
+  rebuilt = job.rebuild(given, logs) catch job.TooManyPieces(e) {
     fail BadInput { message: "the counts for {e.sheet} are too large to add up" }
   }
+
+  proof booklets.follow_from_logs(booklets.possible(rebuilt.accounts), rebuilt, machines)
+  rebuilt
 }
 
 fn main() -> u8 {
+  // The only report is of the job that the command line's files give, and it opens with that job's
+  // booklets.
+  claim io.write_stdout.calls.size <= 1
+  claim before io.write_stdout(text) {
+    any read_job(used) returned rebuilt {
+      text.starts_with(report.opening(rebuilt.ticket.job, booklets.possible(rebuilt.accounts)))
+        and any cli.read<Options>(_, _, _, _, _) returned asked { asked == used }
+    }
+  }
+
+  // Once that's written, the exit code says whether they fill the order.
+  claim every read_job(_) returned rebuilt {
+    is_filled = booklets.possible(rebuilt.accounts) >= rebuilt.ticket.booklets
+    if io.write_stdout returned _ {
+      result == if is_filled { 0 } else { 1 }
+    } else {
+      result == 3
+    }
+  }
+
+  claim if read_job failed _ { result == 2 }
+
   options = cli.read<Options>("sheets") catch e { return cli.report(e) }
   rebuilt = read_job(options) catch e {
     return io.report(2, "sheets: {system.unquoted_line(e.message)}")

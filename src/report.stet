@@ -8,18 +8,27 @@ import ./losses
 import ./pile { Count }
 import ./reprint
 
+// How the report begins.
+pub fn opening(job_name: Str, complete: Int) -> Text {
+  "Job {job_name}: {complete.with_noun("complete booklet")}"
+}
+
 pub fn render(job: Job) -> Text {
-  var sections: List<Text> = [headline(job), sheet_table(job), remedies(job), loss_table(job)]
+  claim result.starts_with(opening(job.ticket.job, booklets.possible(job.accounts)))
+
+  var sections: List<Text> = [sheet_table(job), remedies(job), loss_table(job)]
   sections += job.accounts.map(pass_table)
   sections += [interrupted_passes(job), doubts(job)]
 
-  sections.filter(section => not section.is_empty()).join("\n")
+  headline(job) + "\n" + sections.filter(section => not section.is_empty()).join("\n")
 }
 
 fn headline(job: Job) -> Text {
+  claim result.starts_with(opening(job.ticket.job, booklets.possible(job.accounts)))
+
   possible = booklets.possible(job.accounts)
   ordered = job.ticket.booklets
-  var text = "Job {job.ticket.job}: {possible.with_noun("complete booklet")}"
+  var text = opening(job.ticket.job, possible)
   text += " for an order of {ordered.with_commas()}"
   text += if possible < ordered { ", {(ordered - possible).with_commas()} short.\n" } else { ".\n" }
 
