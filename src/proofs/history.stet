@@ -106,3 +106,116 @@ proof fn halves_rejoin(whole: [Row], first: [Row], second: [Row], rows: [Row]) {
     }
   }
 }
+
+spec fn are_all_in(some_logs: [List<Row>], logs: [List<Row>]) -> Bool {
+  every rows in some_logs {
+    every row in rows {
+      any log in logs { has_copy(log, row) }
+    }
+  }
+}
+
+spec fn is_in_time_order(rows: [Row]) -> Bool {
+  every second in 0..rows.size {
+    every first in 0..second { rows[first].time <= rows[second].time }
+  }
+}
+
+spec fn is_history(rows: [Row]) -> Bool {
+  rows.size > 0 and is_in_time_order(rows) and every row in rows { row.machine == rows[0].machine }
+}
+
+spec fn Part.is_uniform(self) -> Bool {
+  every row in @rows {
+    row.machine == @rows[0].machine and row.time == @rows[0].time
+  }
+}
+
+spec fn are_parts_of(parts: [Part], logs: [[Row]]) -> Bool {
+  (every log in logs {
+    every row in log {
+      any part in parts { part.rows.has(row) }
+    }
+  })
+    and every part in parts {
+      part.is_uniform() and every row in part.rows {
+        any log in logs { log.has(row) }
+      }
+    }
+}
+
+spec fn comes_no_later(a: Part, b: Part) -> Bool {
+  a.rows[0].machine < b.rows[0].machine
+    or (a.rows[0].machine == b.rows[0].machine and a.rows[0].time <= b.rows[0].time)
+}
+
+spec fn are_in_order(parts: [Part]) -> Bool {
+  every second in 0..parts.size {
+    every first in 0..second { comes_no_later(parts[first], parts[second]) }
+  }
+}
+
+proof fn chunks_keep_items<T: Exact, K: Equal + Exact>(items: [T], key: fn(T) -> K) {
+  claim every item in items {
+    any chunk in items.chunks_by(key) {
+      any other in chunk { identical(other, item) }
+    }
+  }
+
+  claim every chunk in items.chunks_by(key) {
+    every item in chunk {
+      (key(item) == key(chunk[0]) or identical(item, chunk[0]))
+        and any other in items { identical(other, item) }
+    }
+  }
+
+  decreases items.size
+
+  if items.size > 0 {
+    chunks_keep_items(items[items.chunks_by(key)[0].size..], key)
+  }
+}
+
+proof fn chunks_keep_order<T: Exact, K: Equal + Exact>(
+  items: [T],
+  key: fn(T) -> K,
+  is_before: fn(T, T) -> Bool,
+) {
+  require every second in 0..items.size {
+    every first in 0..second { is_before(items[first], items[second]) }
+  }
+
+  claim every second in 0..items.chunks_by(key).size {
+    every first in 0..second {
+      is_before(items.chunks_by(key)[first][0], items.chunks_by(key)[second][0])
+    }
+  }
+
+  decreases items.size
+
+  if items.size > 0 {
+    rest = items[items.chunks_by(key)[0].size..]
+    chunks_keep_items(rest, key)
+    chunks_keep_order(rest, key, is_before)
+  }
+}
+
+proof fn machines_are_apart(parts: [Part]) {
+  require are_in_order(parts)
+  claim every own in parts.chunks_by(part => part.machine()) { are_in_order(own) }
+  claim every second in 0..parts.chunks_by(part => part.machine()).size {
+    every first in 0..second {
+      parts.chunks_by(part => part.machine())[first][0].machine()
+        != parts.chunks_by(part => part.machine())[second][0].machine()
+    }
+  }
+
+  decreases parts.size
+
+  if parts.size > 0 {
+    rest = parts[parts.chunks_by(part => part.machine())[0].size..]
+    prove every part in rest { parts[0].machine() < part.machine() }
+    chunks_keep_items(rest, part => part.machine())
+    machines_are_apart(rest)
+  }
+}
