@@ -71,11 +71,11 @@ pub fn rebuild(ticket: Ticket, take logs: List<List<Row>>) -> Job {
   from_histories(ticket, history.of_each_machine(logs))
 }
 
-fn from_histories(ticket: Ticket, machines: [List<Row>]) -> Job {
+fn from_histories(ticket: Ticket, take machines: List<List<Row>>) -> Job {
   proved require ticket.has_distinct_names()
   claim if succeeds { result.ticket == ticket and result.follows_ticket() }
-  claim if succeeds { result.accounts_for(machines) }
-  claim if succeeds { result.credits_rightly(machines) }
+  claim if succeeds { result.accounts_for(old machines) }
+  claim if succeeds { result.credits_rightly(old machines) }
 
   all = activity_of(machines, ticket.job)
   var accounts = List<Account>(), doubts = all.doubts + not_on_ticket(ticket, all.stretches)
@@ -101,12 +101,13 @@ fn from_histories(ticket: Ticket, machines: [List<Row>]) -> Job {
   Job { ticket, accounts, doubts }
 }
 
-fn activity_of(machines: [List<Row>], job: Name) -> Activity {
-  claim is_activity_of(result, machines, job)
+// Takes the rows, so that each machine's are freed as soon as they've been read.
+fn activity_of(take machines: List<List<Row>>, job: Name) -> Activity {
+  claim is_activity_of(result, old machines, job)
 
   var all = Activity {}
-  for done, rows in machines {
-    invariant is_activity_of(all, machines[..done], job)
+  for done, rows in take machines {
+    invariant is_activity_of(all, (old machines)[..done], job)
 
     found = machine.activity(rows, job)
     all.stretches += found.stretches
