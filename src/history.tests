@@ -98,3 +98,13 @@ test "after changes in an unknown order, nothing counts until a row names the wo
     "d:3: press counted 25 after rows whose order is unknown.",
   ]
 }
+
+test "an empty pile isn't put down to a pass that's only a guess" {
+  rebuilt = job_of([
+    log("07:00 press run 0 7/cover/print; 08:00 press stop 25", "a"),
+    log("08:30 cutter run 0 7/cover/cut; 09:00 cutter empty 0; 10:00 cutter read 0", "b"),
+    log("08:45 cutter read 0; 09:00 cutter run 0 7/cover/fold; 10:00 cutter read 0", "c"),
+  ])
+  expect rebuilt.accounts[0].route.piles.map(pile => pile.missing) == [0, 0, 0]
+  expect rebuilt.reasons() == [:order_unknown(0), :order_unknown(0)]
+}

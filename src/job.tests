@@ -43,3 +43,16 @@ test "counts are refused only when they're too large to add up" {
   expect job_from("{once}; {once.replace(" a ", " b ")}") fails TooManyPieces { sheet: "inner" }
   expect job_from(once.replace("inner", "cover")) fails TooManyPieces { sheet: "cover" }
 }
+
+test "each doubt about a reset or a change of pass says what it left out" {
+  job = job_from("""
+    08:00 press run 100 7/inner/print; 09:00 press reset 0; 09:00 press read 1500
+    10:00 press stop 1530 7/cover/print
+    """)
+  expect job.finished() == [0, 0]
+  expect job.messages() == [
+    "log:3: press was reset while working, so what it fed since its last reading is unknown.",
+    "log:4: press counted 1,500 at the very time of a reset.",
+    "log:5: press counted 30, but began on one pass and ended on another.",
+  ]
+}

@@ -64,6 +64,19 @@ test "doubts are announced at the top and listed at the end" with scenarios {
   })
 }
 
+test "a reset that opens the next log isn't a run, whatever else that log holds" with scenarios {
+  with_log("08:00 press run 100 7/inner/print; 12:00 press read 600", () => {
+    write_file(
+      "later",
+      log_text("07:00 folder read 9; 12:00 press reset 90000; 13:00 press stop 90200"),
+    )
+    ran = run_command("ticket log later")
+    expect ran.stdout.contains("\n  inner     200       700       350\n")
+    expect not ran.stdout.contains("doubt")
+    expect run_command("ticket later log later") == ran
+  })
+}
+
 test "logs of other jobs aren't passed off as this one's" with scenarios {
   with_log(full_order.replace("7/", "8/"), () => {
     expect run_command("ticket log").stdout.lines()[1] == "The logs count nothing for this job."

@@ -21,7 +21,7 @@ table Task  | work: Str   | sheet: Size? | pass: Size | cuts_into: Int {
   leaf_2    | "7,leaf,2"  | 0            | 2          | 2
   cover_0   | "7,cover,0" | 1            | 0          | 2
   cover_1   | "7,cover,1" | 1            | 1          | 1
-  other_job | "8,leaf,0"  | none         | 0          | 1
+  other_job | "8,leaf,1"  | none         | 0          | 1
 }
 
 const machine_count = 6
@@ -175,6 +175,13 @@ fn cut_up(rows: [Text], edit rng: random.Rng) -> List<List<Text>> {
   parts.filter(part => not part.is_empty())
 }
 
+// Moves some rows, of more than one minute, out of a log and into another.
+fn with_gap(rows: [Text], edit rng: random.Rng) -> List<List<Text>> {
+  gap = [rng.below(rows.size), rng.below(rows.size)].sorted()
+  moved = rows[gap[0]..gap[1]]
+  if is_of_one_minute(moved) { [rows] } else { [rows[..gap[0]] + rows[gap[1]..], moved] }
+}
+
 fn time_of(row: Str) -> Str { row.cut(',').0 }
 fn is_of_one_minute(part: [Text]) -> Bool { part.all(row => time_of(row) == time_of(part[0])) }
 
@@ -270,4 +277,15 @@ test "a part that lies within one minute changes no total, unless it's doubted" 
   } else {
     shop.expect_match(rebuilt)
   }
+}
+
+test "a log with a gap that another log fills changes no total, unless it's doubted" (
+  seed: u64,
+  actions: u8,
+) {
+  var rng = random.new(seed)
+  shop = shop_after(actions, is_careful: true, edit rng)
+  machines = shop.machines.map(machine => with_gap(machine.rows, edit rng))
+  rebuilt = rebuild(machines, edit rng)
+  if rebuilt.doubts.is_empty() { shop.expect_match(rebuilt) } else { shop.expect_no_more(rebuilt) }
 }
