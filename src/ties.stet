@@ -1,0 +1,181 @@
+// Orders a machine's rows that have the same time and are in different logs. This takes care, since
+// a reading on the wrong side of a reset would make its jump a run.
+part of history
+
+// `parts` are of one machine at one time.
+fn merge(parts: [Part]) -> List<Row> {
+  claim if is_tie(parts) { has_just_the_rows(result, parts) }
+
+  // No guess decides which side of a reset a reading is on. Either the rows are marked, or each log
+  // has an unbroken piece of them, or they're all in one log in this order.
+  claim if parts.any(part => part.rows.any(row => row.event == :reset)) {
+    result.all(row => not row.is_order_known)
+      or parts.all(part => is_piece(part, result))
+      or parts.any(part => part.rows == result)
+  }
+
+  // A log that's cut in two at this time is put back together, however much the halves overlap. A
+  // row that's logged twice at one time can't be told from an overlap, so that's left out.
+  claim every whole: List<Row> {
+    if has_no_repeats(whole) and are_halves(parts, whole) {
+      whole.size == result.size and appear_at(result, whole, 0) and is_left_unmarked(result, parts)
+    }
+  }
+
+  if parts.size == 1 { return parts[0].rows }
+  splice(parts) else with_readings(parts) else in_unknown_order(parts)
+}
+
+// Takes each log for an unbroken excerpt. One that has earlier rows shows how this time began, and
+// one that has later rows shows how it ended. There's room for one more between those, since
+// nothing would say which of two came first.
+fn splice(parts: [Part]) -> List<Row>? {
+  claim if result is some(rows) {
+    parts.all(part => is_piece(part, rows))
+      and has_just_the_rows(rows, parts)
+      and is_left_unmarked(rows, parts)
+  }
+
+  claim every whole: List<Row> {
+    if has_no_repeats(whole) and are_halves(parts, whole) {
+      result is some(rows) and whole.size == rows.size and appear_at(rows, whole, 0)
+    }
+  }
+
+  opening = longest(parts, part => part.has_earlier)
+  closing = longest(parts, part => part.has_later)
+  middle = longest(parts, part => {
+    part.is_loose() and not includes(opening, part.rows) and not includes(closing, part.rows)
+  })
+
+  first = join(opening, middle)
+  rows = join(first, closing)
+  prove every whole: List<Row> {
+    if has_no_repeats(whole) and are_halves(parts, whole) {
+      whole.size == rows.size and appear_at(rows, whole, 0)
+    }
+  } by {
+    prove middle.is_empty() and first == opening
+    halves_rejoin(whole, first, closing, rows)
+  }
+
+  if parts.all(part => part.is_excerpt_of(rows)) { rows } else { none }
+}
+
+fn Part.is_excerpt_of(self, whole: [Row]) -> Bool {
+  claim result == is_piece(self, whole)
+
+  match (@has_earlier, @has_later) {
+    (true, true) => are_the_same(whole, @rows)
+    (true, false) => includes_at(whole, @rows, 0)
+    (false, true) => includes_at(whole, @rows, whole.size - @rows.size)
+    (false, false) => includes(whole, @rows)
+  }
+}
+
+// For logs that run side by side, and differ only in their readings. The counter shows where those
+// go, unless it was reset.
+fn with_readings(parts: [Part]) -> List<Row>? {
+  claim if is_tie(parts) and result is some(rows) { has_just_the_rows(rows, parts) }
+  claim if result is some(rows) and parts.any(part => part.rows.any(row => row.event == :reset)) {
+    parts.any(part => part.rows == rows)
+  }
+
+  fullest = (try parts.max_by(part => (events_of(part.rows).size, part.rows.size))).rows
+  events = events_of(fullest)
+  known = Set.of(fullest.filter(is_reading).map(row => row.counter))
+
+  var others = List<Row>()
+  for done, part in parts {
+    invariant every row in others { parts.any(earlier => earlier.rows.has(row)) }
+    invariant if is_tie(parts) {
+      every earlier in parts[..done] {
+        every row in earlier.rows { has_copy(fullest, row) or others.has(row) }
+      }
+    }
+
+    own = events_of(part.rows)
+    if not own.is_empty() and not are_the_same(own, events) { return none }
+    others += part.rows.filter(row => is_reading(row) and not known.has(row.counter))
+  }
+
+  if others.is_empty() { return copy fullest }
+  if not parts.all(part => only_rises(part.rows)) { return none }
+  (others + fullest).sorted_by(row => row.counter)
+}
+
+fn is_reading(row: Row) -> Bool { row.event == :read and row.work is none }
+fn events_of(rows: [Row]) -> List<Row> { rows.filter(row => not is_reading(row)) }
+
+fn only_rises(rows: [Row]) -> Bool {
+  rows.all(row => row.event != :reset) and rows.map(row => row.counter).is_sorted()
+}
+
+fn in_unknown_order(parts: [Part]) -> List<Row> {
+  claim has_just_the_rows(result, parts) and result.all(row => not row.is_order_known)
+
+  var rows = List<Row>()
+  guess = parts.sorted_by(part => (not part.has_earlier, part.has_later))
+  for done, part in guess {
+    invariant has_just_the_rows(rows, guess[..done])
+
+    if not includes(rows, part.rows) { rows = join(rows, part.rows) }
+  }
+
+  rows.map(row => Row { ..row, is_order_known: false })
+}
+
+fn Part.is_loose(self) -> Bool { not @has_earlier and not @has_later }
+
+fn longest(parts: [Part], is_wanted: fn(Part) -> Bool) -> [Row] {
+  claim result.is_empty() or parts.any(part => is_wanted(part) and part.rows == result)
+  claim every part in parts { not is_wanted(part) or part.rows.size <= result.size }
+
+  var rows: [Row] = []
+  for part in parts {
+    if is_wanted(part) and part.rows.size > rows.size { rows = part.rows }
+  }
+
+  rows
+}
+
+// Puts `second` after `first`, and takes the rows where they overlap once.
+fn join(first: [Row], second: [Row]) -> List<Row> {
+  claim is_shortest_join(result, first, second)
+  claim every row in result { first.has(row) or second.has(row) }
+
+  var overlap = min(first.size, second.size)
+  while not includes_at(first, second[..overlap], first.size - overlap) { overlap -= 1 }
+  first + second[overlap..]
+}
+
+fn are_the_same(a: [Row], b: [Row]) -> Bool { a.size == b.size and includes_at(a, b, 0) }
+
+fn includes(rows: [Row], some_rows: [Row]) -> Bool {
+  claim result == any at in 0..rows.size + 1 { appear_at(rows, some_rows, at) }
+
+  for at in 0..=rows.size - some_rows.size {
+    if includes_at(rows, some_rows, at) { return true }
+  }
+
+  false
+}
+
+fn includes_at(rows: [Row], some_rows: [Row], at: Int) -> Bool {
+  claim result == appear_at(rows, some_rows, at)
+
+  if at < 0 or at > rows.size - some_rows.size { return false }
+  for offset, row in some_rows {
+    if not says_the_same(rows[at + offset], row) { return false }
+  }
+
+  true
+}
+
+fn says_the_same(a: Row, b: Row) -> Bool {
+  a.event == b.event
+    and a.counter == b.counter
+    and a.work == b.work
+    and a.time == b.time
+    and a.machine == b.machine
+}
