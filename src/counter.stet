@@ -20,14 +20,11 @@ pub fn suspicions(rows: [Row]) -> List<Suspicion?> {
   var peaks = List<Int>()  // the numbers that the counter fell from, and hasn't got back to
   var last_rise: Size? = none, is_stopped = true
   for at in 1..rows.size {
-    invariant found.size == rows.size
     invariant is_stopped == logged.is_stopped_before(rows, at - 1)
-    invariant if last_rise is some(rise) { 0 < rise < at }
     invariant if logged.carries_on(rows, at - 1) and logged.rise(rows, at - 1) > 0 {
       last_rise == at - 1
     }
 
-    invariant is_falling(peaks)
     invariant if at <= rows.size {
       every peak in peaks { peak > rows[at - 1].counter }
     }

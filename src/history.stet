@@ -18,12 +18,7 @@ pub fn of_each_machine(take logs: List<List<Row>>) -> List<List<Row>> {
     every first in 0..second { result[first][0].machine != result[second][0].machine }
   }
 
-  for done, edit log in logs {
-    invariant logs.size == old logs.size
-    invariant every at in 0..logs.size { is_permutation(logs[at], (old logs)[at]) }
-
-    log.sort_by(row => (row.machine[..], row.time))
-  }
+  for edit log in logs { log.sort_by(row => (row.machine[..], row.time)) }
 
   var parts = List<Part>()
   for done, log in logs {
@@ -34,7 +29,6 @@ pub fn of_each_machine(take logs: List<List<Row>>) -> List<List<Row>> {
 
   parts.sort_by(part => (part.machine(), part.time(), part.rows[0].place.file[..]))
   prove are_parts_of(parts, logs)
-  prove are_parts_of(parts, old logs)
   histories(parts)
 }
 
@@ -47,7 +41,6 @@ fn parts_of(log: [Row]) -> List<Part> {
 
   var parts = List<Part>()
   machines = log.chunks_by(row => row.machine[..])
-  proof chunks_keep_items(log, row => row.machine[..])
   for done, own in machines {
     invariant are_parts_of(parts, machines[..done])
 

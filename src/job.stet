@@ -81,7 +81,6 @@ fn from_histories(ticket: Ticket, take machines: List<List<Row>>) -> Job {
   var accounts = List<Account>(), doubts = all.doubts + not_on_ticket(ticket, all.stretches)
   for done, sheet in ticket.sheets {
     invariant accounts.size == done and doubts.size >= all.doubts.size
-    invariant every at, account in accounts { account.is_of(ticket.sheets[at]) }
     invariant every account in accounts {
       account.draws_on(all.stretches, ticket.job, doubts.size == 0)
     }

@@ -154,8 +154,6 @@ pub proof fn one_wrong_reading_adds_nothing(rows: [Row], wrong: Int) {
     <= rows[rows.size - 1].counter - rows[0].counter
 
   prove if rows[wrong].counter < rows[wrong - 1].counter { stays_below(rows, wrong - 1, wrong + 1) }
-  prove sound_rise(rows, wrong) + sound_rise(rows, wrong + 1)
-    <= rows[wrong + 1].counter - rows[wrong - 1].counter
 
   sound_rises_fit(rows, 0, wrong - 1)
   sound_rises_fit(rows, wrong + 1, rows.size - 1)

@@ -31,8 +31,6 @@ pub fn Route.new(cuts: [Positive]) -> Route {
 
   var yields = List<Positive>.filled(cuts.size + 1, 1)
   for pass in reverse 0..cuts.size {
-    invariant yields.size == cuts.size + 1 and yields[cuts.size] == 1
-
     // The later passes already have the yields that Route claims.
     invariant every later in pass..cuts.size { yields[later] == cuts[later] * yields[later + 1] }
 

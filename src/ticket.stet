@@ -76,9 +76,7 @@ fn first_repeat(names: [Name]) -> Text? {
   claim if result is none { are_distinct(names) }
 
   var seen = Set<Text>()
-  for at, name in names {
-    invariant are_distinct(names[..at]) and every earlier in names[..at] { seen.has(earlier) }
-
+  for name in names {
     if seen.has(name) { return name }
     seen.add(name)
   }

@@ -55,7 +55,6 @@ fn splice(parts: [Part]) -> List<Row>? {
       whole.size == rows.size and appear_at(rows, whole, 0)
     }
   } by {
-    prove middle.is_empty() and first == opening
     halves_rejoin(whole, first, closing, rows)
   }
 

@@ -146,26 +146,17 @@ fn timeline(feeds: [Feed], ran_out: [RanOut]) -> List<Step> {
 
   var steps = List<((Moment, Int, Size), Step)>()
   for at, feed in feeds {
-    invariant every entry in steps { is_keyed(entry.0, entry.1, feeds) }
-    invariant every done in 0..at {
-      steps.any(entry => entry.1 is :ends(other) and other == done)
-    }
-
     steps.push(((feed.end, 0, feed.pass), :ends(at)))
     if feed.start < feed.end { steps.push(((feed.start, 2, feed.pass), :begins(at))) }
   }
 
   for event in ran_out {
     invariant every entry in steps { is_keyed(entry.0, entry.1, feeds) }
-    invariant every at in 0..feeds.size {
-      steps.any(entry => entry.1 is :ends(other) and other == at)
-    }
 
     steps.push(((event.time, 1, event.pass), :runs_out(event.pass)))
   }
 
   steps.sort_by(((order, _)) => order)
-  prove every entry in steps { is_keyed(entry.0, entry.1, feeds) }
   prove every at in 0..feeds.size { steps.any(entry => entry.1 is :ends(other) and other == at) }
   steps.map(((_, step)) => step)
 }
@@ -200,13 +191,7 @@ fn Trace.draw_from_earlier_passes(edit self, under_way: [List<Size>], pass: Size
     demands.push((runs, needed))
   }
 
-  for (runs, pieces) in reverse demands {
-    invariant every at, feed in old @feeds {
-      @feeds[at].unmatched == feed.unmatched or under_way.any(active => active.has(at))
-    }
-
-    @feed(runs, pieces)
-  }
+  for (runs, pieces) in reverse demands { @feed(runs, pieces) }
 }
 
 // Matches these feeds with paper in turn, up to `limit` pieces in all.

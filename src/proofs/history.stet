@@ -83,28 +83,10 @@ proof fn halves_rejoin(whole: [Row], first: [Row], second: [Row], rows: [Row]) {
   require second.size > 0 and whole.size <= first.size + second.size
   claim whole.size == rows.size and appear_at(rows, whole, 0)
 
+  // This is the true overlap. A longer one would put the second half's first row in the whole
+  // twice.
   overlap = first.size + second.size - whole.size
-  prove every offset in 0..overlap {
-    is_copy(first[first.size - overlap + offset], second[offset])
-  } by {
-    prove is_copy(whole[first.size - overlap + offset], first[first.size - overlap + offset])
-    prove is_copy(whole[whole.size - second.size + offset], second[offset])
-  }
-
   prove appear_at(first, second[..overlap], first.size - overlap)
-
-  // A longer overlap would put the second half's first row in the whole twice.
-  start = rows.size - second.size
-  prove is_copy(rows[start], second[0]) and is_copy(whole[whole.size - second.size], second[0])
-  prove if start < first.size { is_copy(whole[start], first[start]) }
-  prove whole.size == rows.size
-  prove every at in 0..whole.size { is_copy(rows[at], whole[at]) } by {
-    prove if at < first.size {
-      is_copy(whole[at], first[at])
-    } else {
-      is_copy(whole[at], second[at - start]) and is_copy(rows[at], second[at - start])
-    }
-  }
 }
 
 spec fn are_all_in(some_logs: [List<Row>], logs: [List<Row>]) -> Bool {
@@ -195,7 +177,6 @@ proof fn chunks_keep_order<T: Exact, K: Equal + Exact>(
 
   if items.size > 0 {
     rest = items[items.chunks_by(key)[0].size..]
-    chunks_keep_items(rest, key)
     chunks_keep_order(rest, key, is_before)
   }
 }
