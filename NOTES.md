@@ -5,6 +5,8 @@ SPEC.md gives no file formats, so README.md's are our own. These guesses need th
 - Does every counter count the pieces fed in? We assume so. A cutter that counts strokes, or pieces coming out, needs its log converted first.
 - What was fed between a counter's last reading and its reset? The log can't say, so we count nothing and say so. That can ask for a reprint that isn't needed.
 - How does the shop know that a pile has gone, and isn't still waiting? Counters can't tell, so we added an `empty` event for the operator to log.
+- Was a counter that goes back reset, or misread? We count neither the rise that it undoes nor the one that brings it back, which costs a real but unlogged reset some pieces. A stopped machine's fall to 0 is taken as a reset, so a false 0 there would be credited. So would a jump that never goes back.
+- Is a log that ends or begins at some time complete up to there? We assume so. If one ends with a reading that was taken after a reset which only the next log has, that reset's jump is credited.
 
 ## Rules that must always hold
 1. The pieces that entered a pass equal those passed on, spoiled or still waiting.
@@ -13,19 +15,25 @@ SPEC.md gives no file formats, so README.md's are our own. These guesses need th
 4. A piece, reprinted or not, is finished only after it has been through every pass, in order. Waste is never finished.
 5. The scarcest sheet limits the booklets: we never promise one that lacks a sheet, or hold back one that's complete.
 6. The least reprint that we ask for covers the shortage, and one sheet fewer wouldn't.
-7. Interrupting a pass, or giving the same log twice, changes no total.
+7. Interrupting a pass, giving the same log twice, or cutting logs up and overlapping them changes no total. Where logs don't show the order of their rows, we list a doubt and never guess.
+8. Every count for the job is in a total or in a doubt, and never in both.
+9. One wrong reading, between right ones, never adds to a run.
 
 ## Other rules
 - Names of jobs, sheets, passes and machines match exactly, case included. A log's cells are trimmed, its headings may be in any case or order, and extra columns are ignored.
 - A ticket with an unknown field or a repeated name is refused, and so is a log with any bad row, even another job's.
 - Within one file, a machine's times can't go back. A log that spans the clocks going back needs its times mended first.
-- A row that an earlier file has too is taken once. Rows with the same time keep their order, and those of the file that starts earlier go first.
+- A machine's rows of one time keep their order within a log. The log that has earlier rows for that machine goes first, and the one that has later rows goes last. One that has neither goes between them.
+- Rows where two logs overlap are taken once, even if the machine really logged them twice at that time.
+- Logs that run side by side may differ in `read` rows that name no work. Those go in by the counter, unless that time has a reset.
+- Any other order is unknown. Each such row is a doubt, and so is the count after it. If one of them starts, stops or names work, nothing counts until the work is named again and started.
 - The first pass draws on unlimited stock, so nothing ever waits there.
 - A pass can use the pieces of a good run at the pass before, even if that run has yet to be read. A run that begins at the very time of a reading supplies it only if it ends then too.
 - When two machines count more than one pile held, the one that was read first gets the paper. A tie goes by name.
 - `empty` covers all that's known to have reached the pass by then, even a reprint. Pieces from a run that's read later count as waiting.
-- Missing pieces count as found again if their pass later feeds more than is waiting or coming off the pass before.
+- `empty` only decides whether pieces are called missing or waiting. Missing pieces count as found again if their pass later feeds more than is waiting or coming off the pass before.
 - A counter that goes back is taken as reset, and counting goes on from the new reading. That's a doubt only if the machine was working on the job.
+- Unless it was stopped and went to 0, the rise that next reaches the old reading is a doubt, however much later. So is the last rise before the fall, if the counter fell to no lower than where that began.
 - A rise that's logged after a reset, but with the same time, is a doubt, since the reading may be from before it.
 - Counts on a stopped machine are a doubt for the job that it had and the job that the next row names.
 - Only `setup`, `run` and `spoil` start new work. Another event that names a different pass stops the machine, and the count since the last row is a doubt.
