@@ -83,6 +83,14 @@ test "a reading that could be on either side of a reset ends no run, and begins 
   expect rebuilt.reasons().count(reason => reason is :order_unknown(_)) == 2
 }
 
+test "a reading from just before a counter was cleared isn't a run from zero" {
+  rebuilt = job_of([
+    log("08:00 press run 51000 7/inner/print; 11:00 press stop 51500; 12:00 press run 0", "a"),
+    log("11:30 press read 51500; 12:00 press read 51500", "b"),
+  ])
+  expect (rebuilt.leaves(), rebuilt.reasons()) == (500, [:jump_at_reset(51_500)])
+}
+
 test "after changes in an unknown order, nothing counts until a row names the work" {
   rebuilt = job_of([
     log("07:00 press run 0 8/flyer/print; 08:00 press read 10", "a"),

@@ -69,6 +69,13 @@ test "a reset that's pasted into a log twice isn't a run from zero" {
   expect found.reasons() == [:jump_at_reset(150)]
 }
 
+test "nor is a stopped machine's counter that's cleared with no reset row" {
+  minute = "09:00 m stop 150; 09:00 m run 0"
+  found = after_start("{minute}; {minute}; 10:00 m stop 30")
+  expect found.counts() == "front good 50, front good 30"
+  expect found.reasons() == [:jump_at_reset(150)]
+}
+
 test "pieces that no pass can claim are doubted" {
   expect after_start("08:00 m stop 100; 09:00 m run 140").reasons() == [:counted_while_stopped(40)]
   expect activity(log("07:00 m read 5; 08:00 m run 9 7/cover/front"), "7").reasons()
