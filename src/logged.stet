@@ -53,13 +53,26 @@ pub spec fn is_stopped_before(rows: [Row], at: Int) -> Bool {
   }
 }
 
+// The counter starts afresh at row `at`: it's reset, or it's cleared while the machine is stopped.
+pub spec fn starts_afresh(rows: [Row], at: Int) -> Bool {
+  0 <= at < rows.size
+    and (rows[at].event == :reset
+      or (at > 0 and is_stopped_before(rows, at) and rows[at].counter == 0 < rows[at - 1].counter))
+}
+
+// Row `at` is logged after a fresh start but has its time, so its reading may be the old counter's.
+pub spec fn may_be_stale(rows: [Row], at: Int) -> Bool {
+  at < rows.size and any before in 0..at {
+    starts_afresh(rows, before) and rows[before].time == rows[at].time
+  }
+}
+
 // Row `at` is known to follow the one before, and the counter wasn't reset or cleared between them.
 pub spec fn carries_on(rows: [Row], at: Int) -> Bool {
   0 < at < rows.size
     and rows[at - 1].is_order_known
     and rows[at].is_order_known
-    and rows[at].event != :reset
-    and not (is_stopped_before(rows, at) and rows[at].counter == 0 and rows[at - 1].counter > 0)
+    and not starts_afresh(rows, at)
 }
 
 // The counter has been below its reading at row `peak` ever since, as far as the row before `at`.
@@ -83,15 +96,12 @@ pub spec fn is_taken_back(rows: [Row], at: Int) -> Bool {
     and rows[at - 1].counter <= rows[at + 1].counter < rows[at].counter
 }
 
-// A rise, unless a wrong reading or a wrong guess at the order of rows could have made it.
+// A rise, unless a reset, a wrong reading or a wrong guess at the order of rows could have made it.
 pub spec fn sound_rise(rows: [Row], at: Int) -> Int {
   claim 0 <= result <= rise(rows, at)
 
-  if carries_on(rows, at) and not comes_back(rows, at) and not is_taken_back(rows, at) {
-    rise(rows, at)
-  } else {
-    0
-  }
+  is_suspect = may_be_stale(rows, at) or comes_back(rows, at) or is_taken_back(rows, at)
+  if carries_on(rows, at) and not is_suspect { rise(rows, at) } else { 0 }
 }
 
 // These add up the rises to the first `size` rows.
