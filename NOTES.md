@@ -34,7 +34,7 @@ SPEC.md gives no file formats, so README.md's are our own. These guesses need th
 - `empty` only decides whether pieces are called missing or waiting. Missing pieces count as found again if their pass later feeds more than is waiting or coming off the pass before.
 - A counter that goes back is taken as reset, and counting goes on from the new reading. That's a doubt only if the machine was working on the job.
 - Unless it was stopped and went to 0, the rise that next reaches the old reading is a doubt, however much later. So is the last rise before the fall, if the counter fell to no lower than where that began.
-- A rise that's logged after a reset, but with the same time, is a doubt, since the reading may be from before it.
+- A rise that's logged after a reset, but with the same time, is a doubt, since the reading may be from before it. A stopped machine's fall to 0 is a reset here too.
 - Counts on a stopped machine are a doubt for the job that it had and the job that the next row names.
 - Only `setup`, `run` and `spoil` start new work. Another event that names a different pass stops the machine, and the count since the last row is a doubt.
 - Counts for a sheet or a pass that isn't on the ticket are doubts. Doubts don't change the exit code.

@@ -1,14 +1,79 @@
-// Finds the rises of a counter that one wrong reading would explain. A fall that isn't logged as a
-// reset may be one, or the reading before or after it may be a slip, as in 51000, 5120, 51500.
+// Finds the rises of a counter that a reset or one wrong reading would explain. A fall that isn't
+// logged as a reset may be one, or a reading beside it may be a slip, as in 51000, 5120, 51500.
 import ./counter_log { Row }
 import ./logged
 
 pub type Suspicion =
+  | at_reset    // The reading has the time of a reset, and may really have been taken before it.
   | comes_back  // The counter gets back to a number that it fell from.
   | taken_back  // The counter's next move undoes some of this rise, and no more.
 
 // Says what's suspect about the rise to each row. `rows` are one machine's, in order.
 pub fn suspicions(rows: [Row]) -> List<Suspicion?> {
+  claim result.size == rows.size
+  claim every at in 0..rows.size {
+    if result[at] is none and logged.carries_on(rows, at) {
+      logged.sound_rise(rows, at) == logged.rise(rows, at)
+    }
+  }
+
+  claim every at in 0..rows.size {
+    if logged.is_well_kept(rows) and logged.rise(rows, at) > 0 { result[at] is none }
+  }
+
+  is_fresh = fresh_starts(rows)
+  var found = slips(rows, is_fresh), fresh_times = Set<Moment>()
+  for at, row in rows {
+    invariant every time: Moment {
+      fresh_times.has(time)
+        == any before in 0..at { is_fresh[before] and rows[before].time == time }
+    }
+
+    invariant every done in 0..at {
+      if logged.may_be_stale(rows, done) { found[done] is not none }
+    }
+
+    invariant every other in 0..rows.size {
+      if logged.comes_back(rows, other) or logged.is_taken_back(rows, other) {
+        found[other] is not none
+      }
+    }
+
+    invariant every other in 0..rows.size {
+      if logged.never_falls(rows) and not logged.may_be_stale(rows, other) { found[other] is none }
+    }
+
+    if fresh_times.has(row.time) { found[at] = :at_reset }
+    if is_fresh[at] { fresh_times.add(row.time) }
+  }
+
+  found
+}
+
+// Says whether the counter starts afresh at each row.
+fn fresh_starts(rows: [Row]) -> List<Bool> {
+  claim result.size == rows.size
+  claim every at, is_fresh in result { is_fresh == logged.starts_afresh(rows, at) }
+
+  var found = List<Bool>(), is_stopped = true
+  for at, row in rows {
+    invariant is_stopped == logged.is_stopped_before(rows, at)
+    invariant found.size == at
+    invariant every done, is_fresh in found { is_fresh == logged.starts_afresh(rows, done) }
+
+    // Clearing a stopped machine's counter is too common to be taken for a slip.
+    is_cleared = is_stopped and row.counter == 0 and at > 0 and rows[at - 1].counter > 0
+    found.push(row.event == :reset or is_cleared)
+    if row.event is not :read | :reset { is_stopped = row.event is :stop | :empty }
+  }
+
+  found
+}
+
+// Finds the rises that one wrong reading would explain.
+fn slips(rows: [Row], is_fresh: [Bool]) -> List<Suspicion?> {
+  proved require is_fresh.size == rows.size
+  proved require every at in 0..rows.size { is_fresh[at] == logged.starts_afresh(rows, at) }
   claim result.size == rows.size
   claim every at in 0..rows.size {
     if logged.comes_back(rows, at) or logged.is_taken_back(rows, at) { result[at] is not none }
@@ -18,9 +83,8 @@ pub fn suspicions(rows: [Row]) -> List<Suspicion?> {
 
   var found = List<Suspicion?>.filled(rows.size, none)
   var peaks = List<Int>()  // the numbers that the counter fell from, and hasn't got back to
-  var last_rise: Size? = none, is_stopped = true
+  var last_rise: Size? = none
   for at in 1..rows.size {
-    invariant is_stopped == logged.is_stopped_before(rows, at - 1)
     invariant if logged.carries_on(rows, at - 1) and logged.rise(rows, at - 1) > 0 {
       last_rise == at - 1
     }
@@ -46,10 +110,7 @@ pub fn suspicions(rows: [Row]) -> List<Suspicion?> {
     }
 
     (earlier, later) = (rows[at - 1], rows[at])
-    if earlier.event is not :read | :reset { is_stopped = earlier.event is :stop | :empty }
-
-    // Clearing a stopped machine's counter is too common to be taken for a slip.
-    if later.event == :reset or (is_stopped and later.counter == 0 and earlier.counter > 0) {
+    if is_fresh[at] {
       peaks.clear()
       last_rise = none
       continue

@@ -28,13 +28,7 @@ pub data Activity {
 
 // A stopped machine has no outcome, but keeps its work so that it can resume. A machine is lost if
 // rows in an unknown order changed what it was doing, and no row has named its work since.
-data State {
-  work: Work? = none,
-  outcome: Outcome? = none,
-  is_lost: Bool = false,
-  sitting: Int = 0,
-  last_reset: Moment? = none,
-}
+data State { work: Work? = none, outcome: Outcome? = none, is_lost: Bool = false, sitting: Int = 0 }
 
 fn State.after(self, row: Row, job: Str) -> State {
   is_lost = if row.is_order_known {
@@ -55,13 +49,7 @@ fn State.after(self, row: Row, job: Str) -> State {
   }
 
   carries_on = @outcome is not none and work == @work
-  State {
-    work,
-    outcome,
-    is_lost,
-    sitting: if carries_on { @sitting } else { @sitting + 1 },
-    last_reset: if row.event == :reset { row.time } else { @last_reset },
-  }
+  State { work, outcome, is_lost, sitting: if carries_on { @sitting } else { @sitting + 1 } }
 }
 
 fn State.is_on(self, job: Str) -> Bool { @work is some(work) and work.job == job }
@@ -128,10 +116,6 @@ pub fn activity(rows: [Row], job: Str) -> Activity {
     invariant state.follows(rows, at, job)
     invariant if found.doubts.is_empty() and state.is_on(job) { state.is_exact(rows, at) }
     invariant if logged.is_well_kept(rows) { state.is_exact(rows, at) and found.doubts.is_empty() }
-    invariant if state.last_reset is some(time) {
-      any before in 0..at { rows[before].event == :reset and rows[before].time == time }
-    }
-
     invariant logged.total_on_job(rows, at, job) <= found.accounted_for()
     invariant found.accounted_for() <= logged.total(rows, at)
     invariant every work: Work, outcome: Outcome {
@@ -183,9 +167,10 @@ fn judge(earlier: Row, later: Row, suspicion: Suspicion?, state: State, job: Str
 
   if count > 0 and contradicts(later, work) { return :doubtful(:unannounced_change(count)) }
   if work.job != job { return :nothing }
-  if counter_doubt(earlier, later, state.last_reset) is some(reason) { return :doubtful(reason) }
+  if counter_doubt(earlier, later) is some(reason) { return :doubtful(reason) }
   if count == 0 { return :nothing }
   match suspicion {
+    some(:at_reset) => return :doubtful(:jump_at_reset(count))
     some(:comes_back) => return :doubtful(:came_back(count))
     some(:taken_back) => return :doubtful(:taken_back(count))
     none => {}
@@ -208,16 +193,10 @@ fn contradicts(row: Row, work: Work) -> Bool {
   row.event is not :setup | :run | :spoil and row.work is some(named) and named != work
 }
 
-fn counter_doubt(earlier: Row, later: Row, last_reset: Moment?) -> Reason? {
+fn counter_doubt(earlier: Row, later: Row) -> Reason? {
   if later.event == :reset {
     return if later.time > earlier.time { :reset_unread } else { none }
   }
 
-  if later.counter < earlier.counter { return :counter_fell }
-
-  // A reading with the same time as a reset may really have been taken before it.
-  count = later.counter - earlier.counter
-  if count > 0 and last_reset == later.time { return :jump_at_reset(count) }
-
-  none
+  if later.counter < earlier.counter { :counter_fell } else { none }
 }
