@@ -91,6 +91,25 @@ test "a reading from just before a counter was cleared isn't a run from zero" {
   expect (rebuilt.leaves(), rebuilt.reasons()) == (500, [:jump_at_reset(51_500)])
 }
 
+test "a jump isn't credited because the rows that take it back are in an unknown order" {
+  ours = "08:00 press run 51000 7/inner/print; 08:30 press read 512000; 09:00 press stop 51500"
+    + "; 11:00 press run 52000 7/inner/print; 12:00 press stop 52100"
+  theirs = "09:00 press run 51500 8/flyer/print; 10:00 press stop 52000"
+  rebuilt = job_of([log(ours, each("a", "z")), log(theirs)])
+  expect rebuilt.leaves() == 100
+  expect rebuilt.reasons().has(:taken_back(461_000))
+}
+
+test "nor is the rise after a reading that falls from such rows" {
+  event = each("reset", "run")
+  events = "08:00 press run 50900 7/inner/print; 09:00 press {event} 51000"
+    + "; 10:00 press run 5120 7/inner/print; 11:00 press stop 51500"
+  readings = "08:30 press read 50950; 09:00 press read 51000 7/inner/print; 12:00 press read 51500"
+  rebuilt = job_of([log(events, each("a", "z")), log(readings)])
+  expect rebuilt.leaves() == 50
+  expect rebuilt.reasons().has(:came_back(46_380))
+}
+
 test "after changes in an unknown order, nothing counts until a row names the work" {
   rebuilt = job_of([
     log("07:00 press run 0 8/flyer/print; 08:00 press read 10", "a"),
