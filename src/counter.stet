@@ -12,7 +12,7 @@ pub type Suspicion =
 pub fn suspicions(rows: [Row]) -> List<Suspicion?> {
   claim result.size == rows.size
   claim every at in 0..rows.size {
-    if result[at] is none and logged.carries_on(rows, at) {
+    if result[at] is none and logged.is_in_order(rows, at) and logged.carries_on(rows, at) {
       logged.sound_rise(rows, at) == logged.rise(rows, at)
     }
   }
@@ -85,8 +85,8 @@ fn slips(rows: [Row], is_fresh: [Bool]) -> List<Suspicion?> {
   var peaks = List<Int>()  // the numbers that the counter fell from, and hasn't got back to
   var last_rise: Size? = none
   for at in 1..rows.size {
-    invariant if logged.carries_on(rows, at - 1) and logged.rise(rows, at - 1) > 0 {
-      last_rise == at - 1
+    invariant if logged.is_in_order(rows, at - 1) and logged.carries_on(rows, at - 1) {
+      logged.rise(rows, at - 1) == 0 or last_rise == at - 1
     }
 
     invariant if at <= rows.size {

@@ -67,12 +67,21 @@ pub spec fn may_be_stale(rows: [Row], at: Int) -> Bool {
   }
 }
 
-// Row `at` is known to follow the one before, and the counter wasn't reset or cleared between them.
+// The counter wasn't reset or cleared between row `at` and the one before.
 pub spec fn carries_on(rows: [Row], at: Int) -> Bool {
-  0 < at < rows.size
-    and rows[at - 1].is_order_known
-    and rows[at].is_order_known
-    and not starts_afresh(rows, at)
+  0 < at < rows.size and not starts_afresh(rows, at)
+}
+
+// Row `at` is known to follow the one before.
+pub spec fn is_in_order(rows: [Row], at: Int) -> Bool {
+  0 < at < rows.size and rows[at - 1].is_order_known and rows[at].is_order_known
+}
+
+// Row `at` is only guessed to come before a reset, so its reading may be the new counter's.
+pub spec fn may_follow_reset(rows: [Row], at: Int) -> Bool {
+  0 <= at < rows.size and not rows[at].is_order_known and any later in at..rows.size {
+    rows[later].event == :reset and rows[later].time == rows[at].time
+  }
 }
 
 // The counter has been below its reading at row `peak` ever since, as far as the row before `at`.
@@ -91,8 +100,10 @@ pub spec fn comes_back(rows: [Row], at: Int) -> Bool {
 
 // The row after `at` takes back some of the rise to it.
 pub spec fn is_taken_back(rows: [Row], at: Int) -> Bool {
-  carries_on(rows, at)
+  is_in_order(rows, at)
+    and carries_on(rows, at)
     and carries_on(rows, at + 1)
+    and not may_follow_reset(rows, at + 1)
     and rows[at - 1].counter <= rows[at + 1].counter < rows[at].counter
 }
 
@@ -101,7 +112,7 @@ pub spec fn sound_rise(rows: [Row], at: Int) -> Int {
   claim 0 <= result <= rise(rows, at)
 
   is_suspect = may_be_stale(rows, at) or comes_back(rows, at) or is_taken_back(rows, at)
-  if carries_on(rows, at) and not is_suspect { rise(rows, at) } else { 0 }
+  if is_in_order(rows, at) and carries_on(rows, at) and not is_suspect { rise(rows, at) } else { 0 }
 }
 
 // These add up the rises to the first `size` rows.
@@ -150,8 +161,9 @@ pub spec fn is_ordinary_rise(rows: [Row], at: Int) -> Bool {
     }
 }
 
-// However wrong one reading is, the sound rises add up to no more than the counter really rose. The
-// exception is a stopped machine's 0, which can't be told from its counter being cleared.
+// However wrong one reading is, the sound rises add up to no more than the counter really rose,
+// even among rows of unknown order. The exception is a stopped machine's 0, which can't be told
+// from its counter being cleared.
 pub proof fn one_wrong_reading_adds_nothing(rows: [Row], wrong: Int) {
   require 0 < wrong < rows.size - 1
   require every at in 1..rows.size { carries_on(rows, at) }
