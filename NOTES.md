@@ -17,7 +17,7 @@ SPEC.md gives no file formats, so README.md's are our own. These guesses need th
 6. The least reprint that we ask for covers the shortage, and one sheet fewer wouldn't.
 7. Interrupting a pass, giving the same log twice, or cutting logs up and overlapping them changes no total. Where logs don't show the order of their rows, we list a doubt and never guess.
 8. Every count for the job is in a total or in a doubt, and never in both.
-9. One wrong reading, between right ones, never adds to a run.
+9. One wrong reading, between right ones with no reset, never adds to a machine's count.
 
 ## Other rules
 - Names of jobs, sheets, passes and machines match exactly, case included. A log's cells are trimmed, its headings may be in any case or order, and extra columns are ignored.
@@ -33,7 +33,7 @@ SPEC.md gives no file formats, so README.md's are our own. These guesses need th
 - `empty` covers all that's known to have reached the pass by then, even a reprint. Pieces from a run that's read later count as waiting.
 - `empty` only decides whether pieces are called missing or waiting. Missing pieces count as found again if their pass later feeds more than is waiting or coming off the pass before.
 - A counter that goes back is taken as reset, and counting goes on from the new reading. That's a doubt only if the machine was working on the job.
-- Unless it was stopped and went to 0, the rise that next reaches the old reading is a doubt, however much later. So is the last rise before the fall, if the counter fell to no lower than where that began.
+- Unless it was stopped and went to 0, the rise that next reaches the old reading is a doubt, however much later. So is the last rise before the fall, if the counter fell to no lower than where that began, unless the fall may be from a reset of unknown order.
 - A rise that's logged after a reset, but with the same time, is a doubt, since the reading may be from before it. A stopped machine's fall to 0 is a reset here too.
 - Counts on a stopped machine are a doubt for the job that it had and the job that the next row names.
 - Only `setup`, `run` and `spoil` start new work. Another event that names a different pass stops the machine, and the count since the last row is a doubt.

@@ -117,22 +117,33 @@ fn slips(rows: [Row], is_fresh: [Bool]) -> List<Suspicion?> {
     }
 
     if remove_reached(edit peaks, later.counter) { found[at] = :comes_back }
-    if not earlier.is_order_known or not later.is_order_known {
-      // This step is doubted anyway, and a fall here may only come of the order that we guessed.
-      last_rise = none
-    } else if later.counter < earlier.counter {
+    if later.counter < earlier.counter {
       if last_rise is some(rise) and rows[rise - 1].counter <= later.counter {
-        found[rise] = :taken_back
+        if not may_follow_reset(rows, at) { found[rise] = :taken_back }
       }
 
       peaks.push(earlier.counter)
       last_rise = none
     } else if later.counter > earlier.counter {
-      last_rise = at
+      // A rise to a row of unknown order is doubted anyway.
+      last_rise = if later.is_order_known { at } else { none }
     }
   }
 
   found
+}
+
+// Returns true if row `at` is only guessed to come before a reset of the same time.
+fn may_follow_reset(rows: [Row], at: Size) -> Bool {
+  claim if result { logged.may_follow_reset(rows, at) }
+
+  if rows[at].is_order_known { return false }
+  for later in at..rows.size {
+    if rows[later].time != rows[at].time { break }
+    if rows[later].event == :reset { return true }
+  }
+
+  false
 }
 
 spec fn is_falling(peaks: [Int]) -> Bool {

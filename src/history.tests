@@ -110,6 +110,12 @@ test "nor is the rise after a reading that falls from such rows" {
   expect rebuilt.reasons().has(:came_back(46_380))
 }
 
+test "a reading that may be from before a reset casts no doubt on the new counter's runs" {
+  events = "08:00 press run 100 7/inner/print; 12:00 press reset 0; 14:00 press stop 900"
+  readings = "11:00 press read 500; 12:00 press read 600; 13:00 press read 200"
+  expect job_of([log(events, each("a", "z")), log(readings)]).leaves() == 400 + 700
+}
+
 test "after changes in an unknown order, nothing counts until a row names the work" {
   rebuilt = job_of([
     log("07:00 press run 0 8/flyer/print; 08:00 press read 10", "a"),

@@ -121,6 +121,8 @@ fn in_unknown_order(parts: [Part]) -> List<Row> {
     if not includes(rows, part.rows) { rows = join(rows, part.rows) }
   }
 
+  // A reset goes last, so that the old counter's readings aren't taken for numbers to get back to.
+  rows.sort_by(row => row.event == :reset)
   rows.map(row => Row { ..row, is_order_known: false })
 }
 
