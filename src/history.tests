@@ -141,3 +141,28 @@ test "an empty pile isn't put down to a pass that's only a guess" {
   expect rebuilt.accounts[0].route.piles.map(pile => pile.missing) == [0, 0, 0]
   expect rebuilt.reasons() == [:order_unknown(0), :order_unknown(0)]
 }
+
+test "a copy of a log that has lost its seconds changes nothing" {
+  exact = "08:00:05 press run 51000 7/inner/print; 12:00:10 press read 51500"
+    + "; 12:00:10 press reset 0; 13:00:20 press stop 200"
+  resaved = "08:00 press run 51000 7/inner/print; 12:00 press read 51500"
+    + "; 12:00 press reset 0; 13:00 press stop 200"
+  rebuilt = job_of([log(exact, each("a", "z")), log(resaved)])
+  expect (rebuilt.leaves(), rebuilt.doubts) == (700, [])
+}
+
+test "a row with no seconds isn't taken to be the first of its minute" {
+  events = log("08:00 press setup 0 7/inner/print; 09:00 press run 40; 13:00 press stop 900", "a")
+  readings = log("08:59:30 press read 30; 09:00:10 press read 38; 13:00:10 press read 895", "b")
+  rebuilt = job_of([events, readings])
+  expect (rebuilt.leaves(), rebuilt.doubts) == (860, [])
+}
+
+test "nor is a reset with no seconds, which would make the old readings a run" {
+  events = "08:00 press run 51000 7/inner/print; 12:00 press reset 0; 13:00 press stop 200"
+  readings = """
+    11:59:50 press read 51490; 12:00:10 press read 51500; 12:00:30 press read 51510
+    12:00:50 press read 3; 12:01:10 press read 10
+    """
+  expect job_of([log(events, each("a", "z")), log(readings)]).leaves() == 490 + 190
+}
