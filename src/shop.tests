@@ -256,6 +256,33 @@ test "so does one whose logs are cut up, overlapped and mixed" (seed: u64, actio
   shop.expect_match(rebuild(machines, edit rng))
 }
 
+// Gives the rows seconds, which vary from minute to minute and are the same on every machine.
+fn with_seconds(rows: [Text]) -> List<Text> {
+  rows.map(row => {
+    time = time_of(row)
+    minute = time.last_bytes(2).to_int() else panic("a time ends with its minute")
+    "{time}:{(minute * 7 % 60).zero_pad(2)}{row[time.size..]}"
+  })
+}
+
+test "so does one whose logs have seconds in some parts and copies, and not in others" (
+  seed: u64,
+  actions: u8,
+) {
+  var rng = random.new(seed)
+
+  // Between machines, what's known to have arrived by an `empty` does depend on the seconds.
+  shop = shop_after(actions, is_careful: false, edit rng)
+  machines = shop.machines.map(machine => {
+    var parts = cut_up(machine.rows, edit rng)
+    if parts.any(part => is_of_one_minute(part)) { parts = [machine.rows] }
+    if rng.below(2) == 0 { parts.push(machine.rows) }
+    parts.map(part => if rng.below(2) == 0 { with_seconds(part) } else { part })
+  })
+
+  shop.expect_match(rebuild(machines, edit rng))
+}
+
 test "a part that lies within one minute changes no total, unless it's doubted" (
   seed: u64,
   actions: u8,
