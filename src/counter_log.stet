@@ -25,6 +25,7 @@ Place is Shown {
 pub data Row {
   place: Place,
   time: Moment,
+  has_seconds: Bool,
   machine: Name,
   event: Event,
   counter: Count,
@@ -84,7 +85,8 @@ fn Cells.to_row(self, take place: Place) -> Row {
     else => fail invalid_line(place.line, "give all of job, sheet and pass, or none of them")
   }
 
-  Row { place, time, machine: @machine, event: @event, counter: @counter, work }
+  has_seconds = @time.count(":") > 1
+  Row { place, time, has_seconds, machine: @machine, event: @event, counter: @counter, work }
 }
 
 fn parse_time(text: Str) -> Moment? {

@@ -11,6 +11,7 @@ test "a spreadsheet's export is read by its column names" {
   row = Row {
     place: Place { file: "log", line: 3 },
     time: at("08:30"),
+    has_seconds: true,
     machine: "press 1",
     event: :setup,
     counter: 120,

@@ -2,15 +2,18 @@
 part ties, proofs/history
 
 import ./counter_log { Row }
+import ./precision
 
 // The rows that one log has for one machine at one time, and whether that log has rows for the
 // machine before and after them.
 data Part { rows: [Row], has_earlier: Bool, has_later: Bool } where rows.size > 0
 
 // Returns each machine's rows in the order that they happened.
-pub fn of_each_machine(take logs: List<List<Row>>) -> List<List<Row>> {
+pub fn of_each_machine(take given: List<List<Row>>) -> List<List<Row>> {
   // No row is lost, and none is made up.
-  claim are_all_in(old logs, result) and are_all_in(result, old logs)
+  claim if precision.even_out(old given) returns logs {
+    are_all_in(logs, result) and are_all_in(result, logs)
+  }
 
   // Each history is one machine's, in time order, and no machine has two.
   claim every rows in result { is_history(rows) }
@@ -18,6 +21,7 @@ pub fn of_each_machine(take logs: List<List<Row>>) -> List<List<Row>> {
     every first in 0..second { result[first][0].machine != result[second][0].machine }
   }
 
+  var logs = precision.even_out(given)
   for edit log in logs { log.sort_by(row => (row.machine[..], row.time)) }
 
   var parts = List<Part>()

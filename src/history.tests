@@ -166,3 +166,10 @@ test "nor is a reset with no seconds, which would make the old readings a run" {
     """
   expect job_of([log(events, each("a", "z")), log(readings)]).leaves() == 490 + 190
 }
+
+test "seconds still order the rows of a minute in which the machine's all have them" {
+  ours = "08:00 press run 0 7/inner/print; 09:00:10 press stop 500; 11:00 press read 900"
+  theirs = "09:00:20 press run 500 8/flyer/print; 10:00 press stop 900; 09:00 folder read 0"
+  rebuilt = job_of([log(ours, each("a", "z")), log(theirs)])
+  expect (rebuilt.leaves(), rebuilt.doubts) == (500, [])
+}
