@@ -5,8 +5,12 @@ SPEC.md gives no file formats, so README.md's are our own. These guesses need th
 - Does every counter count the pieces fed in? We assume so. A cutter that counts strokes, or pieces coming out, needs its log converted first.
 - What was fed between a counter's last reading and its reset? The log can't say, so we count nothing and say so. That can ask for a reprint that isn't needed.
 - How does the shop know that a pile has gone, and isn't still waiting? Counters can't tell, so we added an `empty` event for the operator to log.
-- Was a counter that goes back reset, or misread? We count neither the rise that it undoes nor the one that brings it back, which costs a real but unlogged reset some pieces. A stopped machine's fall to 0 is taken as a reset, so a false 0 there would be credited. So would a jump that never goes back.
-- Is a log that ends or begins at some time complete up to there? We assume so. If one ends with a reading that was taken after a reset which only the next log has, that reset's jump is credited.
+- Was a counter that goes back reset, or misread? We count neither the rise that it undoes nor the one that brings it back, which costs a real but unlogged reset some pieces. A stopped machine's fall to 0 is taken as a reset, so a false 0 there would be credited. So would a jump that never goes back, or that's read rising again before it does. A top speed for each machine would catch most of these, if the ticket gave one.
+- Is a log that ends or begins at some time complete up to there? We assume so. If one ends with a reading that was taken after a reset which only the next log has, that reset's jump is credited. We could doubt any reading that has passed the number it's then reset to, but that would doubt some honest logs too.
+- If a pass feeds more after its pile ran out, was the missing paper found? We assume so, and list no doubt. So a reprint that skipped the pass before is finished, up to the number that were missing. The alternative is a doubt each time, or a `found` event.
+- Do shops keep a log for each job? Where a machine leaves a job and starts another in one minute, and later comes back to the first, such logs don't show the order. The run up to that change is then a doubt, unless the rows have seconds.
+- Can a pass use paper within the minute that the pass before began its run? We assume not, so an in-line folder that's logged without seconds may have its first few pieces doubted.
+- Should a note be allowed to span lines? CSV allows it, so two ditto marks (`"`) in an extra column make one cell of the rows between them, and those rows are lost without a doubt. We could refuse line breaks in cells.
 
 ## Rules that must always hold
 1. The pieces that entered a pass equal those passed on, spoiled or still waiting.
@@ -20,7 +24,7 @@ SPEC.md gives no file formats, so README.md's are our own. These guesses need th
 9. One wrong reading, between right ones with no reset, never adds to a machine's count.
 
 ## Other rules
-- Names of jobs, sheets, passes and machines match exactly, case included. A log's cells are trimmed, its headings may be in any case or order, and extra columns are ignored.
+- Names of jobs, sheets, passes and machines match exactly, case included. A log's cells are trimmed, its headings may be in any case or order, and extra columns are ignored. A log in which two columns have the same heading is refused.
 - A ticket with an unknown field or a repeated name is refused, and so is a log with any bad row, even another job's.
 - Within one file, a machine's times can't go back. A log that spans the clocks going back needs its times mended first.
 - A machine's rows of one time keep their order within a log. The log that has earlier rows for that machine goes first, and the one that has later rows goes last. One that has neither goes between them.
@@ -29,7 +33,7 @@ SPEC.md gives no file formats, so README.md's are our own. These guesses need th
 - Any other order is unknown. Each such row is a doubt, and so is the count after it. If one of them starts, stops or names work, nothing counts until the work is named again and started.
 - The first pass draws on unlimited stock, so nothing ever waits there.
 - A pass can use the pieces of a good run at the pass before, even if that run has yet to be read. A run that begins at the very time of a reading supplies it only if it ends then too.
-- When two machines count more than one pile held, the one that was read first gets the paper. A tie goes by name.
+- When two machines count more than one pile held, the one that was read first gets the paper, unless a later pass has already used the other's. A tie goes by name.
 - `empty` covers all that's known to have reached the pass by then, even a reprint. Pieces from a run that's read later count as waiting.
 - `empty` only decides whether pieces are called missing or waiting. Missing pieces count as found again if their pass later feeds more than is waiting or coming off the pass before.
 - A counter that goes back is taken as reset, and counting goes on from the new reading. That's a doubt only if the machine was working on the job.
@@ -37,6 +41,7 @@ SPEC.md gives no file formats, so README.md's are our own. These guesses need th
 - A rise that's logged after a reset, but with the same time, is a doubt, since the reading may be from before it. A stopped machine's fall to 0 is a reset here too.
 - Counts on a stopped machine are a doubt for the job that it had and the job that the next row names.
 - Only `setup`, `run` and `spoil` start new work. Another event that names a different pass stops the machine, and the count since the last row is a doubt.
+- Pieces whose count is doubted at a pass are still shown as waiting or missing there.
 - Counts for a sheet or a pass that isn't on the ticket are doubts. Doubts don't change the exit code.
 - The allowance for waste gives each pass its worst setup in any one sitting, and its share of run waste so far. It allows nothing for missing paper, or for a pass that hasn't run.
 - A loss's "booklets' worth" is rounded down. Booklets beyond the order are counted too.
