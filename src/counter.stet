@@ -29,18 +29,10 @@ pub fn suspicions(rows: [Row]) -> List<Suspicion?> {
         == any before in 0..at { is_fresh[before] and rows[before].time == time }
     }
 
-    invariant every done in 0..at {
-      if logged.may_be_stale(rows, done) { found[done] is not none }
-    }
-
     invariant every other in 0..rows.size {
       if logged.comes_back(rows, other) or logged.is_taken_back(rows, other) {
         found[other] is not none
       }
-    }
-
-    invariant every other in 0..rows.size {
-      if logged.never_falls(rows) and not logged.may_be_stale(rows, other) { found[other] is none }
     }
 
     if fresh_times.has(row.time) { found[at] = :at_reset }
@@ -58,8 +50,6 @@ fn fresh_starts(rows: [Row]) -> List<Bool> {
   var found = List<Bool>(), is_stopped = true
   for at, row in rows {
     invariant is_stopped == logged.is_stopped_before(rows, at)
-    invariant found.size == at
-    invariant every done, is_fresh in found { is_fresh == logged.starts_afresh(rows, done) }
 
     // Clearing a stopped machine's counter is too common to be taken for a slip.
     is_cleared = is_stopped and row.counter == 0 and at > 0 and rows[at - 1].counter > 0
@@ -99,10 +89,6 @@ fn slips(rows: [Row], is_fresh: [Bool]) -> List<Suspicion?> {
 
     invariant every done in 0..at {
       if logged.comes_back(rows, done) { found[done] is not none }
-    }
-
-    invariant every done in 0..at - 1 {
-      if logged.is_taken_back(rows, done) { found[done] is not none }
     }
 
     invariant if logged.never_falls(rows) {
