@@ -36,11 +36,12 @@ SPEC.md gives no file formats, so README.md's are our own. These guesses need th
 - When two machines count more than one pile held, the one that was read first gets the paper, unless a later pass has already used the other's. A tie goes by name.
 - `empty` covers all that's known to have reached the pass by then, even a reprint. Pieces from a run that's read later count as waiting.
 - `empty` only decides whether pieces are called missing or waiting. Missing pieces count as found again if their pass later feeds more than is waiting or coming off the pass before.
+- `found` takes effect after every count and `empty` of the same time, and does nothing if nothing is missing. One that names no pass does nothing either, if rows of unknown order leave the machine's own pass to a guess.
 - A counter that goes back is taken as reset, and counting goes on from the new reading. That's a doubt only if the machine was working on the job.
 - Unless it was stopped and went to 0, the rise that next reaches the old reading is a doubt, however much later. So is the last rise before the fall, if the counter fell to no lower than where that began, unless the fall may be from a reset of unknown order.
 - A rise that's logged after a reset, but with the same time, is a doubt, since the reading may be from before it. A stopped machine's fall to 0 is a reset here too.
 - Counts on a stopped machine are a doubt for the job that it had and the job that the next row names.
-- Only `setup`, `run` and `spoil` start new work. Another event that names a different pass stops the machine, and the count since the last row is a doubt.
+- Only `setup`, `run` and `spoil` start new work. Any other event but `found` that names a different pass stops the machine, and the count since the last row is a doubt.
 - Pieces whose count is doubted at a pass are still shown as waiting or missing there.
 - Counts for a sheet or a pass that isn't on the ticket are doubts. Doubts don't change the exit code.
 - The allowance for waste gives each pass its worst setup in any one sitting, and its share of run waste so far. It allows nothing for missing paper, or for a pass that hasn't run.

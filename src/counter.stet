@@ -54,7 +54,7 @@ fn fresh_starts(rows: [Row]) -> List<Bool> {
     // Clearing a stopped machine's counter is too common to be taken for a slip.
     is_cleared = is_stopped and row.counter == 0 and at > 0 and rows[at - 1].counter > 0
     found.push(row.event == :reset or is_cleared)
-    if row.event is not :read | :reset { is_stopped = row.event is :stop | :empty }
+    if row.event is not :read | :found | :reset { is_stopped = row.event is :stop | :empty }
   }
 
   found

@@ -10,6 +10,7 @@ pub type Event =
   | spoil  // What's fed from now on is run waste.
   | stop   // Nothing should be fed from now on.
   | empty  // The machine has stopped, and there's no more paper to be found for this pass.
+  | found  // A reading, and the paper that was missing at a pass has turned up.
   | read   // Only a reading.
   | reset  // The counter has been set to this row's reading.
 
@@ -31,6 +32,11 @@ pub data Row {
   counter: Count,
   work: Work?,
   is_order_known: Bool = true,
+}
+
+// The work that the row says its machine is on. A `found` row only names the paper that turned up.
+pub fn Row.machine_work(self) -> Work? {
+  if @event == :found { none } else { @work }
 }
 
 pub data InvalidLog { message: Text }

@@ -142,6 +142,16 @@ test "an empty pile isn't put down to a pass that's only a guess" {
   expect rebuilt.reasons() == [:order_unknown(0), :order_unknown(0)]
 }
 
+test "nor is paper that turns up, unless the row names its pass" {
+  (work, missing) = each(("", 25), ("7/cover/cut", 0))
+  rebuilt = job_of([
+    log("07:00 press run 0 7/cover/print; 08:00 press stop 25", "a"),
+    log("08:30 cutter empty 0 7/cover/cut; 09:00 cutter run 0 7/cover/fold", each("b", "d")),
+    log("08:45 cutter read 0; 09:00 cutter found 0 {work}; 09:00 cutter stop 0", "c"),
+  ])
+  expect rebuilt.accounts[0].route.piles[1].missing == missing
+}
+
 test "a copy of a log that has lost its seconds changes nothing" {
   exact = "08:00:05 press run 51000 7/inner/print; 12:00:10 press read 51500"
     + "; 12:00:10 press reset 0; 13:00:20 press stop 200"

@@ -5,12 +5,12 @@ import ./counter_log { Row, Work }
 import ./doubt { Doubt, Reason }
 import ./history
 import ./logged
-import ./machine { Activity, Stretch }
+import ./machine { Activity, PileNote, Stretch }
 import ./pile { Outcome }
 import ./route { Route }
 import ./sittings { Sitting }
 import ./ticket { Name, Sheet, Ticket, pieces_per_sheet }
-import ./tracing { Feed, RanOut }
+import ./tracing { Feed, Note }
 
 // What became of one of the ticket's sheets. `sittings` has a list for each pass.
 pub data Account { sheet: Sheet, route: Route, sittings: List<List<Sitting>> }
@@ -111,6 +111,7 @@ fn activity_of(take machines: List<List<Row>>, job: Name) -> Activity {
     found = machine.activity(rows, job)
     all.stretches += found.stretches
     all.empty_piles += found.empty_piles
+    all.found_piles += found.found_piles
     all.doubts += found.doubts
   }
 
@@ -171,11 +172,9 @@ fn account_for(sheet: Sheet, activity: Activity, job: Name) -> (Account, List<Do
 
   if largest_total(sheet, stretches) is none { fail TooManyPieces { sheet: sheet.name } }
 
-  ran_out = activity.empty_piles.filter_map(empty => {
-    some(RanOut { pass: try find_pass(sheet, empty.work), time: empty.time })
-  })
-
-  found = tracing.follow(sheet.passes.map(pass => pass.cuts_into), feeds, ran_out)
+  ran_out = notes_on(sheet, activity.empty_piles)
+  turned_up = notes_on(sheet, activity.found_piles)
+  found = tracing.follow(sheet.passes.map(pass => pass.cuts_into), feeds, ran_out, turned_up)
   var doubts = List<Doubt>()
   for at, edit stretch in stretches {
     invariant doubts.sum(doubt => doubt.pieces()) == found.feeds[..at].sum(feed => feed.unmatched)
@@ -192,6 +191,10 @@ fn account_for(sheet: Sheet, activity: Activity, job: Name) -> (Account, List<Do
 
   by_pass = sheet.passes.map(pass => stretches.filter(stretch => stretch.work.pass == pass.name))
   (Account { sheet, route: found.route, sittings: by_pass.map(own => sittings.join(own)) }, doubts)
+}
+
+fn notes_on(sheet: Sheet, notes: [PileNote]) -> List<Note> {
+  notes.filter_map(note => some(Note { pass: try find_pass(sheet, note.work), time: note.time }))
 }
 
 fn find_pass(sheet: Sheet, work: Work) -> Size? {

@@ -3,12 +3,12 @@
 import ./counter_log { Row, Work }
 import ./pile { Outcome }
 
-// The work that was last named before row `at`.
+// The work that was last named before row `at`, other than by a `found` row.
 pub spec fn work_before(rows: [Row], at: Int) -> Work? {
   decreases at
 
   row = rows.get(at - 1) else return none
-  row.work else work_before(rows, at - 1)
+  if row.event == :found or row.work is none { work_before(rows, at - 1) } else { row.work }
 }
 
 // What becomes of the pieces that are fed just before row `at`, or none if the machine is stopped.
@@ -46,7 +46,7 @@ pub spec fn is_stopped_before(rows: [Row], at: Int) -> Bool {
   decreases at
 
   row = rows.get(at - 1) else return true
-  if row.event is :read | :reset {
+  if row.event is :read | :found | :reset {
     is_stopped_before(rows, at - 1)
   } else {
     row.event is :stop | :empty

@@ -17,12 +17,13 @@ pub data Stretch {
   sitting: Int,  // goes up each time the machine restarts or changes its work
 }
 
-// An operator found no more paper for a pass.
-pub data EmptyPile { work: Work, time: Moment }
+// The pass and time at which an operator logged that paper ran out, or turned up.
+pub data PileNote { work: Work, time: Moment }
 
 pub data Activity {
   stretches: List<Stretch> = [],
-  empty_piles: List<EmptyPile> = [],
+  empty_piles: List<PileNote> = [],
+  found_piles: List<PileNote> = [],
   doubts: List<Doubt> = [],
 }
 
@@ -32,24 +33,28 @@ data State { work: Work? = none, outcome: Outcome? = none, is_lost: Bool = false
 
 fn State.after(self, row: Row, job: Str) -> State {
   is_lost = if row.is_order_known {
-    @is_lost and row.work is none
+    @is_lost and row.machine_work() is none
   } else {
-    @is_lost or row.work is not none or row.event is not :read | :reset
+    @is_lost or may_change_state(row)
   }
 
   // A lost machine that may be on the job is taken to be, so that the job hears of its counts.
-  work = if is_lost and @is_on(job) { @work } else { row.work else @work }
+  work = if is_lost and @is_on(job) { @work } else { row.machine_work() else @work }
   outcome: Outcome? = match row.event {
     _ if is_lost => none
     :setup => :setup_waste
     :run => :good
     :spoil => :run_waste
     :stop | :empty => none
-    :read | :reset => if work == @work { @outcome } else { none }
+    :read | :found | :reset => if work == @work { @outcome } else { none }
   }
 
   carries_on = @outcome is not none and work == @work
   State { work, outcome, is_lost, sitting: if carries_on { @sitting } else { @sitting + 1 } }
+}
+
+fn may_change_state(row: Row) -> Bool {
+  row.machine_work() is not none or row.event is not :read | :found | :reset
 }
 
 fn State.is_on(self, job: Str) -> Bool { @work is some(work) and work.job == job }
@@ -142,13 +147,31 @@ pub fn activity(rows: [Row], job: Str) -> Activity {
     }
 
     if row.event == :empty and not next.is_lost and next.work is some(work) and work.job == job {
-      found.empty_piles.push(EmptyPile { work, time: row.time })
+      found.empty_piles.push(PileNote { work, time: row.time })
+    }
+
+    if found_pile(rows, at, state) is some(work) and work.job == job {
+      found.found_piles.push(PileNote { work, time: row.time })
     }
 
     state = next
   }
 
   found
+}
+
+// The pass whose missing paper turned up at row `at`. That's the machine's own if the row names
+// none, unless rows of unknown order leave its own to a guess.
+fn found_pile(rows: [Row], at: Size, state: State) -> Work? {
+  row = rows[at]
+  if row.event != :found { return none }
+  if row.work is not none { return row.work }
+  for later in rows[at..] {
+    if later.is_order_known or later.time != row.time { break }
+    if may_change_state(later) { return none }
+  }
+
+  if state.is_lost { none } else { state.work }
 }
 
 type Verdict = counted(Stretch) | doubtful(Reason) | nothing
@@ -190,7 +213,7 @@ fn judge(earlier: Row, later: Row, suspicion: Suspicion?, state: State, job: Str
 
 // Only a row that starts something can announce new work. Any other speaks of the work in hand.
 fn contradicts(row: Row, work: Work) -> Bool {
-  row.event is not :setup | :run | :spoil and row.work is some(named) and named != work
+  row.event is not :setup | :run | :spoil and row.machine_work() is some(named) and named != work
 }
 
 fn counter_doubt(earlier: Row, later: Row) -> Reason? {

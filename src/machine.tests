@@ -90,5 +90,23 @@ test "an empty pile ends the run, and every row may name the work" {
   found = after_start("09:00 m read 150 7/cover/front; 10:00 m empty 170; 11:00 m read 171")
   expect found.counts() == "front good 50, front good 20"
   expect found.empty_piles
-    == [EmptyPile { work: Work { job: "7", sheet: "cover", pass: "front" }, time: at("10:00") }]
+    == [PileNote { work: Work { job: "7", sheet: "cover", pass: "front" }, time: at("10:00") }]
+}
+
+fn Activity.found_at(self) -> List<Text> { @found_piles.map(note => note.work.pass) }
+
+test "a `found` row is for the pass that it names, or else the machine's own" {
+  expect after_start("09:00 m found 150 7/cover/back").found_at() == ["back"]
+  expect after_start("09:00 m stop 150; 09:30 m found 150").found_at() == ["front"]
+  expect after_start("09:00 m found 150 8/cover/front").found_at() == []
+  expect activity(log("09:00 m found 0; 10:00 m found 0 7/cover/back"), "7").found_at() == ["back"]
+}
+
+test "in every other way it's a plain reading" {
+  work = each("", "7/cover/front", "7/cover/back", "8/flyer/front")
+  rest = each("09:00 m read 150", "09:00 m stop 150", "09:00 m setup 150 8/flyer/front")
+  reading = each(0, 150, 170)
+  plain = after_start("{rest}; 09:30 m read {reading}; 10:00 m stop 200")
+  found = after_start("{rest}; 09:30 m found {reading} {work}; 10:00 m stop 200")
+  expect Activity { ..found, found_piles: [] } == plain
 }

@@ -11,13 +11,14 @@ import ./route { Route }
 // Pieces that a machine counted into a pass. `unmatched` is those that have no paper yet.
 pub data Feed { pass: Size, outcome: Outcome, unmatched: Count, start: Moment, end: Moment }
 
-pub data RanOut { pass: Size, time: Moment }
+// When a pass's paper ran out, or turned up.
+pub data Note { pass: Size, time: Moment }
 
 // `feeds` are in the order that they were given.
 pub data Trace { route: Route, feeds: List<Feed> }
 
 // The first two hold a position in the list of feeds.
-type Step = begins(Size) | ends(Size) | runs_out(pass: Size)
+type Step = begins(Size) | ends(Size) | runs_out(Note) | turns_up(Note)
 
 pub spec fn counted(feeds: [Feed], pass: Int, outcome: Outcome) -> Int {
   feeds.sum(feed => if feed.pass == pass and feed.outcome == outcome { feed.unmatched } else { 0 })
@@ -67,7 +68,7 @@ pub spec fn passed_on_by(feeds: [Feed], pass: Int, time: Moment) -> Int {
   })
 }
 
-pub fn follow(cuts: [Positive], feeds: [Feed], ran_out: [RanOut]) -> Trace {
+pub fn follow(cuts: [Positive], feeds: [Feed], ran_out: [Note], turned_up: [Note]) -> Trace {
   require cuts.size > 0
   claim result.accounts_for(cuts, feeds)
 
@@ -83,7 +84,7 @@ pub fn follow(cuts: [Positive], feeds: [Feed], ran_out: [RanOut]) -> Trace {
 
   // Missing pieces stay in their piles until the end, since any machine may find and feed them.
   var missing = List<Count>.filled(cuts.size, 0)
-  steps = timeline(feeds, ran_out)
+  steps = timeline(feeds, ran_out, turned_up)
   for done, step in steps {
     invariant replay.accounts_for(cuts, feeds)
     invariant every pile in replay.route.piles { pile.missing == 0 }
@@ -122,11 +123,12 @@ pub fn follow(cuts: [Positive], feeds: [Feed], ran_out: [RanOut]) -> Trace {
           if pieces > 0 { pieces = replay.still_missing(under_way, other, pieces) }
         }
       }
-      :runs_out(pass) => {
+      :runs_out(Note { pass, .. }) => {
         // Another machine that's still on this pass may have fed what looks to be waiting.
         unread = under_way[pass].sum(at => replay.feeds[at].unmatched)
         missing[pass] = max(missing[pass], replay.route.piles[pass].waiting - unread)
       }
+      :turns_up(Note { pass, .. }) => missing[pass] = 0
     }
   }
 
@@ -139,21 +141,27 @@ pub fn follow(cuts: [Positive], feeds: [Feed], ran_out: [RanOut]) -> Trace {
   replay
 }
 
-// At one time, feeds end in the order of their passes, then piles run out, and then feeds begin. So
-// a run that has only just begun supplies nothing.
-fn timeline(feeds: [Feed], ran_out: [RanOut]) -> List<Step> {
+// At one time, feeds end in the order of their passes, then piles run out, then paper turns up, and
+// then feeds begin. So a run that has only just begun supplies nothing.
+fn timeline(feeds: [Feed], ran_out: [Note], turned_up: [Note]) -> List<Step> {
   claim is_timeline(result, feeds)
 
   var steps = List<((Moment, Int, Size), Step)>()
   for at, feed in feeds {
     steps.push(((feed.end, 0, feed.pass), :ends(at)))
-    if feed.start < feed.end { steps.push(((feed.start, 2, feed.pass), :begins(at))) }
+    if feed.start < feed.end { steps.push(((feed.start, 3, feed.pass), :begins(at))) }
   }
 
-  for event in ran_out {
+  for note in ran_out {
     invariant every entry in steps { is_keyed(entry.0, entry.1, feeds) }
 
-    steps.push(((event.time, 1, event.pass), :runs_out(event.pass)))
+    steps.push(((note.time, 1, note.pass), :runs_out(note)))
+  }
+
+  for note in turned_up {
+    invariant every entry in steps { is_keyed(entry.0, entry.1, feeds) }
+
+    steps.push(((note.time, 2, note.pass), :turns_up(note)))
   }
 
   steps.sort_by(((order, _)) => order)

@@ -7,8 +7,8 @@ fn run(pass: Size, count: Count, start: Int, end: Int, outcome: Outcome = :good)
 }
 
 // Follows a sheet that's printed, cut in two and folded.
-fn follow_sheet(feeds: [Feed], ran_out: [RanOut] = []) -> Trace {
-  follow([1, 2, 1], feeds, ran_out)
+fn follow_sheet(feeds: [Feed], ran_out: [Note] = [], turned_up: [Note] = []) -> Trace {
+  follow([1, 2, 1], feeds, ran_out, turned_up)
 }
 
 fn Trace.unmatched(self) -> List<Count> { @feeds.map(feed => feed.unmatched) }
@@ -62,26 +62,34 @@ test "of two cutters, the one that's read sooner has the paper first" {
 
 test "when a pile runs out, what no machine fed is missing, and a later reprint isn't" {
   feeds = [run(0, 100, 6, 7), run(1, 40, 8, 9), run(1, 45, 8, 12), run(0, 20, 10, 11)]
-  pile = follow_sheet(feeds, [RanOut { pass: 1, time: hour(9) }]).route.piles[1]
+  pile = follow_sheet(feeds, [Note { pass: 1, time: hour(9) }]).route.piles[1]
   expect (pile.passed_on, pile.missing, pile.waiting) == (85, 15, 20)
+}
+
+test "all that's missing at one pass turns up, after any `empty` of that time" {
+  feeds: List<Feed> = [run(0, 30, 5, 6), run(1, 10, 6, 7)]
+  ran_out: List<Note> = [Note { pass: 1, time: hour(8) }, Note { pass: 2, time: hour(8) }]
+  found = follow_sheet(feeds, ran_out, [Note { pass: 1, time: hour(each(8, 9)) }])
+  expect (found.left_at(1), found.left_at(2)) == ((20, 0), (0, 20))
+  expect follow_sheet(feeds, ran_out, [Note { pass: 1, time: hour(7) }]).left_at(1) == (0, 20)
 }
 
 test "missing pieces turn up only once the waiting ones are used" {
   feeds: List<Feed> = [run(0, 30, 6, 7), run(0, 10, 8, 9), run(1, 8, 9, 10)]
-  ran_out = [RanOut { pass: 1, time: hour(8) }]
+  ran_out = [Note { pass: 1, time: hour(8) }]
   expect follow_sheet(feeds, ran_out).left_at(1) == (2, 30)
   expect follow_sheet(feeds + [run(1, 8, 10, 11)], ran_out).left_at(1) == (0, 24)
 }
 
 test "pieces that are coming off the pass before aren't taken for missing ones" {
   feeds = [run(0, 30, 6, 7), run(0, 10, 8, 12), run(1, 8, 9, 10)]
-  expect follow_sheet(feeds, [RanOut { pass: 1, time: hour(8) }]).left_at(1) == (2, 30)
+  expect follow_sheet(feeds, [Note { pass: 1, time: hour(8) }]).left_at(1) == (2, 30)
 }
 
 test "found pieces aren't doubted because another machine was waiting for a reprint" {
   lost_and_found: List<Feed> = [run(0, 100, 6, 7), run(1, 90, 7, 8), run(1, 10, 9, 10)]
   reprint: List<Feed> = [run(0, 50, 11, 12), run(1, 50, 7, 13)]
-  found = follow_sheet(lost_and_found + reprint, [RanOut { pass: 1, time: hour(8) }])
+  found = follow_sheet(lost_and_found + reprint, [Note { pass: 1, time: hour(8) }])
   expect found.unmatched() == [0, 0, 0, 0, 0]
   expect found.left_at(1) == (0, 0)
 }
@@ -91,7 +99,7 @@ test "an empty pile only changes whether pieces are called waiting or missing" (
   empties: List<(PassNumber, Hours)>,
 ) {
   feeds = any_feeds.map(feed => feed.from_hour(0))
-  ran_out = empties.map(((pass, time)) => RanOut { pass, time: hour(time) })
+  ran_out = empties.map(((pass, time)) => Note { pass, time: hour(time) })
   expect follow_sheet(feeds, ran_out).unmatched() == follow_sheet(feeds).unmatched()
 }
 

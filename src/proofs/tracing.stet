@@ -34,17 +34,17 @@ spec fn may_precede(first: Step, second: Step, feeds: [Feed]) -> Bool {
     :begins(at) => feeds.get(at) is some(feed) and feed.start < later.end
     :ends(at) => feeds.get(at) is some(feed)
       and (feed.end < later.end or (feed.end == later.end and feed.pass <= later.pass))
-    :runs_out(_) => true
+    :runs_out(_) | :turns_up(_) => true
   }
 }
 
 // `order` is the key that the timeline sorts this step by.
 spec fn is_keyed(order: (Moment, Int, Size), step: Step, feeds: [Feed]) -> Bool {
   match step {
-    :begins(at) => feeds.get(at) is some(feed) and order.0 == feed.start and order.1 == 2
+    :begins(at) => feeds.get(at) is some(feed) and order.0 == feed.start and order.1 == 3
     :ends(at) =>
       feeds.get(at) is some(feed) and order.0 == feed.end and order.1 == 0 and order.2 == feed.pass
-    :runs_out(_) => true
+    :runs_out(_) | :turns_up(_) => true
   }
 }
 
