@@ -1,7 +1,7 @@
 // Merges the logs into a history for each machine. Logs may overlap, and come in any order.
 part ties, proofs/history
 
-import ./counter_log { Row }
+import ./counter_log { Event, Row, Work }
 import ./precision
 
 // The rows that one log has for one machine at one time, and whether that log has rows for the

@@ -70,6 +70,35 @@ test "a copy of a log without its readings changes nothing" {
   expect (rebuilt.leaves(), rebuilt.doubts) == (700, [])
 }
 
+// Returns what's missing at the cutter and the folder, once 20 sheets and 20 pieces have been lost
+// there and the cutter has logged these rows too.
+fn missing_after(first: Str, second: Str) -> List<Int> {
+  losses = """
+    06:00 press run 0 7/cover/print; 07:00 press stop 25
+    07:00 cutter run 0 7/cover/cut; 08:00 cutter empty 5; 08:00 folder empty 0 7/cover/fold
+    """
+  rebuilt = job_of([
+    log(losses),
+    log("08:30 cutter read 5; {first}; 10:00 cutter read 5", each("a", "z")),
+    log("08:30 cutter read 5; {second}; 10:00 cutter read 5", "m"),
+  ])
+  expect rebuilt.doubts == []
+  rebuilt.accounts[0].route.piles[1..].map(pile => pile.missing)
+}
+
+test "a `found` row that only one log has goes in like a reading, and isn't taken for one" {
+  other = each("09:00 cutter read 5", "09:00 cutter run 5", "09:00 cutter stop 5 7/cover/cut")
+  expect missing_after(other, "09:00 cutter found 5") == [0, 20]
+  expect missing_after(other, "09:00 cutter found 5 7/cover/fold") == [20, 0]
+  expect missing_after("09:00 cutter found 5", "09:00 cutter found 5 7/cover/fold") == [0, 0]
+}
+
+test "a `found` row stays after the change of pass that it follows in its own log" {
+  change = "09:00 cutter setup 5 7/cover/fold"
+  with_reads = "09:00 cutter read 5; {change}; 09:00 cutter read 5"
+  expect missing_after("{change}; 09:00 cutter found 5", with_reads) == [20, 0]
+}
+
 test "a reading that could be on either side of a reset ends no run, and begins none" {
   base = each(0, 300, 90_000)
   events = log(

@@ -80,9 +80,9 @@ fn with_readings(parts: [Part]) -> List<Row>? {
     parts.any(part => part.rows == rows)
   }
 
-  fullest = (try parts.max_by(part => (events_of(part.rows).size, part.rows.size))).rows
+  fullest = (try parts.max_by(part => fullness(part.rows))).rows
   events = events_of(fullest)
-  known = Set.of(fullest.filter(is_reading).map(row => row.counter))
+  known = Set.of(fullest.filter(is_reading).map(reading_key))
 
   var others = List<Row>()
   for done, part in parts {
@@ -95,7 +95,9 @@ fn with_readings(parts: [Part]) -> List<Row>? {
 
     own = events_of(part.rows)
     if not own.is_empty() and not are_the_same(own, events) { return none }
-    others += part.rows.filter(row => is_reading(row) and not known.has(row.counter))
+    extra = part.rows.filter(row => is_reading(row) and not known.has(reading_key(row)))
+    if not own.is_empty() and extra.any(depends_on_events) { return none }
+    others += extra
   }
 
   if others.is_empty() { return copy fullest }
@@ -103,7 +105,18 @@ fn with_readings(parts: [Part]) -> List<Row>? {
   (others + fullest).sorted_by(row => row.counter)
 }
 
-fn is_reading(row: Row) -> Bool { row.event == :read and row.work is none }
+fn fullness(rows: [Row]) -> (Int, Int, Int) {
+  (events_of(rows).size, rows.count(depends_on_events), rows.size)
+}
+
+// Such a row is for whichever pass its machine had, so it can't be moved among its log's events.
+fn depends_on_events(row: Row) -> Bool { row.event == :found and row.work is none }
+
+fn is_reading(row: Row) -> Bool {
+  row.event == :found or (row.event == :read and row.work is none)
+}
+
+fn reading_key(row: Row) -> (Event, Int, Work?) { (row.event, row.counter, row.work) }
 fn events_of(rows: [Row]) -> List<Row> { rows.filter(row => not is_reading(row)) }
 
 fn only_rises(rows: [Row]) -> Bool {
