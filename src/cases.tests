@@ -1,0 +1,146 @@
+// Whole reports that the shop's owner has checked, from the real main on a simulated machine.
+import server/scenarios { CommandResult, run_command, write_file }
+import ./helpers { log_text }
+import ./main
+
+// The result has to be the same with the logs in reverse order, and with each given twice.
+fn expect_result(ticket: Str, logs: [(Str, Text)], expected: CommandResult) {
+  scenarios.run(main.main, autostart: false, () => {
+    write_file("ticket.json", ticket)
+    for (name, text) in logs { write_file("{name}", text) }
+    names = logs.map(log => log.0)
+    for given in [names, names.reversed(), names + names] {
+      expect run_command("ticket.json {given.join(" ")}") == expected
+    }
+  })
+}
+
+test "paper turns up during other work, and only some of it" with scenarios {
+  ticket = """
+    \{"job": "7", "booklets": 950, "sheets": [
+      \{"name": "cover", "passes": [\{"name": "print"}, \{"name": "fold"}]},
+      \{"name": "text", "passes": [\{"name": "print"}, \{"name": "fold"}]}]}
+    """
+  shop = """
+    08:00 press run 0 7/cover/print; 09:00 press run 1000 7/text/print; 10:00 press stop 2000
+    11:00 folder run 0 7/cover/fold; 12:00 folder empty 900; 12:10 folder run 900 7/text/fold
+    12:30 folder found 1200 7/cover/fold; 13:10 folder stop 1900
+    14:00 folder run 1900 7/cover/fold; 14:10 folder empty 1960
+    """
+  stdout = """
+    Job 7: 960 complete booklets for an order of 950.
+
+    Finished sheets
+      Sheet  Needed  Finished  Booklets
+      cover     950       960       960  <- scarcest
+      text      950     1,000     1,000
+
+    Where the paper went
+      Sheet  Pass  Cause                    Pieces  Booklets' worth
+      cover  fold  missing before the pass      40               40
+
+    Passes of cover
+      Pass   Entered  Setup waste  Run waste  Missing  Waiting  Passed on  Cut into
+      print    1,000            0          0        0        0      1,000
+      fold     1,000            0          0       40        0        960
+
+    Passes of text
+      Pass   Entered  Setup waste  Run waste  Missing  Waiting  Passed on  Cut into
+      print    1,000            0          0        0        0      1,000
+      fold     1,000            0          0        0        0      1,000
+
+    Interrupted passes, joined above
+      Sheet  Pass  Machine  From              To                Fed  Setup waste
+      cover  fold  folder   2027-01-04 11:00  2027-01-04 12:00  900            0
+      cover  fold  folder   2027-01-04 14:00  2027-01-04 14:10   60            0
+
+    """
+  expect_result(ticket, [("shop.csv", log_text(shop))], CommandResult { stdout })
+}
+
+test "a reprint that skipped a pass isn't taken for the next pass's missing paper" with scenarios {
+  ticket = """
+    \{"job": "7", "booklets": 1000, "sheets": [
+      \{"name": "cover", "passes": [\{"name": "front"}, \{"name": "back"}, \{"name": "fold"}]}]}
+    """
+  shop = """
+    08:00 press run 0 7/cover/front; 09:00 press run 1000 7/cover/back; 10:00 press stop 2000
+    11:00 folder run 0 7/cover/fold; 12:00 folder empty 900; 13:00 press run 2000 7/cover/front
+    13:10 press stop 2100; 14:00 folder run 900 7/cover/fold; 14:10 folder stop 1000
+    """
+  stdout = """
+    Job 7: 900 complete booklets for an order of 1,000, 100 short.
+    Check 1 doubt about the logs, listed at the end.
+
+    Finished sheets
+      Sheet  Needed  Finished  Booklets
+      cover   1,000       900       900  <- scarcest
+
+    To fill the order
+      cover: finish the 100 waiting at back.
+      cover: no reprint yet, with 0 finished pieces to spare.
+
+    Where the paper went
+      Sheet  Pass  Cause                    Pieces  Booklets' worth
+      cover  fold  missing before the pass     100              100
+
+    Passes of cover
+      Pass   Entered  Setup waste  Run waste  Missing  Waiting  Passed on  Cut into
+      front    1,100            0          0        0        0      1,100
+      back     1,100            0          0        0      100      1,000
+      fold     1,000            0          0      100        0        900
+
+    Interrupted passes, joined above
+      Sheet  Pass   Machine  From              To                  Fed  Setup waste
+      cover  front  press    2027-01-04 08:00  2027-01-04 09:00  1,000            0
+      cover  front  press    2027-01-04 13:00  2027-01-04 13:10    100            0
+      cover  fold   folder   2027-01-04 11:00  2027-01-04 12:00    900            0
+      cover  fold   folder   2027-01-04 14:00  2027-01-04 14:10      0            0
+
+    Doubts (these pieces are in no total)
+      shop.csv:10: folder counted 100 more than was waiting at cover / fold.
+
+    """
+  expect_result(ticket, [("shop.csv", log_text(shop))], CommandResult { exit_code: 1, stdout })
+}
+
+test "paper that's found at the time of a count doesn't supply it" with scenarios {
+  ticket = """
+    \{"job": "7", "booklets": 1000, "sheets": [
+      \{"name": "cover", "passes": [\{"name": "cut", "cuts_into": 2}, \{"name": "fold"}]}]}
+    """
+  shop = """
+    08:00 cutter run 0 7/cover/cut; 09:00 cutter stop 500; 11:00 folder run 0 7/cover/fold
+    12:00 folder empty 900; 13:00 cutter run 500; 13:10 cutter stop 520; 14:00 folder run 900
+    14:10 folder found 970; 14:10 folder stop 970
+    """
+  stdout = """
+    Job 7: 940 complete booklets for an order of 1,000, 60 short.
+    Check 1 doubt about the logs, listed at the end.
+
+    Finished sheets
+      Sheet  Needed  Finished  Booklets
+      cover   1,000       940       940  <- scarcest
+
+    To fill the order
+      cover: finish the 100 waiting at fold.
+      cover: no reprint yet, with 40 finished pieces to spare.
+
+    Passes of cover
+      Pass  Entered  Setup waste  Run waste  Missing  Waiting  Passed on  Cut into
+      cut       520            0          0        0        0        520     1,040
+      fold    1,040            0          0        0      100        940
+
+    Interrupted passes, joined above
+      Sheet  Pass  Machine  From              To                Fed  Setup waste
+      cover  cut   cutter   2027-01-04 08:00  2027-01-04 09:00  500            0
+      cover  cut   cutter   2027-01-04 13:00  2027-01-04 13:10   20            0
+      cover  fold  folder   2027-01-04 11:00  2027-01-04 12:00  900            0
+      cover  fold  folder   2027-01-04 14:00  2027-01-04 14:10   40            0
+
+    Doubts (these pieces are in no total)
+      shop.csv:9: folder counted 30 more than was waiting at cover / fold.
+
+    """
+  expect_result(ticket, [("shop.csv", log_text(shop))], CommandResult { exit_code: 1, stdout })
+}
