@@ -68,6 +68,22 @@ pub spec fn passed_on_by(feeds: [Feed], pass: Int, time: Moment) -> Int {
   })
 }
 
+// The pass's paper doesn't turn up after this `empty`, and none of its counts is under way then.
+pub spec fn is_last_word(empty: Note, feeds: [Feed], turned_up: [Note]) -> Bool {
+  (every found in turned_up { found.pass != empty.pass or found.time < empty.time })
+    and every feed in feeds {
+      feed.pass != empty.pass or not (feed.start < empty.time < feed.end)
+    }
+}
+
+// What had come off the pass before by the time of `empty`, less what its own pass had fed by then.
+pub spec fn unfed_by(empty: Note, cuts: [Positive], feeds: [Feed], left: [Feed]) -> Int {
+  Note { pass, time } = empty
+  passed_on = passed_on_by(feeds, pass - 1, time) - passed_on_by(left, pass - 1, time)
+  passed_on * (cuts.get(pass - 1) else 0)
+    - (begun_by(feeds, pass, time) - begun_by(left, pass, time))
+}
+
 pub fn follow(cuts: [Positive], feeds: [Feed], ran_out: [Note], turned_up: [Note]) -> Trace {
   require cuts.size > 0
   claim result.accounts_for(cuts, feeds)
@@ -75,6 +91,13 @@ pub fn follow(cuts: [Positive], feeds: [Feed], ran_out: [Note], turned_up: [Note
   // No count is left unmatched for want of paper that was there.
   claim every feed in result.feeds {
     if feed.pass == 0 or has_paper(cuts, feeds) { feed.unmatched == 0 }
+  }
+
+  // What a pass hadn't fed when it ran out is still missing at the end, and so was never fed.
+  claim every empty in ran_out {
+    if 0 < empty.pass < cuts.size and is_last_word(empty, feeds, turned_up) {
+      result.route.piles[empty.pass].missing >= unfed_by(empty, cuts, feeds, result.feeds)
+    }
   }
 
   var replay = Trace { route: Route(cuts), feeds }

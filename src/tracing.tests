@@ -125,3 +125,26 @@ test "whatever was logged before, a reprint that misses a pass finishes nothing"
     .map(feed => feed.from_hour(13))
   expect follow_sheet(before + after).route.finished == follow_sheet(before).route.finished
 }
+
+test "nor does it if the piles ran out, whatever turns up before the pass that it missed" (
+  earlier: List<AnyFeed>,
+  earlier_finds: List<(PassNumber, Hours)>,
+  reprint: List<AnyFeed>,
+  later_finds: List<(PassNumber, Hours)>,
+  missed: PassNumber,
+) {
+  // The first two leave paper at both later passes, and the last tries to finish all of it.
+  before = earlier.map(feed => feed.from_hour(0)) + [run(0, 900, 10, 11), run(1, 400, 10, 11)]
+  after = (reprint.map(feed => feed.from_hour(13)) + [run(2, 1 << 40, 23, 24)]).filter(
+    feed => feed.pass != missed or feed.outcome != :good
+  )
+
+  ran_out: List<Note> = [Note { pass: 1, time: hour(12) }, Note { pass: 2, time: hour(12) }]
+  turned_up = notes(earlier_finds, 6) + notes(later_finds, 12).filter(note => note.pass <= missed)
+  expect follow_sheet(before + after, ran_out, turned_up).route.finished
+    == follow_sheet(before).route.finished
+}
+
+fn notes(drawn: [(PassNumber, Hours)], first_hour: Int) -> List<Note> {
+  drawn.map(((pass, time)) => Note { pass, time: hour(first_hour + time) })
+}
