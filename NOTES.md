@@ -7,7 +7,6 @@ SPEC.md gives no file formats, so README.md's are our own. These guesses need th
 - How does the shop know that a pile has gone, and isn't still waiting? Counters can't tell, so we added an `empty` event for the operator to log.
 - Was a counter that goes back reset, or misread? We count neither the rise that it undoes nor the one that brings it back, which costs a real but unlogged reset some pieces. A stopped machine's fall to 0 is taken as a reset, so a false 0 there would be credited. So would a jump that never goes back, or that's read rising again before it does. A top speed for each machine would catch most of these, if the ticket gave one.
 - Is a log that ends or begins at some time complete up to there? We assume so. If one ends with a reading that was taken after a reset which only the next log has, that reset's jump is credited. We could doubt any reading that has passed the number it's then reset to, but that would doubt some honest logs too.
-- If a pass feeds more after its pile ran out, was the missing paper found? We assume so, and list no doubt. So a reprint that skipped the pass before is finished, up to the number that were missing. The alternative is a doubt each time, or a `found` event.
 - Do shops keep a log for each job? Where a machine leaves a job and starts another in one minute, and later comes back to the first, such logs don't show the order. The run up to that change is then a doubt, unless the rows have seconds.
 - Can a pass use paper within the minute that the pass before began its run? We assume not, so an in-line folder that's logged without seconds may have its first few pieces doubted.
 - Should a note be allowed to span lines? CSV allows it, so two ditto marks (`"`) in an extra column make one cell of the rows between them, and those rows are lost without a doubt. We could refuse line breaks in cells.
@@ -22,6 +21,7 @@ SPEC.md gives no file formats, so README.md's are our own. These guesses need th
 7. Interrupting a pass, giving the same log twice, or cutting logs up and overlapping them changes no total. Where logs don't show the order of their rows, we list a doubt and never guess.
 8. Every count for the job is in a total or in a doubt, and never in both.
 9. One wrong reading, between right ones with no reset, never adds to a machine's count.
+10. Missing pieces are never fed, and so never finished, unless a `found` row has brought them back.
 
 ## Other rules
 - Names of jobs, sheets, passes and machines match exactly, case included. A log's cells are trimmed, its headings may be in any case or order, and extra columns are ignored. A log in which two columns have the same heading is refused.
@@ -35,7 +35,7 @@ SPEC.md gives no file formats, so README.md's are our own. These guesses need th
 - A pass can use the pieces of a good run at the pass before, even if that run has yet to be read. A run that begins at the very time of a reading supplies it only if it ends then too.
 - When two machines count more than one pile held, the one that was read first gets the paper, unless a later pass has already used the other's. A tie goes by name.
 - `empty` covers all that's known to have reached the pass by then, even a reprint. Pieces from a run that's read later count as waiting.
-- `empty` only decides whether pieces are called missing or waiting. Missing pieces count as found again if their pass later feeds more than is waiting or coming off the pass before.
+- If another machine is on the pass at an `empty`, as many pieces as it counts by its next reading are left waiting, since it may have fed them already.
 - `found` takes effect after every count and `empty` of the same time, and does nothing if nothing is missing. One that names no pass does nothing either, if rows of unknown order leave the machine's own pass to a guess.
 - A counter that goes back is taken as reset, and counting goes on from the new reading. That's a doubt only if the machine was working on the job.
 - Unless it was stopped and went to 0, the rise that next reaches the old reading is a doubt, however much later. So is the last rise before the fall, if the counter fell to no lower than where that began, unless the fall may be from a reset of unknown order.

@@ -46,7 +46,7 @@ fn Reason.message(self) -> Text {
     :not_on_ticket(work, count) =>
       "counted {count.with_commas()} for {work.sheet} / {work.pass}, which isn't on the ticket"
     :no_paper(work, count) =>
-      "counted {count.with_commas()} more than had reached {work.sheet} / {work.pass}"
+      "counted {count.with_commas()} more than was waiting at {work.sheet} / {work.pass}"
   }
 }
 

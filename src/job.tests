@@ -20,7 +20,7 @@ test "a pile that skips the cutter isn't finished" {
     10:00 folder run 0 7/cover/fold; 11:00 folder stop 25
     """)
   expect job.finished() == [0, 0]
-  expect job.messages() == ["log:5: folder counted 25 more than had reached cover / fold."]
+  expect job.messages() == ["log:5: folder counted 25 more than was waiting at cover / fold."]
 }
 
 test "work that isn't on the ticket is doubted, in the order of the log" {

@@ -60,7 +60,7 @@ test "doubts are announced at the top and listed at the end" with scenarios {
   with_log(full_order.replace("stop 100", "stop 103"), () => {
     stdout = run_command("ticket log").stdout
     expect stdout.lines()[1] == "Check 1 doubt about the logs, listed at the end."
-    expect stdout.ends_with("  log:9: folder counted 3 more than had reached cover / fold.\n")
+    expect stdout.ends_with("  log:9: folder counted 3 more than was waiting at cover / fold.\n")
   })
 }
 

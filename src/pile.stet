@@ -66,3 +66,11 @@ pub fn Pile.mark_missing(edit self, pieces: Count) {
   @missing += pieces
   @waiting -= pieces
 }
+
+// Makes all the missing pieces waiting again.
+pub fn Pile.mark_found(edit self) {
+  claim @waiting == old @waiting + old @missing and @missing == 0
+
+  @waiting += @missing
+  @missing = 0
+}

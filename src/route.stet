@@ -81,6 +81,17 @@ pub fn Route.mark_missing(edit self, pass: Size, pieces: Count) {
   @piles[pass].mark_missing(pieces)
 }
 
+pub fn Route.mark_found(edit self, pass: Size) {
+  require pass < @piles.size
+  claim @piles.size == old @piles.size and @fed() == (old self).fed()
+  claim every other, pile in @piles {
+    pile.cuts_into == (old @piles)[other].cuts_into
+      and every outcome: Outcome { pile.fed(outcome) == (old @piles)[other].fed(outcome) }
+  }
+
+  @piles[pass].mark_found()
+}
+
 // No pass can be skipped: each has passed on enough good pieces to make all that are finished.
 pub proof fn finished_went_through(route: Route, pass: Int) {
   require 0 <= pass < route.piles.size

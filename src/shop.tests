@@ -36,8 +36,8 @@ type Fate = waiting | used_in_setup | spoiled | mislaid | missing
 
 fn Task.piece(self, fate: Fate) -> Piece { Piece { sheet: @sheet, pass: @pass, fate } }
 
-// A careful shop reads every machine before it logs `empty`, and runs found paper by itself. Only
-// then can the logs show exactly how much is missing.
+// A careful shop reads every machine before it logs `empty`. Only then can the logs show exactly
+// how much is missing.
 type Shop {
   is_careful: Bool,
   machines: List<Machine>,
@@ -106,15 +106,14 @@ fn Shop.run_out(edit self, number: Size) {
   @move(task, :mislaid, :missing, @pieces.size)
 }
 
-fn Shop.find_paper(edit self, number: Size, limit: Int) {
-  task = @machines[number].task
-  if @is_careful { @run_out(number) }
+// Finds at most `limit` of a pass's missing pieces, and logs that at a machine, whatever it's
+// doing.
+fn Shop.find_paper(edit self, number: Size, task: Task, limit: Int) {
+  // A careful shop's machines agree about seconds, so it may log this in the minute of an `empty`.
+  if not @is_careful { @minute += 1 }
   @move(task, :missing, :waiting, limit)
-  if @is_careful {
-    @start(number, task, :run)
-    @feed(number, limit)
-    @read_all()
-  }
+  @move(task, :missing, :mislaid, @pieces.size)
+  @write(number, "found", if task == @machines[number].task { ",," } else { task.work })
 }
 
 fn Shop.act_at_random(edit self, edit rng: random.Rng) {
@@ -135,7 +134,7 @@ fn Shop.act_at_random(edit self, edit rng: random.Rng) {
     }
     5 => @move(task, :waiting, :mislaid, rng.below(4))
     6 => @run_out(number)
-    7 => @find_paper(number, rng.below(4))
+    7 => @find_paper(number, task, rng.below(4))
     else => @feed(number, rng.below(8))
   }
 }

@@ -52,6 +52,17 @@ pub spec fn has_paper(cuts: [Positive], feeds: [Feed]) -> Bool {
   }
 }
 
+// No count ends after its pass has run out, unless the paper has turned up in between.
+pub spec fn is_found_in_time(feeds: [Feed], ran_out: [Note], turned_up: [Note]) -> Bool {
+  every feed in feeds {
+    every empty in ran_out {
+      feed.pass != empty.pass or feed.end <= empty.time or any found in turned_up {
+        found.pass == empty.pass and empty.time <= found.time < feed.end
+      }
+    }
+  }
+}
+
 pub spec fn begun_by(feeds: [Feed], pass: Int, time: Moment) -> Int {
   feeds.sum(feed => if feed.pass == pass and (feed.start < time or feed.end <= time) {
     feed.unmatched
@@ -89,8 +100,9 @@ pub fn follow(cuts: [Positive], feeds: [Feed], ran_out: [Note], turned_up: [Note
   claim result.accounts_for(cuts, feeds)
 
   // No count is left unmatched for want of paper that was there.
+  spec is_supplied = has_paper(cuts, feeds) and is_found_in_time(feeds, ran_out, turned_up)
   claim every feed in result.feeds {
-    if feed.pass == 0 or has_paper(cuts, feeds) { feed.unmatched == 0 }
+    if feed.pass == 0 or is_supplied { feed.unmatched == 0 }
   }
 
   // What a pass hadn't fed when it ran out is still missing at the end, and so was never fed.
@@ -104,13 +116,9 @@ pub fn follow(cuts: [Positive], feeds: [Feed], ran_out: [Note], turned_up: [Note
 
   // For each pass, the feeds that have begun and not ended, with the soonest to end first.
   var under_way = List.filled(cuts.size, List<Size>())
-
-  // Missing pieces stay in their piles until the end, since any machine may find and feed them.
-  var missing = List<Count>.filled(cuts.size, 0)
   steps = timeline(feeds, ran_out, turned_up)
   for done, step in steps {
     invariant replay.accounts_for(cuts, feeds)
-    invariant every pile in replay.route.piles { pile.missing == 0 }
     invariant every active in under_way {
       every at in active { has_begun(steps, done, at) }
     }
@@ -120,7 +128,7 @@ pub fn follow(cuts: [Positive], feeds: [Feed], ran_out: [Note], turned_up: [Note
     }
 
     invariant every at, feed in feeds {
-      if has_ended(steps, done, at) and (feed.pass == 0 or has_paper(cuts, feeds)) {
+      if has_ended(steps, done, at) and (feed.pass == 0 or is_supplied) {
         replay.feeds[at].unmatched == 0
       }
     }
@@ -135,30 +143,21 @@ pub fn follow(cuts: [Positive], feeds: [Feed], ran_out: [Note], turned_up: [Note
         wanted = replay.feeds[at].unmatched
         under_way[pass].retain(other => other != at)
         replay.draw_from_earlier_passes(under_way, pass, wanted)
-        prove if pass > 0 and has_paper(cuts, feeds) {
+        prove if pass > 0 and is_supplied {
           replay.feeds[at].unmatched <= replay.route.piles[pass].waiting
         } by {
           paper_is_waiting(replay, cuts, feeds, steps, done, at)
         }
 
         _ = replay.feed_one(at, wanted)
-        for other, edit pieces in missing {
-          if pieces > 0 { pieces = replay.still_missing(under_way, other, pieces) }
-        }
       }
       :runs_out(Note { pass, .. }) => {
         // Another machine that's still on this pass may have fed what looks to be waiting.
         unread = under_way[pass].sum(at => replay.feeds[at].unmatched)
-        missing[pass] = max(missing[pass], replay.route.piles[pass].waiting - unread)
+        replay.route.mark_missing(pass, max(replay.route.piles[pass].waiting - unread, 0))
       }
-      :turns_up(Note { pass, .. }) => missing[pass] = 0
+      :turns_up(Note { pass, .. }) => replay.route.mark_found(pass)
     }
-  }
-
-  for pass, pieces in missing {
-    invariant replay.accounts_for(cuts, feeds)
-
-    replay.route.mark_missing(pass, pieces)
   }
 
   replay
@@ -190,14 +189,6 @@ fn timeline(feeds: [Feed], ran_out: [Note], turned_up: [Note]) -> List<Step> {
   steps.sort_by(((order, _)) => order)
   prove every at in 0..feeds.size { steps.any(entry => entry.1 is :ends(other) and other == at) }
   steps.map(((_, step)) => step)
-}
-
-// A pass that has fed more than was waiting, or is coming off the pass before, has found some of
-// its missing pieces. `pass` isn't the first, where nothing is ever missing.
-fn Trace.still_missing(self, under_way: [List<Size>], pass: Size, missing: Count) -> Count {
-  runs = under_way[pass - 1].filter(at => @feeds[at].outcome == :good)
-  coming = runs.sum(at => @feeds[at].unmatched) * @route.piles[pass - 1].cuts_into
-  min(missing, @route.piles[pass].waiting + coming)
 }
 
 // Advances the good runs that are under way at earlier passes, just far enough to have the wanted

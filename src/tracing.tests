@@ -74,11 +74,16 @@ test "all that's missing at one pass turns up, after any `empty` of that time" {
   expect follow_sheet(feeds, ran_out, [Note { pass: 1, time: hour(7) }]).left_at(1) == (0, 20)
 }
 
-test "missing pieces turn up only once the waiting ones are used" {
+test "missing pieces can't be fed until they're found" {
   feeds: List<Feed> = [run(0, 30, 6, 7), run(0, 10, 8, 9), run(1, 8, 9, 10)]
   ran_out = [Note { pass: 1, time: hour(8) }]
   expect follow_sheet(feeds, ran_out).left_at(1) == (2, 30)
-  expect follow_sheet(feeds + [run(1, 8, 10, 11)], ran_out).left_at(1) == (0, 24)
+
+  more = feeds + [run(1, 8, 10, 11)]
+  unfound = follow_sheet(more, ran_out)
+  expect (unfound.left_at(1), unfound.unmatched()) == ((0, 30), [0, 0, 0, 6])
+  found = follow_sheet(more, ran_out, [Note { pass: 1, time: hour(10) }])
+  expect (found.left_at(1), found.unmatched()) == ((24, 0), [0, 0, 0, 0])
 }
 
 test "pieces that are coming off the pass before aren't taken for missing ones" {
@@ -89,18 +94,18 @@ test "pieces that are coming off the pass before aren't taken for missing ones" 
 test "found pieces aren't doubted because another machine was waiting for a reprint" {
   lost_and_found: List<Feed> = [run(0, 100, 6, 7), run(1, 90, 7, 8), run(1, 10, 9, 10)]
   reprint: List<Feed> = [run(0, 50, 11, 12), run(1, 50, 7, 13)]
-  found = follow_sheet(lost_and_found + reprint, [Note { pass: 1, time: hour(8) }])
+  ran_out = [Note { pass: 1, time: hour(8) }]
+  found = follow_sheet(lost_and_found + reprint, ran_out, [Note { pass: 1, time: hour(9) }])
   expect found.unmatched() == [0, 0, 0, 0, 0]
   expect found.left_at(1) == (0, 0)
 }
 
-test "an empty pile only changes whether pieces are called waiting or missing" (
+test "an empty pile changes nothing if its paper turns up at once" (
   any_feeds: List<AnyFeed>,
   empties: List<(PassNumber, Hours)>,
 ) {
   feeds = any_feeds.map(feed => feed.from_hour(0))
-  ran_out = empties.map(((pass, time)) => Note { pass, time: hour(time) })
-  expect follow_sheet(feeds, ran_out).unmatched() == follow_sheet(feeds).unmatched()
+  expect follow_sheet(feeds, notes(empties, 0), notes(empties, 0)) == follow_sheet(feeds)
 }
 
 type PassNumber = Int where 0 <= it <= 2
