@@ -144,3 +144,22 @@ test "paper that's found at the time of a count doesn't supply it" with scenario
     """
   expect_result(ticket, [("shop.csv", log_text(shop))], CommandResult { exit_code: 1, stdout })
 }
+
+const one_pass = """
+  \{"job": "7", "booklets": 1000, "sheets": [\{"name": "cover", "passes": [\{"name": "print"}]}]}
+  """
+
+test "two ditto marks don't hide a jam" with scenarios {
+  press = """
+    time,machine,event,counter,job,sheet,pass,notes
+    2027-01-04 08:00,press,setup,0,7,cover,print,new plates
+    2027-01-04 08:10,press,run,40,,,,"
+    2027-01-04 08:30,press,spoil,540,,,,jam
+    2027-01-04 08:40,press,run,640,,,,"
+    2027-01-04 09:00,press,stop,1040,,,,
+
+    """
+  stderr =
+    "sheets: press.csv: line 3: a cell holds a line break, so look for a stray quotation mark\n"
+  expect_result(one_pass, [("press.csv", press)], CommandResult { exit_code: 2, stderr })
+}
