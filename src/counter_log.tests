@@ -49,3 +49,40 @@ test "one machine's times can't go back" {
   expect refusal(rows.replace("folder", "press"))
     == "line 3: this is earlier than the row before it for press"
 }
+
+table Note | cell: Str {
+  blank    | ""
+  plain    | "jam"
+  quoted   | "\"plates, again\""
+  ditto    | "\""
+  opening  | "\"see"
+  closing  | "below\""
+}
+
+test "whatever its notes hold, a log is refused or gives a row for each line" (
+  heading: Note,
+  notes: List<Note>,
+  is_crlf: Bool,
+) {
+  lines =
+    ["{header},{heading.cell}"] + notes.map(note => "2027-01-04 08:00,m,read,1,,,,{note.cell}")
+  rows = parse("log", lines.join(if is_crlf { "\r\n" } else { "\n" })) catch _ {
+    expect (notes + [heading]).any(note => note is :ditto | :opening | :closing)
+    return
+  }
+
+  expect rows.map(row => row.place.line) == List.filled_by(notes.size, number => number + 2)
+}
+
+test "a line break in any cell is refused, with the line where its row begins" {
+  var lines: List<List<Text>> = [
+    "{header},note".split(',').map(cell => copy cell),
+    ["2027-01-04 08:00", "m", "run", "1", "7", "cover", "front", "jam"],
+    List.filled(8, ""),
+  ]
+  (line, column) = (each(0..3), each(0..8))
+  lines[line][column] = "\"{lines[line][column]}{each("\n", "\r\n", "\r")}\""
+  blank_lines = each(0, 2)
+  text = "\n".repeat(blank_lines) + lines.map(cells => cells.join(",")).join("\n")
+  expect refusal(text).starts_with("line {blank_lines + line + 1}: a cell holds a line break")
+}
