@@ -9,7 +9,6 @@ SPEC.md gives no file formats, so README.md's are our own. These guesses need th
 - Is a log that ends or begins at some time complete up to there? We assume so. If one ends with a reading that was taken after a reset which only the next log has, that reset's jump is credited. We could doubt any reading that has passed the number it's then reset to, but that would doubt some honest logs too.
 - Do shops keep a log for each job? Where a machine leaves a job and starts another in one minute, and later comes back to the first, such logs don't show the order. The run up to that change is then a doubt, unless the rows have seconds.
 - Can a pass use paper within the minute that the pass before began its run? We assume not, so an in-line folder that's logged without seconds may have its first few pieces doubted.
-- Should a note be allowed to span lines? CSV allows it, so two ditto marks (`"`) in an extra column make one cell of the rows between them, and those rows are lost without a doubt. We could refuse line breaks in cells.
 
 ## Rules that must always hold
 1. The pieces that entered a pass equal those passed on, spoiled or still waiting.

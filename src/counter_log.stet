@@ -68,18 +68,27 @@ pub fn parse(file: Str, text: Str) -> List<Row> {
 
 fn read_rows(file: Str, text: Str) -> List<Row> {
   var reader = csv.named_reader(text, ','), rows = List<Row>()
+  check_one_line(reader.names, reader.line)
   reader.rename_columns(name => name.trim().lower_ascii())
   for column in csv.column_names<Cells>() {
     if not reader.names.has(column) { fail invalid_line(1, "there's no column called {column}") }
   }
 
   while reader.next() {
+    check_one_line(reader.row, reader.line)
     if reader.row.all(cell => cell.is_blank()) { continue }
     cells = reader.decode<Cells>(csv.RecordOptions { trim_cells: true })
     rows.push(cells.to_row(Place { file, line: reader.line }))
   }
 
   rows
+}
+
+// CSV would take all the rows between two ditto marks for one cell.
+fn check_one_line(cells: [Text], line: Int) {
+  if cells.any(cell => cell.has('\n') or cell.has('\r')) {
+    fail invalid_line(line, "a cell holds a line break, so look for a stray quotation mark")
+  }
 }
 
 fn Cells.to_row(self, take place: Place) -> Row {
