@@ -163,3 +163,61 @@ test "two ditto marks don't hide a jam" with scenarios {
     "sheets: press.csv: line 3: a cell holds a line break, so look for a stray quotation mark\n"
   expect_result(one_pass, [("press.csv", press)], CommandResult { exit_code: 2, stderr })
 }
+
+test "a counter that's cleared at a change of job loses no run" with scenarios {
+  press = """
+    08:00 press run 0 6/card/print; 09:00 press read 900; 09:00 press setup 0 7/cover/print
+    09:10 press run 40; 10:30 press stop 1100
+    """
+  stdout = """
+    Job 7: 1,060 complete booklets for an order of 1,000.
+
+    Finished sheets
+      Sheet  Needed  Finished  Booklets
+      cover   1,000     1,060     1,060  <- scarcest
+
+    Where the paper went
+      Sheet  Pass   Cause        Pieces  Booklets' worth
+      cover  print  setup waste      40               40
+
+    Passes of cover
+      Pass   Entered  Setup waste  Run waste  Missing  Waiting  Passed on  Cut into
+      print    1,100           40          0        0        0      1,060
+
+    """
+  expect_result(one_pass, [("press.csv", log_text(press))], CommandResult { stdout })
+}
+
+test "one that's cleared some time after its last reading is doubted as a reset is" with scenarios {
+  ticket = """
+    \{"job": "7", "booklets": 1000, "sheets": [
+      \{"name": "cover", "passes": [\{"name": "front"}, \{"name": "back"}]}]}
+    """
+  press = """
+    08:00 press setup 0 7/cover/front; 08:10 press run 30; 09:00 press read 1080
+    09:05 press setup 0 7/cover/back; 09:15 press run 40; 10:15 press stop 1050
+    """
+  stdout = """
+    Job 7: 1,010 complete booklets for an order of 1,000.
+    Check 1 doubt about the logs, listed at the end.
+
+    Finished sheets
+      Sheet  Needed  Finished  Booklets
+      cover   1,000     1,010     1,010  <- scarcest
+
+    Where the paper went
+      Sheet  Pass   Cause        Pieces  Booklets' worth
+      cover  back   setup waste      40               40
+      cover  front  setup waste      30               30
+
+    Passes of cover
+      Pass   Entered  Setup waste  Run waste  Missing  Waiting  Passed on  Cut into
+      front    1,080           30          0        0        0      1,050
+      back     1,050           40          0        0        0      1,010
+
+    Doubts (these pieces are in no total)
+      press.csv:5: press was reset while working, so what it fed since its last reading is unknown.
+
+    """
+  expect_result(ticket, [("press.csv", log_text(press))], CommandResult { stdout })
+}
