@@ -53,10 +53,20 @@ pub spec fn is_stopped_before(rows: [Row], at: Int) -> Bool {
   }
 }
 
+// Row `at` logs a reset, or starts other work than the machine's own with the counter fallen to 0.
+pub spec fn is_reset(rows: [Row], at: Int) -> Bool {
+  0 <= at < rows.size
+    and (rows[at].event == :reset
+      or (at > 0
+        and rows[at].event is :setup | :run | :spoil
+        and work_before(rows, at + 1) != work_before(rows, at)
+        and rows[at].counter == 0 < rows[at - 1].counter))
+}
+
 // The counter starts afresh at row `at`: it's reset, or it's cleared while the machine is stopped.
 pub spec fn starts_afresh(rows: [Row], at: Int) -> Bool {
   0 <= at < rows.size
-    and (rows[at].event == :reset
+    and (is_reset(rows, at)
       or (at > 0 and is_stopped_before(rows, at) and rows[at].counter == 0 < rows[at - 1].counter))
 }
 
@@ -133,7 +143,7 @@ pub spec fn sound_total_for(rows: [Row], size: Int, work: Work, outcome: Outcome
 
 pub spec fn never_falls(rows: [Row]) -> Bool {
   every at in 1..rows.size {
-    rows[at].event == :reset or rows[at - 1].counter <= rows[at].counter
+    is_reset(rows, at) or rows[at - 1].counter <= rows[at].counter
   }
 }
 
@@ -143,7 +153,7 @@ pub spec fn never_falls(rows: [Row]) -> Bool {
 pub spec fn is_well_kept(rows: [Row]) -> Bool {
   never_falls(rows) and every at, row in rows {
     row.is_order_known
-      and (row.event != :reset
+      and (not is_reset(rows, at)
         or outcome_before(rows, at) is none
         or (at > 0 and rows[at - 1].time == row.time))
       and (rise(rows, at) == 0 or is_ordinary_rise(rows, at))
@@ -157,7 +167,7 @@ pub spec fn is_ordinary_rise(rows: [Row], at: Int) -> Bool {
     and (rows[at].event is :setup | :run | :spoil
       or work_before(rows, at + 1) == work_before(rows, at))
     and every before in 0..at {
-      rows[before].event != :reset or rows[before].time != rows[at].time
+      not is_reset(rows, before) or rows[before].time != rows[at].time
     }
 }
 

@@ -1,3 +1,4 @@
+import ./counter_log { Event }
 import ./helpers { at, log }
 
 // Each test's machine begins by running job 7 at 08:00, with 100 on its counter.
@@ -109,4 +110,55 @@ test "in every other way it's a plain reading" {
   plain = after_start("{rest}; 09:30 m read {reading}; 10:00 m stop 200")
   found = after_start("{rest}; 09:30 m found {reading} {work}; 10:00 m stop 200")
   expect Activity { ..found, found_piles: [] } == plain
+}
+
+table Task | work: Str {
+  unnamed  | ""
+  front    | "7/cover/front"
+  back     | "7/cover/back"
+  inner    | "7/inner/front"
+  flyer    | "8/cover/front"
+}
+
+table Reading | counter: Int {
+  zero        | 0
+  low         | 40
+  middle      | 900
+  high        | 1100
+}
+
+data AnyRow { is_later: Bool, event: Event, reading: Reading, task: Task }
+type AnyRows = List<AnyRow> where it.size < 60
+
+test "clearing a counter as new work starts gives just what logging that reset does" (
+  drawn: AnyRows,
+) {
+  var cleared = log("08:00 m run 900 7/cover/front"), with_resets = copy cleared
+  var own = Task.front, minute = 0
+  for number, any_row in drawn {
+    AnyRow { is_later, event, reading, task } = any_row
+    if is_later { minute += 1 }
+    text = "08:{minute.zero_pad(2)} m {event.name} {reading.counter} {task.work}"
+    row = Row { ..log(text)[0], place: Place { file: "log", line: number + 3 } }
+
+    is_new_work = event is :setup | :run | :spoil and task != :unnamed and task != own
+    if is_new_work and row.counter == 0 and cleared[number].counter > 0 {
+      with_resets.push(Row { ..row, event: :reset, work: none })
+    }
+
+    if task != :unnamed and event != :found { own = task }
+    cleared.push(row)
+    with_resets.push(row)
+  }
+
+  expect activity(cleared, "7").unnumbered() == activity(with_resets, "7").unnumbered()
+}
+
+// Only the grouping of stretches into sittings matters, and not the number that each sitting has.
+fn Activity.unnumbered(self) -> (Activity, List<Int>) {
+  sittings = @stretches.chunks_by(stretch => stretch.sitting).map(sitting => sitting.size)
+  (
+    Activity { ..self, stretches: @stretches.map(stretch => Stretch { ..stretch, sitting: 0 }) },
+    sittings,
+  )
 }
