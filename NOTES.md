@@ -19,8 +19,9 @@ SPEC.md gives no file formats, so README.md's are our own. These guesses need th
 6. The least reprint that we ask for covers the shortage, and one sheet fewer wouldn't.
 7. Interrupting a pass, giving the same log twice, or cutting logs up and overlapping them changes no total. Where logs don't show the order of their rows, we list a doubt and never guess.
 8. Every count for the job is in a total or in a doubt, and never in both.
-9. One wrong reading, between right ones with no reset, never adds to a machine's count.
+9. One wrong reading, between right ones with no reset, never adds to a machine's count, unless it's a 0 on a stopped machine or as new work starts.
 10. Missing pieces are never fed, and so never finished, unless a `found` row has brought them back.
+11. Clearing a counter as new work starts gives the same totals as logging that reset.
 
 ## Other rules
 - Names of jobs, sheets, passes and machines match exactly, case included. A log's cells are trimmed, its headings may be in any case or order, and extra columns are ignored. A log in which two columns have the same heading is refused.
@@ -37,7 +38,7 @@ SPEC.md gives no file formats, so README.md's are our own. These guesses need th
 - If another machine is on the pass at an `empty`, as many pieces as it counts by its next reading are left waiting, since it may have fed them already.
 - `found` takes effect after every count and `empty` of the same time, and does nothing if nothing is missing. One that names no pass does nothing either, if rows of unknown order leave the machine's own pass to a guess.
 - A counter that goes back is taken as reset, and counting goes on from the new reading. That's a doubt only if the machine was working on the job.
-- Unless it was stopped and went to 0, the rise that next reaches the old reading is a doubt, however much later. So is the last rise before the fall, if the counter fell to no lower than where that began, unless the fall may be from a reset of unknown order.
+- Unless it went to 0 while stopped or as new work started, the rise that next reaches the old reading is a doubt, however much later. So is the last rise before the fall, if the counter fell to no lower than where that began, unless the fall may be from a reset of unknown order.
 - A rise that's logged after a reset, but with the same time, is a doubt, since the reading may be from before it. A stopped machine's fall to 0 is a reset here too.
 - Counts on a stopped machine are a doubt for the job that it had and the job that the next row names.
 - Only `setup`, `run` and `spoil` start new work. Any other event but `found` that names a different pass stops the machine, and the count since the last row is a doubt.

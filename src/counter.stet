@@ -1,6 +1,6 @@
 // Finds the rises of a counter that a reset or one wrong reading would explain. A fall that isn't
 // logged as a reset may be one, or a reading beside it may be a slip, as in 51000, 5120, 51500.
-import ./counter_log { Row }
+import ./counter_log { Row, Work }
 import ./logged
 
 pub type Suspicion =
@@ -47,18 +47,32 @@ fn fresh_starts(rows: [Row]) -> List<Bool> {
   claim result.size == rows.size
   claim every at, is_fresh in result { is_fresh == logged.starts_afresh(rows, at) }
 
-  var found = List<Bool>(), is_stopped = true
+  var found = List<Bool>(), is_stopped = true, work: Work? = none
   for at, row in rows {
     invariant is_stopped == logged.is_stopped_before(rows, at)
+    invariant work == logged.work_before(rows, at)
 
     // Clearing a stopped machine's counter is too common to be taken for a slip.
-    is_cleared = is_stopped and row.counter == 0 and at > 0 and rows[at - 1].counter > 0
-    found.push(row.event == :reset or is_cleared)
+    earlier = rows[max(at - 1, 0)]
+    found.push(is_reset(earlier, row, work) or (is_stopped and falls_to_zero(earlier, row)))
+    if row.machine_work() is some(named) { work = named }
     if row.event is not :read | :found | :reset { is_stopped = row.event is :stop | :empty }
   }
 
   found
 }
+
+// Clearing the counter as new work starts is as good as logging a reset. `own` is the work that the
+// machine had between the two rows.
+pub fn is_reset(earlier: Row, later: Row, own: Work?) -> Bool {
+  later.event == :reset
+    or (falls_to_zero(earlier, later)
+      and later.event is :setup | :run | :spoil
+      and later.work is not none
+      and later.work != own)
+}
+
+fn falls_to_zero(earlier: Row, later: Row) -> Bool { later.counter == 0 and earlier.counter > 0 }
 
 // Finds the rises that one wrong reading would explain.
 fn slips(rows: [Row], is_fresh: [Bool]) -> List<Suspicion?> {

@@ -190,7 +190,7 @@ fn judge(earlier: Row, later: Row, suspicion: Suspicion?, state: State, job: Str
 
   if count > 0 and contradicts(later, work) { return :doubtful(:unannounced_change(count)) }
   if work.job != job { return :nothing }
-  if counter_doubt(earlier, later) is some(reason) { return :doubtful(reason) }
+  if counter_doubt(earlier, later, work) is some(reason) { return :doubtful(reason) }
   if count == 0 { return :nothing }
   match suspicion {
     some(:at_reset) => return :doubtful(:jump_at_reset(count))
@@ -216,8 +216,8 @@ fn contradicts(row: Row, work: Work) -> Bool {
   row.event is not :setup | :run | :spoil and row.machine_work() is some(named) and named != work
 }
 
-fn counter_doubt(earlier: Row, later: Row) -> Reason? {
-  if later.event == :reset {
+fn counter_doubt(earlier: Row, later: Row, work: Work) -> Reason? {
+  if counter.is_reset(earlier, later, work) {
     return if later.time > earlier.time { :reset_unread } else { none }
   }
 

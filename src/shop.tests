@@ -62,6 +62,14 @@ fn Shop.start(edit self, number: Size, task: Task, mode: Mode) {
   @write(number, mode.name, task.work)
 }
 
+// Clears the counter for new work, and logs no reset.
+fn Shop.start_cleared(edit self, number: Size, task: Task) {
+  if task == @machines[number].task { return }
+  @write(number, "read")
+  @machines[number].counter = 0
+  @start(number, task, :setup)
+}
+
 fn Shop.count(self, piece: Piece) -> Int { @pieces.count(other => other == piece) }
 
 // Changes the fate of at most `limit` of the pieces at a pass.
@@ -119,7 +127,7 @@ fn Shop.find_paper(edit self, number: Size, task: Task, limit: Int) {
 fn Shop.act_at_random(edit self, edit rng: random.Rng) {
   number = rng.below(machine_count)
   task = Task.all[rng.below(Task.all.size)]
-  match rng.below(14) {
+  match rng.below(15) {
     0 => @start(number, task, :setup)
     1 | 2 => @start(number, task, :run)
     3 => {
@@ -135,6 +143,7 @@ fn Shop.act_at_random(edit self, edit rng: random.Rng) {
     5 => @move(task, :waiting, :mislaid, rng.below(4))
     6 => @run_out(number)
     7 => @find_paper(number, task, rng.below(4))
+    8 => @start_cleared(number, task)
     else => @feed(number, rng.below(8))
   }
 }
