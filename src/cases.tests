@@ -221,3 +221,70 @@ test "one that's cleared some time after its last reading is doubted as a reset 
     """
   expect_result(ticket, [("press.csv", log_text(press))], CommandResult { stdout })
 }
+
+test "a job that interrupts another loses no run, with a log for each" with scenarios {
+  job6 = """
+    08:00 press setup 0 6/card/print; 08:10 press run 30; 09:00 press stop 900
+    10:30 press setup 2000 6/card/print; 10:40 press run 2040; 11:30 press stop 3000
+    """
+  job7 = """
+    09:00 press setup 900 7/cover/print; 09:10 press run 940; 10:30 press stop 2000
+    """
+  stdout = """
+    Job 7: 1,060 complete booklets for an order of 1,000.
+
+    Finished sheets
+      Sheet  Needed  Finished  Booklets
+      cover   1,000     1,060     1,060  <- scarcest
+
+    Where the paper went
+      Sheet  Pass   Cause        Pieces  Booklets' worth
+      cover  print  setup waste      40               40
+
+    Passes of cover
+      Pass   Entered  Setup waste  Run waste  Missing  Waiting  Passed on  Cut into
+      print    1,100           40          0        0        0      1,060
+
+    """
+  expect_result(
+    one_pass,
+    [("job6.csv", log_text(job6)), ("job7.csv", log_text(job7))],
+    CommandResult { stdout },
+  )
+}
+
+test "nor does the job that's interrupted, with the counter cleared at each change" with scenarios {
+  job6 = """
+    09:00 press setup 0 6/card/print; 09:10 press run 20; 09:40 press stop 420
+    """
+  job7 = """
+    08:00 press setup 0 7/cover/print; 08:10 press run 30; 09:00 press stop 630
+    09:40 press setup 0 7/cover/print; 09:50 press run 25; 10:30 press stop 445
+    """
+  stdout = """
+    Job 7: 1,020 complete booklets for an order of 1,000.
+
+    Finished sheets
+      Sheet  Needed  Finished  Booklets
+      cover   1,000     1,020     1,020  <- scarcest
+
+    Where the paper went
+      Sheet  Pass   Cause        Pieces  Booklets' worth
+      cover  print  setup waste      55               55
+
+    Passes of cover
+      Pass   Entered  Setup waste  Run waste  Missing  Waiting  Passed on  Cut into
+      print    1,075           55          0        0        0      1,020
+
+    Interrupted passes, joined above
+      Sheet  Pass   Machine  From              To                Fed  Setup waste
+      cover  print  press    2027-01-04 08:00  2027-01-04 09:00  630           30
+      cover  print  press    2027-01-04 09:40  2027-01-04 10:30  445           25
+
+    """
+  expect_result(
+    one_pass,
+    [("job6.csv", log_text(job6)), ("job7.csv", log_text(job7))],
+    CommandResult { stdout },
+  )
+}
