@@ -212,3 +212,38 @@ test "seconds still order the rows of a minute in which the machine's all have t
   rebuilt = job_of([log(ours, each("a", "z")), log(theirs)])
   expect (rebuilt.leaves(), rebuilt.doubts) == (500, [])
 }
+
+table Task | work: Str {
+  inner    | "7/inner/print"
+  cover    | "7/cover/print"
+  flyer    | "8/flyer/print"
+}
+
+type Start = setup | run | spoil
+type Stop = stop | empty
+data Turn { task: Task, start: Start, stop: Stop, is_cleared: Bool, count: u8 }
+type Turns = List<Turn> where it.size < 60
+
+test "a log for each piece of work gives what one log would, though each change takes no time" (
+  turns: Turns,
+  names_are_reversed: Bool,
+) {
+  var whole = List<Row>(), by_task = List.filled(Task.all.size, List<Row>()), counter = 500
+  for minute, turn in turns {
+    if turn.is_cleared { counter = 0 }
+    start = "08:{minute.zero_pad(2)} press {turn.start.name} {counter} {turn.task.work}"
+    counter += turn.count
+    stop = "08:{(minute + 1).zero_pad(2)} press {turn.stop.name} {counter}"
+    rows = log(
+      "{start}; {stop}",
+      "{if names_are_reversed { 9 - Int(turn.task) } else { Int(turn.task) }}",
+    )
+    whole += rows
+    by_task[Int(turn.task)] += rows
+  }
+
+  expected = job_of([whole])
+  expect expected.doubts == []
+  expect job_of(by_task) == expected
+  expect job_of(by_task.reversed() + by_task + [whole]) == expected
+}

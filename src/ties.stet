@@ -22,6 +22,11 @@ fn merge(parts: [Part]) -> List<Row> {
     }
   }
 
+  // One stop and one start that follows on from it are never left in an unknown order.
+  claim every stop: Row, start: Row {
+    if is_handover(parts, stop, start) { is_left_unmarked(result, parts) }
+  }
+
   if parts.size == 1 { return parts[0].rows }
   splice(parts) else with_readings(parts) else in_unknown_order(parts)
 }

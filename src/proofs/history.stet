@@ -67,6 +67,21 @@ spec fn are_halves(parts: [Part], whole: [Row]) -> Bool {
     and every part in parts { part.has_earlier != part.has_later and is_piece(part, whole) }
 }
 
+// The logs hold only copies of this stop and this start, which has the stop's reading or 0. None of
+// them has the start first.
+spec fn is_handover(parts: [Part], stop: Row, start: Row) -> Bool {
+  stop.event is :stop | :empty
+    and start.event is :setup | :run | :spoil
+    and (start.counter == stop.counter or start.counter == 0)
+    and parts.any(part => has_copy(part.rows, stop))
+    and parts.any(part => has_copy(part.rows, start))
+    and every part in parts {
+      every at, row in part.rows {
+        is_copy(row, start) or (is_copy(row, stop) and not has_copy(part.rows[..at], start))
+      }
+    }
+}
+
 spec fn is_shortest_join(rows: [Row], first: [Row], second: [Row]) -> Bool {
   first.is_prefix_of(rows)
     and appear_at(rows, second, rows.size - second.size)
