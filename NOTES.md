@@ -7,7 +7,6 @@ SPEC.md gives no file formats, so README.md's are our own. These guesses need th
 - How does the shop know that a pile has gone, and isn't still waiting? Counters can't tell, so we added an `empty` event for the operator to log.
 - Was a counter that goes back reset, or misread? We count neither the rise that it undoes nor the one that brings it back, which costs a real but unlogged reset some pieces. A stopped machine's fall to 0 is taken as a reset, so a false 0 there would be credited. So would a jump that never goes back, or that's read rising again before it does. A top speed for each machine would catch most of these, if the ticket gave one.
 - Is a log that ends or begins at some time complete up to there? We assume so. If one ends with a reading that was taken after a reset which only the next log has, that reset's jump is credited. We could doubt any reading that has passed the number it's then reset to, but that would doubt some honest logs too.
-- Do shops keep a log for each job? Where a machine leaves a job and starts another in one minute, and later comes back to the first, such logs don't show the order. The run up to that change is then a doubt, unless the rows have seconds.
 - Can a pass use paper within the minute that the pass before began its run? We assume not, so an in-line folder that's logged without seconds may have its first few pieces doubted.
 
 ## Rules that must always hold
@@ -30,6 +29,7 @@ SPEC.md gives no file formats, so README.md's are our own. These guesses need th
 - A machine's rows of one time keep their order within a log. The log that has earlier rows for that machine goes first, and the one that has later rows goes last. One that has neither goes between them.
 - Rows where two logs overlap are taken once, even if the machine really logged them twice at that time.
 - Logs that run side by side may differ in `found` rows, and in `read` rows that name no work. Those go in by the counter, ahead of other rows with the same reading, unless that time has a reset. A `found` that names no pass keeps its place among its own log's events, or else the order is unknown.
+- Failing those, a stop goes before a start if, apart from copies, the rows are just one `stop` or `empty` and one `setup`, `run` or `spoil`. The start has to have the stop's reading or 0, and no log may have both with the start first.
 - Any other order is unknown. Each such row is a doubt, and so is the count after it. If one of them starts, stops or names work, nothing counts until the work is named again and started.
 - The first pass draws on unlimited stock, so nothing ever waits there.
 - A pass can use the pieces of a good run at the pass before, even if that run has yet to be read. A run that begins at the very time of a reading supplies it only if it ends then too.

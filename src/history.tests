@@ -161,12 +161,23 @@ test "after changes in an unknown order, nothing counts until a row names the wo
   ]
 }
 
-test "an empty pile isn't put down to a pass that's only a guess" {
-  rebuilt = job_of([
+// The cutter logs `empty`, and another log has this event for another pass at the same time.
+fn empty_beside(event: Str) -> Job {
+  job_of([
     log("07:00 press run 0 7/cover/print; 08:00 press stop 25", "a"),
     log("08:30 cutter run 0 7/cover/cut; 09:00 cutter empty 0; 10:00 cutter read 0", "b"),
-    log("08:45 cutter read 0; 09:00 cutter run 0 7/cover/fold; 10:00 cutter read 0", "c"),
+    log("08:45 cutter read 0; 09:00 cutter {event} 0 7/cover/fold; 10:00 cutter read 0", "c"),
   ])
+}
+
+test "an empty pile belongs to the pass that ends, and not the one that starts then" {
+  rebuilt = empty_beside("run")
+  expect rebuilt.accounts[0].route.piles.map(pile => pile.missing) == [0, 25, 0]
+  expect rebuilt.reasons() == []
+}
+
+test "an empty pile isn't put down to a pass that's only a guess" {
+  rebuilt = empty_beside("stop")
   expect rebuilt.accounts[0].route.piles.map(pile => pile.missing) == [0, 0, 0]
   expect rebuilt.reasons() == [:order_unknown(0), :order_unknown(0)]
 }
@@ -246,4 +257,31 @@ test "a log for each piece of work gives what one log would, though each change 
   expect expected.doubts == []
   expect job_of(by_task) == expected
   expect job_of(by_task.reversed() + by_task + [whole]) == expected
+}
+
+// Returns true if the order is known when two logs that run side by side have these rows at 09:00.
+fn is_ordered(first: Str, second: Str) -> Bool {
+  logs = [first, second].map(rows => {
+    tie = rows.split(';').map(row => "09:00 press {row}").join("; ")
+    log("08:00 press read 5; {tie}; 10:00 press read 990", rows)
+  })
+
+  of_each_machine(logs)[0].all(row => row.is_order_known)
+}
+
+test is_ordered {
+  "stop 900", "setup 900"                        => true
+  "empty 900", "spoil 0 7/cover/print"           => true
+  "stop 900; stop 900", "stop 900; run 900"      => true
+  "stop 900", "setup 901"                        => false
+  "stop 900", "setup 899"                        => false
+  "stop 0", "setup 900"                          => false
+  "stop 900", "setup 900; stop 900"              => false
+  "stop 900; setup 900; stop 900", "setup 900"   => false
+  "stop 900", "setup 900; run 900"               => false
+  "stop 900; empty 900", "setup 900"             => false
+  "stop 900 7/cover/print", "stop 900; run 900"  => false
+  "read 900; stop 900", "setup 900"              => false
+  "stop 900", "reset 0; setup 0"                 => false
+  "run 900 7/cover/print", "run 900 8/card/fold" => false
 }

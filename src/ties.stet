@@ -28,7 +28,7 @@ fn merge(parts: [Part]) -> List<Row> {
   }
 
   if parts.size == 1 { return parts[0].rows }
-  splice(parts) else with_readings(parts) else in_unknown_order(parts)
+  splice(parts) else with_readings(parts) else stop_then_start(parts) else in_unknown_order(parts)
 }
 
 // Takes each log for an unbroken excerpt. One that has earlier rows shows how this time began, and
@@ -126,6 +126,33 @@ fn events_of(rows: [Row]) -> List<Row> { rows.filter(row => not is_reading(row))
 
 fn only_rises(rows: [Row]) -> Bool {
   rows.all(row => row.event != :reset) and rows.map(row => row.counter).is_sorted()
+}
+
+// For a log that has a gap where another has the next job. A machine stops one thing before it
+// starts another, unless a log shows otherwise.
+fn stop_then_start(parts: [Part]) -> List<Row>? {
+  claim (result is not none) == any stop: Row, start: Row { is_handover(parts, stop, start) }
+  claim if result is some(rows) {
+    rows.size == 2 and is_handover(parts, rows[0], rows[1]) and is_left_unmarked(rows, parts)
+  }
+
+  stop = try first_row(parts, row => row.event is :stop | :empty)
+  start = try first_row(parts, row => row.event is :setup | :run | :spoil)
+  if start.counter != stop.counter and start.counter != 0 { return none }
+  for part in parts {
+    stops = part.rows.find_where(row => not says_the_same(row, stop)) else continue
+    if not part.rows[stops..].all(row => says_the_same(row, start)) { return none }
+  }
+
+  [stop, start]
+}
+
+fn first_row(parts: [Part], is_wanted: fn(Row) -> Bool) -> read Row? {
+  for part in parts {
+    if part.rows.first_where(is_wanted) is some(row) { return row }
+  }
+
+  none
 }
 
 fn in_unknown_order(parts: [Part]) -> List<Row> {
