@@ -120,6 +120,33 @@ test "a reading from just before a counter was cleared isn't a run from zero" {
   expect (rebuilt.leaves(), rebuilt.reasons()) == (500, [:jump_at_reset(51_500)])
 }
 
+// One log has a reading of 900 in the minute that another starts work at 0.
+fn start_beside_reading(before: Str, start: Str) -> Job {
+  job_of([
+    log("{before}; 09:00 press read 900; 11:00 press read 1100", each("a", "z")),
+    log("{start}; 10:30 press stop 1100"),
+  ])
+}
+
+test "nor is one from a run that began at 0, so that the clearing shows no fall" {
+  before = "08:00 press run 0 7/cover/print"
+  start = "09:00 press run 0 7/inner/print"
+  cleared = start_beside_reading(before, start)
+  with_reset = start_beside_reading(before, "09:00 press reset 0; {start}")
+  expect cleared.accounts == with_reset.accounts
+  expect cleared.reasons().has(:order_unknown(900))
+}
+
+test "a reading goes after a start at 0 if the machine had no other work in hand" {
+  before = each(
+    "08:00 press read 0",
+    "08:00 press stop 0 8/flyer/print",
+    "08:00 press setup 0 7/inner/print",
+  )
+  rebuilt = start_beside_reading(before, "09:00 press run 0 7/inner/print")
+  expect (rebuilt.leaves(), rebuilt.doubts) == (1100, [])
+}
+
 test "a jump isn't credited because the rows that take it back are in an unknown order" {
   ours = "08:00 press run 51000 7/inner/print; 08:30 press read 512000; 09:00 press stop 51500"
     + "; 11:00 press run 52000 7/inner/print; 12:00 press stop 52100"
