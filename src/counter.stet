@@ -67,7 +67,7 @@ fn fresh_starts(rows: [Row]) -> List<Bool> {
 pub fn is_reset(earlier: Row, later: Row, own: Work?) -> Bool {
   later.event == :reset
     or (falls_to_zero(earlier, later)
-      and later.event is :setup | :run | :spoil
+      and later.starts_work()
       and later.work is not none
       and later.work != own)
 }

@@ -34,6 +34,8 @@ pub data Row {
   is_order_known: Bool = true,
 }
 
+pub fn Row.starts_work(self) -> Bool { @event is :setup | :run | :spoil }
+
 // The work that the row says its machine is on. A `found` row only names the paper that turned up.
 pub fn Row.machine_work(self) -> Work? {
   if @event == :found { none } else { @work }

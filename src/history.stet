@@ -136,7 +136,7 @@ fn history_of(own: [Part]) -> List<Row> {
     invariant is_in_time_order(rows)
 
     prove is_tie(parts)
-    merged = merge(parts)
+    merged = merge(parts, rows)
     prove every row in merged {
       row.time == parts[0].time() and row.machine == own[0].machine()
     }

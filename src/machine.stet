@@ -213,7 +213,7 @@ fn judge(earlier: Row, later: Row, suspicion: Suspicion?, state: State, job: Str
 
 // Only a row that starts something can announce new work. Any other speaks of the work in hand.
 fn contradicts(row: Row, work: Work) -> Bool {
-  row.event is not :setup | :run | :spoil and row.machine_work() is some(named) and named != work
+  not row.starts_work() and row.machine_work() is some(named) and named != work
 }
 
 fn counter_doubt(earlier: Row, later: Row, work: Work) -> Reason? {

@@ -2,8 +2,8 @@
 // a reading on the wrong side of a reset would make its jump a run.
 part of history
 
-// `parts` are of one machine at one time.
-fn merge(parts: [Part]) -> List<Row> {
+// `parts` are of one machine at one time, and `before` is its history until then.
+fn merge(parts: [Part], before: [Row]) -> List<Row> {
   claim if is_tie(parts) { has_just_the_rows(result, parts) }
 
   // No guess decides which side of a reset a reading is on. Either the rows are marked, or each log
@@ -28,7 +28,10 @@ fn merge(parts: [Part]) -> List<Row> {
   }
 
   if parts.size == 1 { return parts[0].rows }
-  splice(parts) else with_readings(parts) else stop_then_start(parts) else in_unknown_order(parts)
+  splice(parts)
+    else with_readings(parts, before)
+    else stop_then_start(parts)
+    else in_unknown_order(parts)
 }
 
 // Takes each log for an unbroken excerpt. One that has earlier rows shows how this time began, and
@@ -79,7 +82,7 @@ fn Part.is_excerpt_of(self, whole: [Row]) -> Bool {
 
 // For logs that run side by side, and differ only in their readings. The counter shows where those
 // go, unless it was reset.
-fn with_readings(parts: [Part]) -> List<Row>? {
+fn with_readings(parts: [Part], before: [Row]) -> List<Row>? {
   claim if is_tie(parts) and result is some(rows) { has_just_the_rows(rows, parts) }
   claim if result is some(rows) and parts.any(part => part.rows.any(row => row.event == :reset)) {
     parts.any(part => part.rows == rows)
@@ -107,7 +110,18 @@ fn with_readings(parts: [Part]) -> List<Row>? {
 
   if others.is_empty() { return copy fullest }
   if not parts.all(part => only_rises(part.rows)) { return none }
+  if others.any(row => row.counter > 0) and may_hide_clearing(before, fullest[0]) { return none }
   (others + fullest).sorted_by(row => row.counter)
+}
+
+// A machine that was working, and last read at 0, starts other work at 0. A reading of that time
+// may be the old work's, and if it went after the start, no fall would show that the counter was
+// cleared.
+fn may_hide_clearing(before: [Row], start: Row) -> Bool {
+  if not start.starts_work() or start.counter > 0 or start.work is none { return false }
+  own = before.last_where(row => row.machine_work() is not none) else return false
+  change = before.last_where(row => row.event is not :read | :found | :reset) else return false
+  before[before.size - 1].counter == 0 and change.starts_work() and own.work != start.work
 }
 
 fn fullness(rows: [Row]) -> (Int, Int, Int) {
@@ -137,7 +151,7 @@ fn stop_then_start(parts: [Part]) -> List<Row>? {
   }
 
   stop = try first_row(parts, row => row.event is :stop | :empty)
-  start = try first_row(parts, row => row.event is :setup | :run | :spoil)
+  start = try first_row(parts, row => row.starts_work())
   if start.counter != stop.counter and start.counter != 0 { return none }
   for part in parts {
     stops = part.rows.find_where(row => not says_the_same(row, stop)) else continue
