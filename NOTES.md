@@ -28,7 +28,7 @@ SPEC.md gives no file formats, so README.md's are our own. These guesses need th
 - Within one file, a machine's times can't go back. A log that spans the clocks going back needs its times mended first.
 - A machine's rows of one time keep their order within a log. The log that has earlier rows for that machine goes first, and the one that has later rows goes last. One that has neither goes between them.
 - Rows where two logs overlap are taken once, even if the machine really logged them twice at that time.
-- Logs that run side by side may differ in `found` rows, and in `read` rows that name no work. Those go in by the counter, ahead of other rows with the same reading, unless that time has a reset, or a machine that's working and was last read at 0 starts other work at 0. A `found` that names no pass keeps its place among its own log's events, or else the order is unknown.
+- Logs that run side by side may differ in `found` rows, and in `read` rows that name no work. Those go in by the counter, ahead of other rows with the same reading, unless that time has a reset, or new work starts at 0 and one of them could be the old counter's. A `found` that names no pass keeps its place among its own log's events, or else the order is unknown.
 - Failing those, a stop goes before a start if, apart from copies, the rows are just one `stop` or `empty` and one `setup`, `run` or `spoil`. The start has to have the stop's reading or 0, and no log may have both with the start first.
 - Any other order is unknown. Each such row is a doubt, and so is the count after it. If one of them starts, stops or names work, nothing counts until the work is named again and started.
 - The first pass draws on unlimited stock, so nothing ever waits there.

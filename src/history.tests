@@ -128,13 +128,19 @@ fn start_beside_reading(before: Str, start: Str) -> Job {
   ])
 }
 
-test "nor is one from a run that began at 0, so that the clearing shows no fall" {
-  before = "08:00 press run 0 7/cover/print"
+test "one that may be from before new work cleared the counter is doubted as at a logged reset" {
+  before = "08:00 press {each("run 0", "run 30", "stop 900")} 7/cover/print"
   start = "09:00 press run 0 7/inner/print"
   cleared = start_beside_reading(before, start)
   with_reset = start_beside_reading(before, "09:00 press reset 0; {start}")
   expect cleared.accounts == with_reset.accounts
-  expect cleared.reasons().has(:order_unknown(900))
+  expect cleared.reasons().count(reason => reason is :order_unknown(_)) == 2
+}
+
+test "one that's too low for the old counter goes after the clearing, and costs no whole run" {
+  rebuilt =
+    start_beside_reading("08:00 press stop 5000 8/flyer/print", "09:00 press run 0 7/inner/print")
+  expect (rebuilt.leaves(), rebuilt.reasons()) == (200, [:jump_at_reset(900)])
 }
 
 test "a reading goes after a start at 0 if the machine had no other work in hand" {

@@ -110,18 +110,21 @@ fn with_readings(parts: [Part], before: [Row]) -> List<Row>? {
 
   if others.is_empty() { return copy fullest }
   if not parts.all(part => only_rises(part.rows)) { return none }
-  if others.any(row => row.counter > 0) and may_hide_clearing(before, fullest[0]) { return none }
+  if may_precede_clearing(others, fullest[0], before) { return none }
   (others + fullest).sorted_by(row => row.counter)
 }
 
-// A machine that was working, and last read at 0, starts other work at 0. A reading of that time
-// may be the old work's, and if it went after the start, no fall would show that the counter was
-// cleared.
-fn may_hide_clearing(before: [Row], start: Row) -> Bool {
+// Returns true if `start` begins other work at 0, and one of the readings could be the old
+// counter's.
+fn may_precede_clearing(readings: [Row], start: Row, before: [Row]) -> Bool {
   if not start.starts_work() or start.counter > 0 or start.work is none { return false }
-  own = before.last_where(row => row.machine_work() is not none) else return false
-  change = before.last_where(row => row.event is not :read | :found | :reset) else return false
-  before[before.size - 1].counter == 0 and change.starts_work() and own.work != start.work
+  last = before.last() else return false
+  if readings.all(row => row.counter < max(last.counter, 1)) { return false }
+  if before.last_where(row => row.machine_work() is not none)?.work == start.work { return false }
+
+  // A counter that was at 0 can only have risen since if the machine was working.
+  change = before.last_where(row => row.event is not :read | :found | :reset)
+  last.counter > 0 or (change is some(row) and row.starts_work())
 }
 
 fn fullness(rows: [Row]) -> (Int, Int, Int) {
