@@ -78,6 +78,11 @@ pub fn Route.mark_missing(edit self, pass: Size, pieces: Count) {
       and every outcome: Outcome { pile.fed(outcome) == (old @piles)[other].fed(outcome) }
   }
 
+  claim @piles[pass].waiting == (old @piles)[pass].waiting - pieces
+  claim every other, pile in @piles {
+    pile.missing == (old @piles)[other].missing + if other == pass { pieces } else { 0 }
+  }
+
   @piles[pass].mark_missing(pieces)
 }
 
@@ -87,6 +92,10 @@ pub fn Route.mark_found(edit self, pass: Size) {
   claim every other, pile in @piles {
     pile.cuts_into == (old @piles)[other].cuts_into
       and every outcome: Outcome { pile.fed(outcome) == (old @piles)[other].fed(outcome) }
+  }
+
+  claim every other, pile in @piles {
+    pile.missing == if other == pass { 0 } else { (old @piles)[other].missing }
   }
 
   @piles[pass].mark_found()

@@ -95,6 +95,20 @@ pub spec fn unfed_by(empty: Note, cuts: [Positive], feeds: [Feed], left: [Feed])
     - (begun_by(feeds, pass, time) - begun_by(left, pass, time))
 }
 
+pub spec fn Trace.keeps_missing(
+  self,
+  empty: Note,
+  cuts: [Positive],
+  feeds: [Feed],
+  turned_up: [Note],
+) -> Bool {
+  if 0 < empty.pass < @route.piles.size and is_last_word(empty, feeds, turned_up) {
+    @route.piles[empty.pass].missing >= unfed_by(empty, cuts, feeds, @feeds)
+  } else {
+    true
+  }
+}
+
 pub fn follow(cuts: [Positive], feeds: [Feed], ran_out: [Note], turned_up: [Note]) -> Trace {
   require cuts.size > 0
   claim result.accounts_for(cuts, feeds)
@@ -106,11 +120,7 @@ pub fn follow(cuts: [Positive], feeds: [Feed], ran_out: [Note], turned_up: [Note
   }
 
   // What a pass hadn't fed when it ran out is still missing at the end, and so was never fed.
-  claim every empty in ran_out {
-    if 0 < empty.pass < cuts.size and is_last_word(empty, feeds, turned_up) {
-      result.route.piles[empty.pass].missing >= unfed_by(empty, cuts, feeds, result.feeds)
-    }
-  }
+  claim every empty in ran_out { result.keeps_missing(empty, cuts, feeds, turned_up) }
 
   var replay = Trace { route: Route(cuts), feeds }
 
@@ -119,8 +129,16 @@ pub fn follow(cuts: [Positive], feeds: [Feed], ran_out: [Note], turned_up: [Note
   steps = timeline(feeds, ran_out, turned_up)
   for done, step in steps {
     invariant replay.accounts_for(cuts, feeds)
-    invariant every active in under_way {
-      every at in active { has_begun(steps, done, at) }
+    invariant every pass, active in under_way {
+      every at in active { is_under_way(steps, done, at) and feeds[at].pass == pass }
+    }
+
+    invariant every pass, pile in replay.route.piles {
+      pile.missing == 0 or is_out(steps, done, pass)
+    }
+
+    invariant every empty in ran_out {
+      if has_run_out(steps, done, empty) { replay.keeps_missing(empty, cuts, feeds, turned_up) }
     }
 
     invariant every at, feed in feeds {
@@ -133,8 +151,10 @@ pub fn follow(cuts: [Positive], feeds: [Feed], ran_out: [Note], turned_up: [Note
       }
     }
 
+    spec before = replay
     match step {
       :begins(at) => {
+        proof begins_before_it_ends(steps, feeds, done, at)
         edit active = under_way[feeds[at].pass]
         active.insert(active.partition_point(other => feeds[other].end <= feeds[at].end), at)
       }
@@ -146,17 +166,40 @@ pub fn follow(cuts: [Positive], feeds: [Feed], ran_out: [Note], turned_up: [Note
         prove if pass > 0 and is_supplied {
           replay.feeds[at].unmatched <= replay.route.piles[pass].waiting
         } by {
+          is_back_in_time(steps, feeds, ran_out, turned_up, done, at)
           paper_is_waiting(replay, cuts, feeds, steps, done, at)
         }
 
         _ = replay.feed_one(at, wanted)
+        prove every other, feed in before.feeds {
+          replay.feeds[other].unmatched == feed.unmatched or will_end(steps, done, other)
+        }
+
+        prove every empty in ran_out {
+          if has_run_out(steps, done, empty) { replay.keeps_missing(empty, cuts, feeds, turned_up) }
+        } by {
+          feeding_keeps_missing(before, replay, cuts, feeds, turned_up, steps, done, empty)
+        }
       }
-      :runs_out(Note { pass, .. }) => {
+      :runs_out(empty) => {
+        pass = empty.pass
+
         // Another machine that's still on this pass may have fed what looks to be waiting.
         unread = under_way[pass].sum(at => replay.feeds[at].unmatched)
+        prove every at in under_way[pass] { feeds[at].start < empty.time < feeds[at].end }
         replay.route.mark_missing(pass, max(replay.route.piles[pass].waiting - unread, 0))
+        prove if is_last_word(empty, feeds, turned_up) { under_way[pass].is_empty() }
+        proof unfed_is_missing(replay, cuts, feeds, turned_up, steps, done, empty)
       }
-      :turns_up(Note { pass, .. }) => replay.route.mark_found(pass)
+      :turns_up(found) => {
+        prove every empty in ran_out {
+          if has_run_out(steps, done, empty) and empty.pass == found.pass {
+            not is_last_word(empty, feeds, turned_up)
+          }
+        }
+
+        replay.route.mark_found(found.pass)
+      }
     }
   }
 
@@ -166,28 +209,36 @@ pub fn follow(cuts: [Positive], feeds: [Feed], ran_out: [Note], turned_up: [Note
 // At one time, feeds end in the order of their passes, then piles run out, then paper turns up, and
 // then feeds begin. So a run that has only just begun supplies nothing.
 fn timeline(feeds: [Feed], ran_out: [Note], turned_up: [Note]) -> List<Step> {
-  claim is_timeline(result, feeds)
+  claim is_timeline(result, feeds) and has_just_the_notes(result, feeds, ran_out, turned_up)
 
   var steps = List<((Moment, Int, Size), Step)>()
   for at, feed in feeds {
+    invariant are_keyed(steps, feeds, ran_out, turned_up)
+
     steps.push(((feed.end, 0, feed.pass), :ends(at)))
     if feed.start < feed.end { steps.push(((feed.start, 3, feed.pass), :begins(at))) }
   }
 
-  for note in ran_out {
-    invariant every entry in steps { is_keyed(entry.0, entry.1, feeds) }
+  for done, note in ran_out {
+    invariant are_keyed(steps, feeds, ran_out, turned_up)
+    invariant every empty in ran_out[..done] { steps.any(entry => entry.1 == :runs_out(empty)) }
 
     steps.push(((note.time, 1, note.pass), :runs_out(note)))
   }
 
-  for note in turned_up {
-    invariant every entry in steps { is_keyed(entry.0, entry.1, feeds) }
+  for done, note in turned_up {
+    invariant are_keyed(steps, feeds, ran_out, turned_up)
+    invariant every empty in ran_out { steps.any(entry => entry.1 == :runs_out(empty)) }
+    invariant every found in turned_up[..done] { steps.any(entry => entry.1 == :turns_up(found)) }
 
     steps.push(((note.time, 2, note.pass), :turns_up(note)))
   }
 
   steps.sort_by(((order, _)) => order)
   prove every at in 0..feeds.size { steps.any(entry => entry.1 is :ends(other) and other == at) }
+  prove are_keyed(steps, feeds, ran_out, turned_up)
+  prove every empty in ran_out { steps.any(entry => entry.1 == :runs_out(empty)) }
+  prove every found in turned_up { steps.any(entry => entry.1 == :turns_up(found)) }
   steps.map(((_, step)) => step)
 }
 

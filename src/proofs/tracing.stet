@@ -27,25 +27,73 @@ spec fn has_begun(steps: [Step], done: Int, at: Int) -> Bool {
   }
 }
 
-spec fn may_precede(first: Step, second: Step, feeds: [Feed]) -> Bool {
-  :ends(ending) = second else return true
-  later = feeds.get(ending) else return false
-  match first {
-    :begins(at) => feeds.get(at) is some(feed) and feed.start < later.end
-    :ends(at) => feeds.get(at) is some(feed)
-      and (feed.end < later.end or (feed.end == later.end and feed.pass <= later.pass))
-    :runs_out(_) | :turns_up(_) => true
+spec fn will_end(steps: [Step], done: Int, at: Int) -> Bool {
+  any position, step in steps { position >= done and step is :ends(feed) and feed == at }
+}
+
+spec fn is_under_way(steps: [Step], done: Int, at: Int) -> Bool {
+  will_end(steps, done, at)
+    and any position, step in steps { position < done and step is :begins(feed) and feed == at }
+}
+
+spec fn has_run_out(steps: [Step], done: Int, empty: Note) -> Bool {
+  any position, step in steps {
+    position < done and step is :runs_out(note) and note == empty
   }
 }
 
-// `order` is the key that the timeline sorts this step by.
-spec fn is_keyed(order: (Moment, Int, Size), step: Step, feeds: [Feed]) -> Bool {
-  match step {
-    :begins(at) => feeds.get(at) is some(feed) and order.0 == feed.start and order.1 == 3
-    :ends(at) =>
-      feeds.get(at) is some(feed) and order.0 == feed.end and order.1 == 0 and order.2 == feed.pass
-    :runs_out(_) | :turns_up(_) => true
+spec fn has_turned_up(steps: [Step], done: Int, found: Note) -> Bool {
+  any position, step in steps {
+    position < done and step is :turns_up(note) and note == found
   }
+}
+
+// The pass has run out, and its paper hasn't turned up since.
+spec fn is_out(steps: [Step], done: Int, pass: Int) -> Bool {
+  any position, step in steps {
+    position < done
+      and step is :runs_out(empty)
+      and empty.pass == pass
+      and every later, other in steps {
+        not (position < later < done and other is :turns_up(found) and found.pass == pass)
+      }
+  }
+}
+
+// What the timeline sorts this step by.
+spec fn key_of(step: Step, feeds: [Feed]) -> (Moment, Int, Int)? {
+  match step {
+    :ends(at) => ((try feeds.get(at)).end, 0, feeds[at].pass)
+    :runs_out(note) => (note.time, 1, note.pass)
+    :turns_up(note) => (note.time, 2, note.pass)
+    :begins(at) => ((try feeds.get(at)).start, 3, feeds[at].pass)
+  }
+}
+
+spec fn is_given(step: Step, feeds: [Feed], ran_out: [Note], turned_up: [Note]) -> Bool {
+  match step {
+    :begins(at) => at < feeds.size and feeds[at].start < feeds[at].end
+    :ends(at) => at < feeds.size
+    :runs_out(note) => ran_out.has(note)
+    :turns_up(note) => turned_up.has(note)
+  }
+}
+
+spec fn are_keyed(
+  entries: [((Moment, Int, Size), Step)],
+  feeds: [Feed],
+  ran_out: [Note],
+  turned_up: [Note],
+) -> Bool {
+  every entry in entries {
+    key_of(entry.1, feeds) == entry.0 and is_given(entry.1, feeds, ran_out, turned_up)
+  }
+}
+
+spec fn may_precede(first: Step, second: Step, feeds: [Feed]) -> Bool {
+  key_of(first, feeds) is some(a)
+    and key_of(second, feeds) is some(b)
+    and (a.0 < b.0 or (a.0 == b.0 and (a.1 < b.1 or (a.1 == b.1 and a.2 <= b.2))))
 }
 
 spec fn is_timeline(steps: [Step], feeds: [Feed]) -> Bool {
@@ -53,6 +101,17 @@ spec fn is_timeline(steps: [Step], feeds: [Feed]) -> Bool {
     and every second in 0..steps.size {
       every first in 0..second { may_precede(steps[first], steps[second], feeds) }
     }
+}
+
+spec fn has_just_the_notes(
+  steps: [Step],
+  feeds: [Feed],
+  ran_out: [Note],
+  turned_up: [Note],
+) -> Bool {
+  (every step in steps { is_given(step, feeds, ran_out, turned_up) })
+    and (every empty in ran_out { has_run_out(steps, steps.size, empty) })
+    and every found in turned_up { has_turned_up(steps, steps.size, found) }
 }
 
 proof fn paper_is_waiting(
@@ -122,4 +181,96 @@ proof fn only_begun_feeds_have_fed(left: [Feed], feeds: [Feed], pass: Int, time:
   if feeds.size > 0 {
     only_begun_feeds_have_fed(left[..feeds.size - 1], feeds[..feeds.size - 1], pass, time)
   }
+}
+
+// Once a time has passed, the feeds that ended by then don't change, and nor do these totals.
+proof fn past_is_settled(before: [Feed], after: [Feed], pass: Int, time: Moment) {
+  require are_left_of(after, before)
+  require every feed in before { feed.pass != pass or not (feed.start < time < feed.end) }
+  require every at, feed in before { feed.end > time or after[at].unmatched == feed.unmatched }
+  claim passed_on_by(after, pass - 1, time) == passed_on_by(before, pass - 1, time)
+  claim begun_by(after, pass, time) == begun_by(before, pass, time)
+  decreases before.size
+
+  if before.size > 0 {
+    past_is_settled(before[..before.size - 1], after[..before.size - 1], pass, time)
+  }
+}
+
+proof fn some_is_no_more_than_all(left: [Feed], feeds: [Feed], pass: Int, time: Moment) {
+  require are_left_of(left, feeds)
+  claim passed_on_by(feeds, pass, time) - passed_on_by(left, pass, time)
+    <= counted(feeds, pass, :good) - counted(left, pass, :good)
+  decreases feeds.size
+
+  if feeds.size > 0 {
+    some_is_no_more_than_all(left[..feeds.size - 1], feeds[..feeds.size - 1], pass, time)
+  }
+}
+
+proof fn unfed_is_missing(
+  replay: Trace,
+  cuts: [Positive],
+  feeds: [Feed],
+  turned_up: [Note],
+  steps: [Step],
+  done: Int,
+  empty: Note,
+) {
+  require replay.accounts_for(cuts, feeds) and is_timeline(steps, feeds)
+  require 0 <= done < steps.size and steps[done] == :runs_out(empty) and empty.pass < cuts.size
+  require not is_last_word(empty, feeds, turned_up) or replay.route.piles[empty.pass].waiting == 0
+  require every at, feed in feeds {
+    replay.feeds[at].unmatched == feed.unmatched or has_begun(steps, done, at)
+  }
+
+  claim replay.keeps_missing(empty, cuts, feeds, turned_up)
+
+  only_begun_feeds_have_fed(replay.feeds, feeds, empty.pass, empty.time)
+  some_is_no_more_than_all(replay.feeds, feeds, empty.pass - 1, empty.time)
+}
+
+proof fn feeding_keeps_missing(
+  before: Trace,
+  after: Trace,
+  cuts: [Positive],
+  feeds: [Feed],
+  turned_up: [Note],
+  steps: [Step],
+  done: Int,
+  empty: Note,
+) {
+  require before.accounts_for(cuts, feeds)
+    and after.has_advanced(before)
+    and is_timeline(steps, feeds)
+  require every at, feed in before.feeds {
+    after.feeds[at].unmatched == feed.unmatched or will_end(steps, done, at)
+  }
+
+  require has_run_out(steps, done, empty) and before.keeps_missing(empty, cuts, feeds, turned_up)
+  claim after.keeps_missing(empty, cuts, feeds, turned_up)
+
+  if is_last_word(empty, feeds, turned_up) {
+    past_is_settled(before.feeds, after.feeds, empty.pass, empty.time)
+  }
+}
+
+proof fn begins_before_it_ends(steps: [Step], feeds: [Feed], done: Int, at: Size) {
+  require is_timeline(steps, feeds) and 0 <= done < steps.size and steps[done] == :begins(at)
+  require at < feeds.size and feeds[at].start < feeds[at].end
+  claim is_under_way(steps, done + 1, at)
+}
+
+proof fn is_back_in_time(
+  steps: [Step],
+  feeds: [Feed],
+  ran_out: [Note],
+  turned_up: [Note],
+  done: Int,
+  at: Size,
+) {
+  require is_timeline(steps, feeds) and has_just_the_notes(steps, feeds, ran_out, turned_up)
+  require is_found_in_time(feeds, ran_out, turned_up)
+  require 0 <= done < steps.size and steps[done] == :ends(at) and at < feeds.size
+  claim not is_out(steps, done, feeds[at].pass)
 }
