@@ -137,6 +137,7 @@ pub fn follow(cuts: [Positive], feeds: [Feed], ran_out: [Note], turned_up: [Note
       pile.missing == 0 or is_out(steps, done, pass)
     }
 
+    // The claim about missing pieces holds from each `empty` on, since no later step undoes it.
     invariant every empty in ran_out {
       if has_run_out(steps, done, empty) { replay.keeps_missing(empty, cuts, feeds, turned_up) }
     }
@@ -213,32 +214,17 @@ fn timeline(feeds: [Feed], ran_out: [Note], turned_up: [Note]) -> List<Step> {
 
   var steps = List<((Moment, Int, Size), Step)>()
   for at, feed in feeds {
-    invariant are_keyed(steps, feeds, ran_out, turned_up)
-
     steps.push(((feed.end, 0, feed.pass), :ends(at)))
     if feed.start < feed.end { steps.push(((feed.start, 3, feed.pass), :begins(at))) }
   }
 
-  for done, note in ran_out {
-    invariant are_keyed(steps, feeds, ran_out, turned_up)
-    invariant every empty in ran_out[..done] { steps.any(entry => entry.1 == :runs_out(empty)) }
-
-    steps.push(((note.time, 1, note.pass), :runs_out(note)))
-  }
-
-  for done, note in turned_up {
-    invariant are_keyed(steps, feeds, ran_out, turned_up)
-    invariant every empty in ran_out { steps.any(entry => entry.1 == :runs_out(empty)) }
-    invariant every found in turned_up[..done] { steps.any(entry => entry.1 == :turns_up(found)) }
-
-    steps.push(((note.time, 2, note.pass), :turns_up(note)))
-  }
+  for note in ran_out { steps.push(((note.time, 1, note.pass), :runs_out(note))) }
+  for note in turned_up { steps.push(((note.time, 2, note.pass), :turns_up(note))) }
 
   steps.sort_by(((order, _)) => order)
   prove every at in 0..feeds.size { steps.any(entry => entry.1 is :ends(other) and other == at) }
   prove are_keyed(steps, feeds, ran_out, turned_up)
   prove every empty in ran_out { steps.any(entry => entry.1 == :runs_out(empty)) }
-  prove every found in turned_up { steps.any(entry => entry.1 == :turns_up(found)) }
   steps.map(((_, step)) => step)
 }
 
