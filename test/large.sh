@@ -27,3 +27,31 @@ write_log fold 20
 
 "$PROGRAM" ticket.json fold.csv cut.csv print.csv > report
 test "$(head -n 2 report)" = 'Job 7: 6,666,660 complete booklets for an order of 1,000,000.'
+
+# A million rows again. A press changes job each minute, clearing its counter, and each job has its
+# own log. The folder runs out 2 short each time, and finds what's missing every other time.
+awk 'function at(minute,   day) {
+  day = int(minute / 1440)
+  return sprintf("2027-%02d-%02d %02d:%02d", day / 28 + 1, day % 28 + 1, minute / 60 % 24, minute % 60)
+}
+BEGIN {
+  header = "time,machine,event,counter,job,sheet,pass"
+  print header > "6.csv"; print header > "7.csv"; print header > "fold.csv"
+  for (turn = 0; turn < 150000; turn++) {
+    start = at(2 * turn); change = at(2 * turn + 1); end = at(2 * turn + 2)
+    printf "%s,press,run,0,7,leaf,print\n%s,press,stop,10,,,\n", start, change > "7.csv"
+    printf "%s,press,run,0,6,card,print\n%s,press,stop,50,,,\n", change, end > "6.csv"
+    printf "%s,folder,run,%d,7,leaf,fold\n", change, 8 * turn > "fold.csv"
+    printf "%s,folder,empty,%d,,,\n", end, 8 * turn + 8 > "fold.csv"
+    if (turn % 2 == 0) printf "%s,folder,found,%d,,,\n", end, 8 * turn + 8 > "fold.csv"
+  }
+}'
+
+cat > ticket.json <<'END'
+{"job": "7", "booklets": 1000000, "sheets": [{"name": "leaf", "passes": [
+  {"name": "print"}, {"name": "fold"}]}]}
+END
+
+"$PROGRAM" ticket.json 6.csv 7.csv fold.csv > report
+test "$(head -n 2 report)" = 'Job 7: 1,200,000 complete booklets for an order of 1,000,000.'
+grep -q 'fold  missing before the pass  300,000' report
