@@ -1,8 +1,7 @@
 # Notes
 
 ## Open questions
-- Should a `reset` row be allowed between a stop and a start whose order the logs don't show? The ticket allows only those two rows, so with the reset logged the order is unknown and the run is doubted, while the same clearing with no `reset` row is counted. Rule 11 gives way there. It also does for another log's reading that's too low to be the old counter's, which a logged reset would leave in an unknown order, and a clearing among rows of unknown order can cost more doubts than its reset would.
-- Should an `empty` hold back paper for a second machine that's on the pass and has yet to be read? It does, as that machine may have fed it. Those pieces are waiting and not missing, so any machine can feed them, and a reprint that skipped a pass could be taken for them. Reading every machine on the pass with the `empty` avoids that.
+None.
 
 ## Rules that must always hold
 1. The pieces that entered a pass equal those passed on, spoiled or still waiting.
@@ -16,6 +15,8 @@
 9. One wrong reading, between right ones with no reset, never adds to a machine's count, unless it's a 0 on a stopped machine or as new work starts.
 10. Missing pieces are never fed, and so never finished, unless a `found` row has brought them back.
 11. Clearing a counter as new work starts gives the same totals as logging that reset, wherever the rows' order is known and is the same both ways.
+12. If nothing wastes more than the plan allows, following it fills the order. With just that waste, one fresh sheet fewer wouldn't.
+13. Allowances change no count of paper or complete booklets, nor the report's exit code.
 
 ## Other rules
 - Names of jobs, sheets, passes and machines match exactly, case included. A log's cells are trimmed, its headings may be in any case or order, and extra columns are ignored. A log in which two columns have the same heading is refused.
@@ -40,5 +41,9 @@
 - Only `setup`, `run` and `spoil` start new work. Any other event but `found` that names a different pass stops the machine, and the count since the last row is a doubt.
 - Pieces whose count is doubted at a pass are still shown as waiting or missing there.
 - Counts for a sheet or a pass that isn't on the ticket are doubts. Doubts don't change the exit code.
-- The allowance for waste gives each pass its worst setup in any one sitting, and its share of run waste so far. It allows nothing for missing paper, or for a pass that hasn't run.
-- A loss's "booklets' worth" is rounded down. Booklets beyond the order are counted too.
+- An allowance that's `null` or in quotes is refused, and so is a `setup` with a point or beyond 64 bits. A `percent` goes by its value, so 2.500 is 2.5.
+- A pass's waste so far is its exact share of run waste, not rounded to hundredths. It allows nothing for missing paper, or for a pass that hasn't run.
+- A plan has one setup for a pass, however many machines or sittings it will take. A machine that's left in a `setup`, or whose work rows of unknown order leave to a guess, saves no setup.
+- A plan's numbers are too large if the sets, a sheet's need or a pass's feed is beyond 64 bits. If several sheets have no plan, the first on the ticket is named.
+- "Over the allowance" takes what an `allow` leaves out from the waste so far, as the plan does. So with no `percent`, run waste is never over, and with no `setup`, only setups beyond the worst are.
+- The "booklets' worth" of a loss or an excess is rounded down, and ties keep the ticket's order. Booklets beyond the order are counted too.
