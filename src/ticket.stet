@@ -1,19 +1,26 @@
 // The job ticket: the sheets in each booklet, and the passes that they need.
 import json { Json }
+import ./allowance { Allowance }
 import ./pile { Positive }
 
 // Log cells are trimmed, so a name with spaces around it could never be matched.
 pub type Name = Text
   where is_name(it), "can't be empty, have spaces around it or hold control characters"
 
-pub data Pass { name: Name, cuts_into: Positive = 1 }
+pub data Pass { name: Name, cuts_into: Positive = 1, allow: Allowance? = none }
+
+Pass is Json { null_is_none = false }
 
 // `per_booklet` is how many finished pieces of this sheet go into one booklet.
 pub data Sheet { name: Name, per_booklet: Positive = 1, passes: List<Pass> }
   where passes.size > 0, "needs at least one pass"
 
-pub data Ticket { job: Name, booklets: Positive, sheets: List<Sheet> }
-  where sheets.size > 0, "needs at least one sheet"
+pub data Ticket {
+  job: Name,
+  booklets: Positive,
+  binding: Allowance = Allowance {},
+  sheets: List<Sheet>,
+} where sheets.size > 0, "needs at least one sheet"
 
 Ticket is Json
 

@@ -1,3 +1,5 @@
+import ./allowance { Percent }
+
 const cover = `{"name": "cover", "passes": [{"name": "print"}, {"name": "cut", "cuts_into": 4}]}`
 
 fn with_sheets(sheets: Str) -> Text {
@@ -46,3 +48,52 @@ test "the pieces in a sheet and in the order have to be countable" {
 }
 
 test "a slip in the JSON is given with its line" { expect refusal("{cover},").contains("line 2") }
+
+// Gives the same allowance to the cover's print or to the binder, and returns it as it was read.
+fn read_allowance(text: Str, is_binding: Bool) -> Allowance? {
+  plain = with_sheets(cover)
+  if is_binding {
+    return parse(plain.replace("100", "100, \"binding\": {text}")).binding
+  }
+
+  parse(plain.replace(`"print"`, "\"print\", \"allow\": {text}")).sheets[0].passes[0].allow
+}
+
+test "an allowance may leave out its setup, its percent or both" {
+  is_binding = each(false, true)
+  percent = Percent { hundredths: 250 }
+  expect read_allowance(`{"setup": 40, "percent": 2.5}`, is_binding)
+    == Allowance { setup: 40, percent }
+  expect read_allowance(`{"setup": 0}`, is_binding) == Allowance { setup: 0 }
+  expect read_allowance(`{"percent" : 2.500 }`, is_binding) == Allowance { percent }
+  expect read_allowance(`{}`, is_binding) == Allowance {}
+}
+
+test "every percent from 0 to 99.99 is read exactly" {
+  for hundredths in 0..=9999 {
+    text = "\{\"percent\": {hundredths / 100}.{(hundredths % 100).zero_pad(2)}}"
+    expect read_allowance(text, is_binding: true) == Allowance { percent: Percent { hundredths } }
+  }
+}
+
+test "any other percent is refused" {
+  percent = each("100", "99.991", "2.125", "-0.01", "1e400", `"2.5"`, ` "2"`, "null", "true", "[]")
+  expect refusal(cover.replace(`"print"`, "\"print\", \"allow\": \{\"percent\": {percent}}"))
+    == `"sheets[0].passes[0].allow.percent": must be a number from 0 to 99.99, in hundredths`
+}
+
+test "so is any other allowance" {
+  text = each(
+    `{"setup": -1}`,
+    `{"setup": 1.5}`,
+    `{"setup": "4"}`,
+    `{"setup": null}`,
+    `{"percent": 100}`,
+    `{"setups": 4}`,
+    `{"setup": 4, "setup": 5}`,
+    "null",
+    "4",
+    "[]",
+  )
+  expect read_allowance(text, each(false, true)) fails InvalidTicket { .. }
+}
