@@ -35,4 +35,11 @@ pub const ticket_text = """
     \{"name": "inner", "per_booklet": 2, "passes": [\{"name": "print"}]}]}
   """
 
-pub fn job_from(shorthand: Str) -> Job { job.rebuild(ticket.parse(ticket_text), [log(shorthand)]) }
+pub fn job_from(shorthand: Str, given: Str = ticket_text) -> Job {
+  job.rebuild(ticket.parse(given), [log(shorthand)])
+}
+
+// Gives an allowance to each of a ticket's passes that has this name.
+pub fn allowing(pass: Str, allowance: Str, given: Str = ticket_text) -> Text {
+  given.replace("\"{pass}\"", "\"{pass}\", \"allow\": {allowance}")
+}

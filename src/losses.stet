@@ -1,6 +1,7 @@
 // Where a job's paper was lost, ranked by what that cost at the binder.
 import ./job { Account }
 import ./pile { Count }
+import ./waste
 
 pub table Cause | label: Str {
   setup_waste   | "setup waste"
@@ -28,10 +29,52 @@ fn losses_of(account: Account) -> List<Loss> {
       }
 
       if pieces == 0 { continue }
-      booklets = pieces * account.route.yields[at] / sheet.per_booklet
+      booklets = booklets_worth(account, at, pieces)
       losses.push(Loss { sheet: sheet.name, pass: sheet.passes[at].name, cause, pieces, booklets })
     }
   }
 
   losses
+}
+
+// A pass that has wasted more than the ticket allows it. `booklets` is the worth of what's `over`.
+pub data Excess {
+  sheet: Text,
+  pass: Text,
+  allowed: Count,
+  wasted: Count,
+  over: Count,
+  booklets: Count,
+}
+
+pub fn over_allowance(accounts: [Account]) -> List<Excess> {
+  var found = List<Excess>()
+  for account in accounts {
+    for at in 0..account.route.piles.size {
+      if excess_at(account, at) is some(excess) { found.push(excess) }
+    }
+  }
+
+  found.sorted_by(excess => -excess.booklets)
+}
+
+fn excess_at(account: Account, at: Size) -> Excess? {
+  (pass, pile) = (account.sheet.passes[at], account.route.piles[at])
+  if pass.allow is none { return none }
+
+  expected = waste.at_pass(account, at)
+  in_runs = expected.share.of_run(pile.passed_on + pile.run_waste)
+  wasted = pile.setup_waste + pile.run_waste + pile.missing
+
+  // The setup that's allowed may be too large to add to.
+  if wasted - in_runs <= expected.setup { return none }
+
+  allowed = expected.setup + in_runs
+  over = wasted - allowed
+  booklets = booklets_worth(account, at, over)
+  Excess { sheet: account.sheet.name, pass: pass.name, allowed, wasted, over, booklets }
+}
+
+fn booklets_worth(account: Account, at: Size, pieces: Count) -> Count {
+  pieces * account.route.yields[at] / account.sheet.per_booklet
 }

@@ -16,7 +16,7 @@ pub fn opening(job_name: Str, complete: Int) -> Text {
 pub fn render(job: Job) -> Text {
   claim result.starts_with(opening(job.ticket.job, booklets.possible(job.accounts)))
 
-  var sections: List<Text> = [sheet_table(job), remedies(job), loss_table(job)]
+  var sections: List<Text> = [sheet_table(job), remedies(job), loss_table(job), excess_table(job)]
   sections += job.accounts.map(pass_table)
   sections += [interrupted_passes(job), doubts(job)]
 
@@ -98,6 +98,16 @@ fn loss_table(job: Job) -> Text {
   }
 
   section("Where the paper went", aligned(rows, name_columns: 3))
+}
+
+fn excess_table(job: Job) -> Text {
+  var rows: List<List<Text>> = [["Sheet", "Pass", "Allowed", "Wasted", "Over", "Booklets' worth"]]
+  for excess in losses.over_allowance(job.accounts) {
+    numbers: List<Int> = [excess.allowed, excess.wasted, excess.over, excess.booklets]
+    rows.push(table_row([excess.sheet, excess.pass], numbers))
+  }
+
+  section("Over the allowance", aligned(rows, name_columns: 2))
 }
 
 fn pass_table(account: Account) -> Text {

@@ -1,4 +1,4 @@
-import ./helpers { job_from }
+import ./helpers { allowing, job_from }
 
 test "a reprint stays on the list until it has been through every pass" {
   short = """
@@ -45,5 +45,48 @@ test "losses are ranked by the booklets that they cost, and not by pieces" {
     "  cover  cut    run waste                     6               24",
     "  cover  fold   missing before the pass      20               20",
     "  inner  print  setup waste                  31               15",
+  ]
+}
+
+// The inner leaves take setups of 20 and 15, and their runs spoil 30 of 1,000.
+const set_up_twice = """
+  08:00 press setup 0 7/inner/print; 08:10 press run 20; 08:30 press stop 520
+  09:00 press setup 520; 09:10 press spoil 535; 09:15 press run 565; 10:00 press stop 1035
+  """
+
+fn excess_with(allowance: Str) -> List<(Int, Int)> {
+  job = job_from(set_up_twice, allowing("print", allowance))
+  losses.over_allowance(job.accounts).map(excess => (excess.allowed, excess.wasted))
+}
+
+test "a pass is allowed one setup and the percent of its runs, and listed only if it's over" {
+  expect excess_with(`{"setup": 20, "percent": 1.1}`) == [(31, 65)]
+  expect excess_with(`{"setup": 20, "percent": 1.11}`) == [(32, 65)]
+  expect excess_with(`{"setup": 34, "percent": 3}`) == [(64, 65)]
+  expect excess_with(`{"setup": 35, "percent": 3}`) == []
+  expect excess_with("\{\"setup\": {Int.max_value()}, \"percent\": 99.99}") == []
+}
+
+test "what an allowance leaves out is the waste so far, but a pass with none is never over" {
+  expect excess_with(`{"setup": 0}`) == [(30, 65)]
+  expect excess_with(`{"percent": 0}`) == [(20, 65)]
+  expect excess_with(`{}`) == [(50, 65)]
+  expect excess_table(job_from(set_up_twice)) == ""
+}
+
+test "an excess includes missing paper, and is ranked by the booklets that it cost" {
+  strict = `{"setup": 1, "percent": 0}`
+  rows = """
+    08:00 press run 0 7/cover/print; 09:00 press setup 40 7/inner/print; 09:10 press stop 72
+    09:00 cutter spoil 0 7/cover/cut; 09:10 cutter run 6; 09:30 cutter stop 40
+    10:00 folder run 0 7/cover/fold; 11:00 folder empty 114
+    """
+  job = job_from(rows, allowing("print", strict, allowing("cut", strict, allowing("fold", strict))))
+  expect excess_table(job).lines() == [
+    "Over the allowance",
+    "  Sheet  Pass   Allowed  Wasted  Over  Booklets' worth",
+    "  cover  fold         1      22    21               21",
+    "  cover  cut          1       6     5               20",
+    "  inner  print        1      32    31               15",
   ]
 }

@@ -1,0 +1,31 @@
+// The waste to expect: what the ticket allows for, or else what a pass has wasted so far.
+import ./allowance { Percent }
+import ./job { Account }
+import ./pile { Count, Pile, Positive }
+
+// The share of a run's pieces that's spoiled, as an exact fraction.
+pub data Share { spoiled: Count, out_of: Positive } where spoiled <= out_of
+
+pub data Waste { setup: Count, share: Share }
+
+const unspoiled = Share { spoiled: 0, out_of: 1 }
+
+pub fn Share.of_run(self, run: Count) -> Count {
+  run.mul_div(@spoiled, @out_of, :ceiling) else never
+}
+
+pub fn at_pass(account: Account, at: Size) -> Waste {
+  allow = account.sheet.passes[at].allow
+  worst_setup = account.sittings[at].map(sitting => sitting.setup_waste).max() else 0
+  Waste {
+    setup: allow?.setup else worst_setup,
+    share: (allow?.percent).map(as_share) else share_so_far(account.route.piles[at]),
+  }
+}
+
+fn as_share(percent: Percent) -> Share { Share { spoiled: percent.hundredths, out_of: 10_000 } }
+
+fn share_so_far(pile: Pile) -> Share {
+  if pile.run_waste == 0 { return unspoiled }
+  Share { spoiled: pile.run_waste, out_of: pile.passed_on + pile.run_waste }
+}
