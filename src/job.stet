@@ -12,8 +12,14 @@ import ./sittings { Sitting }
 import ./ticket { Name, Sheet, Ticket, pieces_per_sheet }
 import ./tracing { Feed, Note }
 
-// What became of one of the ticket's sheets. `sittings` has a list for each pass.
-pub data Account { sheet: Sheet, route: Route, sittings: List<List<Sitting>> }
+// What became of one of the ticket's sheets. `sittings` has a list for each pass, and
+// `is_running` says of each whether the logs leave a machine in a `run` or `spoil` there.
+pub data Account {
+  sheet: Sheet,
+  route: Route,
+  sittings: List<List<Sitting>>,
+  is_running: List<Bool>,
+}
 
 pub data Job { ticket: Ticket, accounts: List<Account>, doubts: List<Doubt> }
 
@@ -113,6 +119,7 @@ fn activity_of(take machines: List<List<Row>>, job: Name) -> Activity {
     all.empty_piles += found.empty_piles
     all.found_piles += found.found_piles
     all.doubts += found.doubts
+    all.left_running += found.left_running
   }
 
   all
@@ -190,7 +197,18 @@ fn account_for(sheet: Sheet, activity: Activity, job: Name) -> (Account, List<Do
   }
 
   by_pass = sheet.passes.map(pass => stretches.filter(stretch => stretch.work.pass == pass.name))
-  (Account { sheet, route: found.route, sittings: by_pass.map(own => sittings.join(own)) }, doubts)
+  account = Account {
+    sheet,
+    route: found.route,
+    sittings: by_pass.map(own => sittings.join(own)),
+    is_running: sheet.passes.map(pass => activity.left_running.has(Work {
+      job,
+      sheet: sheet.name,
+      pass: pass.name,
+    })),
+  }
+
+  (account, doubts)
 }
 
 fn notes_on(sheet: Sheet, notes: [PileNote]) -> List<Note> {

@@ -1,4 +1,4 @@
-import ./helpers { job_from }
+import ./helpers { job_from, log, ticket_text }
 
 fn Job.finished(self) -> List<Int> { @accounts.map(account => account.route.finished) }
 fn Job.messages(self) -> List<Text> { @doubts.map(doubt => "{doubt}") }
@@ -55,4 +55,39 @@ test "each doubt about a reset or a change of pass says what it left out" {
     "log:4: press counted 1,500 at the very time of a reset.",
     "log:5: press counted 30, but began on one pass and ended on another.",
   ]
+}
+
+fn Job.running(self) -> List<Text> {
+  var names = List<Text>()
+  for account in @accounts {
+    for at, pass in account.sheet.passes {
+      if account.is_running[at] { names.push("{account.sheet.name}/{pass.name}") }
+    }
+  }
+
+  names
+}
+
+test "a machine is left running if its log ends in a run or a jam, whatever readings follow" {
+  start = each("run", "spoil")
+  last = each("read 5", "reset 0", "found 5 7/cover/cut")
+  expect job_from("08:00 a {start} 0 7/inner/print; 09:00 a {last}").running() == ["inner/print"]
+}
+
+test "it isn't once it has stopped, begun a setup or turned to other work" {
+  last = each("stop 5", "empty 5", "setup 5", "read 5 7/cover/print", "run 5 8/inner/print")
+  expect job_from("08:00 a run 0 7/inner/print; 09:00 a {last}").running() == []
+}
+
+test "one running machine is enough, though another has stopped there" {
+  job = job_from("""
+    08:00 a run 0 7/cover/print; 08:00 b run 0 7/cover/print; 09:00 b stop 5
+    09:00 c run 0 7/cover/fold
+    """)
+  expect job.running() == ["cover/print", "cover/fold"]
+}
+
+test "a machine isn't taken to be running on a guess at the order of its rows" {
+  logs: List<List<Row>> = [log("09:00 a run 7 7/inner/print", "one"), log("09:00 a stop 5", "two")]
+  expect rebuild(ticket.parse(ticket_text), each(logs, logs.reversed())).running() == []
 }

@@ -25,6 +25,7 @@ pub data Activity {
   empty_piles: List<PileNote> = [],
   found_piles: List<PileNote> = [],
   doubts: List<Doubt> = [],
+  left_running: List<Work> = [],  // the passes where a machine's log ends in a `run` or `spoil`
 }
 
 // A stopped machine has no outcome, but keeps its work so that it can resume. A machine is lost if
@@ -155,6 +156,10 @@ pub fn activity(rows: [Row], job: Str) -> Activity {
     }
 
     state = next
+  }
+
+  if state.outcome is some(:good | :run_waste) and state.work is some(work) and work.job == job {
+    found.left_running.push(work)
   }
 
   found
