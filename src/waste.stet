@@ -1,5 +1,5 @@
 // The waste to expect: what the ticket allows for, or else what a pass has wasted so far.
-import ./allowance { Percent }
+import ./allowance { Allowance, Percent }
 import ./job { Account }
 import ./pile { Count, Pile, Positive }
 
@@ -12,6 +12,17 @@ const unspoiled = Share { spoiled: 0, out_of: 1 }
 
 pub fn Share.of_run(self, run: Count) -> Count {
   run.mul_div(@spoiled, @out_of, :ceiling) else never
+}
+
+// The fewest pieces that a run can feed and pass on `good`, or none if that's too many to count.
+pub fn Share.shortest_run(self, good: Count) -> Count? {
+  require @spoiled < @out_of
+
+  try good.mul_div(@out_of, @out_of - @spoiled, :ceiling)
+}
+
+pub fn at_binder(binding: Allowance) -> Waste {
+  Waste { setup: binding.setup else 0, share: binding.percent.map(as_share) else unspoiled }
 }
 
 pub fn at_pass(account: Account, at: Size) -> Waste {

@@ -1,0 +1,65 @@
+// What each pass has to feed for the binder to fill the order, allowing for the waste to come.
+import ./job { Account }
+import ./pile { Count, Positive }
+import ./ticket { Ticket }
+import ./waste { Waste }
+
+// What a pass has to work with.
+data Stage { waiting: Count, cuts_into: Positive, waste: Waste, is_running: Bool }
+
+// What a pass has to do, in pieces as they enter it.
+pub data Step { pass: Size, feed: Count, setup_waste: Count, run_waste: Count, pass_on: Count }
+
+// `needed` is in finished pieces. There's a step for each pass that has to run, in order.
+pub data SheetPlan { needed: Count, fresh_sheets: Count, steps: List<Step> }
+
+pub type Obstacle = all_spoiled(pass: Size) | too_large
+
+// The fewest sets that leave the order after the binder's setup and run, or none if that's too many
+// to count.
+pub fn sets_for(ticket: Ticket) -> Count? {
+  expected = waste.at_binder(ticket.binding)
+  run = try expected.share.shortest_run(ticket.booklets)
+  try run.checked_add(expected.setup)
+}
+
+pub fn for_sheet(account: Account, sets: Count) -> SheetPlan {
+  needed = sets.checked_mul(account.sheet.per_booklet) else fail Obstacle.too_large
+  work_back(stages_of(account), account.route.finished, needed)
+}
+
+fn stages_of(account: Account) -> List<Stage> {
+  List.filled_by(account.route.piles.size, at => Stage {
+    waiting: account.route.piles[at].waiting,
+    cuts_into: account.route.piles[at].cuts_into,
+    waste: waste.at_pass(account, at),
+    is_running: account.is_running[at],
+  })
+}
+
+fn work_back(stages: [Stage], finished: Count, needed: Count) -> SheetPlan {
+  var lacking = needed - finished, steps = List<Step>()
+  for at, stage in reverse stages {
+    if lacking <= 0 { break }
+    step = step_for(stage, at, lacking)
+    lacking = step.feed - stage.waiting
+    steps.push(step)
+  }
+
+  SheetPlan { needed, fresh_sheets: max(lacking, 0), steps: steps.reversed() }
+}
+
+// The least that a pass can do to supply the pieces that are lacking after it.
+fn step_for(stage: Stage, pass: Size, lacking: Positive) -> Step {
+  share = stage.waste.share
+  if share.spoiled == share.out_of { fail Obstacle.all_spoiled(pass) }
+
+  pass_on = lacking.ceil_div(stage.cuts_into)
+  run = share.shortest_run(pass_on) else fail Obstacle.too_large
+
+  // A machine that has to wait for more paper won't stay set up.
+  carries_on = stage.is_running and (pass == 0 or stage.waiting >= run)
+  setup_waste = if carries_on { 0 } else { stage.waste.setup }
+  feed = run.checked_add(setup_waste) else fail Obstacle.too_large
+  Step { pass, feed, setup_waste, run_waste: run - pass_on, pass_on }
+}
