@@ -7,7 +7,7 @@ Finished sheets
 
 To fill the order
   cover: finish the 10 waiting at cut.
-  cover: reprint at least 12 sheets, or 61 to allow for waste as before.
+  cover: reprint at least 12 sheets, or 61 to allow for waste.
 
 Where the paper went
   Sheet  Pass   Cause                    Pieces  Booklets' worth

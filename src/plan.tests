@@ -1,4 +1,9 @@
 import ./helpers { allowing, job_from, ticket_text }
+import ./pile { Outcome }
+import ./reprint
+import ./route { Route }
+import ./allowance { Allowance }
+import ./ticket { Sheet }
 import ./waste { Share }
 
 fn sets_with(binding: Str, booklets: Int = 1000) -> Int? {
@@ -47,6 +52,7 @@ test "a running machine on the first pass needs none however long the run" {
 
 test "a pass that has spoiled all its runs needs a percent, if it has to run" {
   rows = "08:00 press spoil 0 7/inner/print; 09:00 press stop 5"
+  expect for_sheet(job_from(rows).accounts[0], 100).fresh_sheets == 25
   expect for_sheet(job_from(rows).accounts[1], 100) fails :all_spoiled(0)
   expect for_sheet(job_from(rows).accounts[1], 0).steps == []
   expect for_sheet(job_from(rows, allowing("print", `{"percent": 50}`)).accounts[1], 100).feeds()
@@ -68,6 +74,48 @@ test "there's a plan until its numbers are too large to count" {
   expect inner_plan(`{}`, most / 2 + 1) fails :too_large
   expect inner_plan(`{"percent": 50}`, most / 4).fresh_sheets == most - 3
   expect inner_plan(`{"percent": 50}`, most / 4 + 1) fails :too_large
+}
+
+test "with no allowance, each pass wastes its worst setup and its share so far" {
+  job = job_from("""
+    08:00 press setup 0 7/cover/print; 08:10 press run 40; 08:30 press stop 90
+    08:40 press setup 90; 08:50 press run 125; 09:00 press stop 177
+    09:00 cutter setup 0 7/cover/cut; 09:10 cutter run 2; 09:30 cutter stop 102
+    10:00 folder setup 0 7/cover/fold; 10:10 folder run 10; 10:40 folder spoil 310
+    11:00 folder stop 385
+    """)
+
+  // The folder needs 125 + 10 to finish 100, and has 15. Those 120 are 30 sheets, plus 2 and 40.
+  expect for_sheet(job.accounts[0], 400).feeds() == [72, 32, 135]
+}
+
+type PassNumber = Int where 0 <= it <= 2
+
+test "allowing for waste never asks for less, and asks for no more if there was none" (
+  feeds: List<(PassNumber, u8, Outcome)>,
+  needed: u16,
+  setup: u8,
+) {
+  var route = Route([2, 3, 1])
+  for (pass, count, outcome) in feeds { _ = route.feed(pass, count, outcome) }
+  allow = Allowance { setup: Int(setup) }
+  passes = route.piles.map(pile => ticket.Pass { name: "pass", cuts_into: pile.cuts_into, allow })
+  account = Account {
+    sheet: Sheet { name: "sheet", passes },
+    route,
+    sittings: [[], [], []],
+    is_running: [false, false, false],
+  }
+
+  planned = for_sheet(account, needed) catch _ {
+    expect route.piles.any(pile => pile.run_waste > 0 and pile.passed_on == 0)
+    return
+  }
+
+  expect planned.fresh_sheets >= reprint.least(route, needed)
+  if setup == 0 and route.piles.all(pile => pile.run_waste == 0) {
+    expect planned.fresh_sheets == reprint.least(route, needed)
+  }
 }
 
 // A slow model of one pass, which finds each number by counting up to it.

@@ -6,6 +6,7 @@ import ./booklets
 import ./job { Account, Job }
 import ./losses
 import ./pile { Count }
+import ./plan { SheetPlan }
 import ./reprint
 
 // How the report begins.
@@ -56,39 +57,45 @@ fn sheet_table(job: Job) -> Text {
 }
 
 fn remedies(job: Job) -> Text {
+  sets = plan.sets_for(job.ticket)
   var lines = List<Text>()
   for account in job.accounts {
-    needed = job.ticket.needs(account.sheet)
-    if account.route.finished >= needed { continue }
+    planned = plan_if_any(account, sets)
+    if planned is some(own) and account.route.finished >= own.needed { continue }
     for at, pile in account.route.piles {
       if pile.waiting == 0 { continue }
       pass = account.sheet.passes[at].name
       lines.push("{account.sheet.name}: finish the {pile.waiting.with_commas()} waiting at {pass}.")
     }
 
-    lines.push("{account.sheet.name}: {reprint_advice(account, needed)}.")
+    advice = reprint_advice(account, job.ticket.needs(account.sheet), planned?.fresh_sheets)
+    lines.push("{account.sheet.name}: {advice}.")
   }
 
   section("To fill the order", lines.join("\n"))
 }
 
-fn reprint_advice(account: Account, needed: Count) -> Text {
+fn plan_if_any(account: Account, sets: Count?) -> SheetPlan? {
+  plan.for_sheet(account, try sets) catch _ { none }
+}
+
+// `needed` is for the order with no waste. `fresh_sheets` is none if the sheet has no plan.
+fn reprint_advice(account: Account, needed: Count, fresh_sheets: Count?) -> Text {
   least = reprint.least(account.route, needed)
-  if least == 0 {
-    spare = account.route.finished + reprint.on_the_way(account.route) - needed
-    return "no reprint yet, with {spare.with_noun("finished piece")} to spare"
-  }
-
   verb = if account.route.piles[0].entered == 0 { "print" } else { "reprint" }
-  worst_setups: List<Count> =
-    account.sittings.map(pass => pass.map(sitting => sitting.setup_waste).max() else 0)
-  allowance = match reprint.with_waste(account.route, needed, worst_setups) {
-    some(sheets) if sheets == least => ""
-    some(sheets) => ", or {sheets.with_commas()} to allow for waste as before"
-    none => ", though at this rate of waste that won't be enough"
+  without_waste = if least > 0 {
+    "{verb} at least {least.with_noun("sheet")}"
+  } else {
+    spare = account.route.finished + reprint.on_the_way(account.route) - needed
+    "no reprint yet, with {spare.with_noun("finished piece")} to spare"
   }
 
-  "{verb} at least {least.with_noun("sheet")}{allowance}"
+  match fresh_sheets {
+    none => "{without_waste}, though at this rate of waste that won't be enough"
+    some(sheets) if sheets == least => without_waste
+    some(sheets) if least == 0 => "{verb} {sheets.with_noun("sheet")} to allow for waste"
+    some(sheets) => "{without_waste}, or {sheets.with_commas()} to allow for waste"
+  }
 }
 
 fn loss_table(job: Job) -> Text {

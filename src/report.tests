@@ -1,4 +1,4 @@
-import ./helpers { allowing, job_from }
+import ./helpers { allowing, job_from, ticket_text }
 
 test "a reprint stays on the list until it has been through every pass" {
   short = """
@@ -10,7 +10,7 @@ test "a reprint stays on the list until it has been through every pass" {
   expect remedies(job_from(short)).lines() == [
     "To fill the order",
     "  cover: finish the 2 waiting at fold.",
-    "  cover: reprint at least 2 sheets, or 11 to allow for waste as before.",
+    "  cover: reprint at least 2 sheets, or 11 to allow for waste.",
   ]
 
   printed = "{short}; 12:00 press run 232 7/cover/print; 12:30 press stop 235"
@@ -31,6 +31,47 @@ test "a sheet that hasn't been started, or has only been spoiled, gets no allowa
     "  cover: print at least 25 sheets.",
     "  inner: reprint at least 200 sheets, though at this rate of waste that won't be enough.",
   ]
+}
+
+// The inner leaves are finished, and the order's 100 covers are waiting at the folder.
+const unfolded = """
+  08:00 press run 0 7/cover/print; 09:00 press run 25 7/inner/print; 10:00 press stop 225
+  09:00 cutter run 0 7/cover/cut; 09:30 cutter stop 25
+  """
+
+fn with_binding(allowance: Str) -> Text {
+  ticket_text.replace("100", "100, \"binding\": {allowance}")
+}
+
+test "a sheet that fills the order is listed until it has enough for the binder" {
+  expect remedies(job_from(unfolded, with_binding(`{"setup": 1}`))).lines() == [
+    "To fill the order",
+    "  cover: finish the 100 waiting at fold.",
+    "  cover: reprint 1 sheet to allow for waste.",
+    "  inner: reprint 2 sheets to allow for waste.",
+  ]
+
+  folded = "{unfolded}; 10:00 folder run 0 7/cover/fold; 11:00 folder stop 100"
+  expect remedies(job_from(folded, with_binding(`{"setup": 0}`))) == ""
+}
+
+test "a sheet with no plan is warned of, even if it needs no reprint without waste" {
+  spoiled = """
+    08:00 press run 0 7/cover/print; 09:00 press run 26 7/inner/print; 10:00 press stop 226
+    09:00 cutter run 0 7/cover/cut; 09:30 cutter stop 26
+    10:00 folder spoil 0 7/cover/fold; 11:00 folder stop 3
+    """
+  warning = "though at this rate of waste that won't be enough."
+  expect remedies(job_from(spoiled)).lines()[1..] == [
+    "  cover: finish the 101 waiting at fold.",
+    "  cover: no reprint yet, with 1 finished piece to spare, {warning}",
+  ]
+
+  expect remedies(job_from(unfolded, with_binding("\{\"setup\": {Int.max_value()}}"))).lines()[2..]
+    == [
+      "  cover: no reprint yet, with 0 finished pieces to spare, {warning}",
+      "  inner: no reprint yet, with 0 finished pieces to spare, {warning}",
+    ]
 }
 
 test "losses are ranked by the booklets that they cost, and not by pieces" {

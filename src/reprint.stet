@@ -1,5 +1,5 @@
-// How many fresh sheets it takes to make up a shortage.
-import ./pile { Count, Pile }
+// How many fresh sheets it takes to make up a shortage, if nothing more is wasted.
+import ./pile { Count }
 import ./route { Route }
 
 // The pieces that would come out if these fresh sheets and all that's waiting were run
@@ -43,25 +43,4 @@ proof fn each_sheet_adds_its_yield(route: Route, sheets: Int, passes: Int) {
   decreases passes
 
   if passes > 0 { each_sheet_adds_its_yield(route, sheets, passes - 1) }
-}
-
-// Like `least`, but each pass that's needed wastes its entry in `setups`, and then spoils the same
-// share of its run as it has so far. Returns none if no reprint could be expected to get through.
-pub fn with_waste(route: Route, needed: Count, setups: [Count]) -> Count? {
-  require setups.size == route.piles.size
-
-  var lacking = needed - route.finished
-  for at, pile in reverse route.piles {
-    if lacking <= 0 { break }
-    run = try run_length(pile, lacking.ceil_div(pile.cuts_into))
-    lacking = (try run.checked_add(setups[at])) - pile.waiting
-  }
-
-  max(lacking, 0)
-}
-
-// How many pieces a run has to feed to pass on `good` of them.
-fn run_length(pile: Pile, good: Count) -> Int? {
-  if pile.run_waste == 0 { return good }
-  good.mul_div(pile.passed_on + pile.run_waste, pile.passed_on, :ceiling)
 }
