@@ -1,6 +1,8 @@
 // sheets TICKET LOG...
+// sheets --plan TICKET [LOG...]
 //
-// Only this module reads files or prints. job.stet rebuilds the job, and report.stet words it.
+// Only this module reads files or prints. job.stet rebuilds the job, plan.stet plans the rest of
+// it, and report.stet words them.
 import cli
 import io
 import system
@@ -8,17 +10,17 @@ import ./booklets
 import ./counter_log { Row }
 import ./history
 import ./job { Job }
+import ./plan
 import ./report
 import ./ticket { Ticket }
 
 // Rebuilds a print job from its counter logs, and says where the paper went. Exits with 0 if the
 // order can be bound, 1 if it's short, 2 for bad input, and 3 if the report can't be written.
 data Options {
+  plan: Bool,  // print what each pass has to feed, and exit with 1 if that takes fresh sheets
   ticket: cli.File,  // the job ticket, in JSON
-  logs: Logs,        // the machines' counter logs, in CSV
-}
-
-type Logs = List<cli.File> where it.size > 0
+  logs: List<cli.File>,  // the machines' counter logs, in CSV
+} where plan or logs.size > 0, "give at least one LOG, or ask for a --plan"
 
 Options is cli.Cli { ticket as "TICKET", logs as "LOG" }
 
@@ -93,25 +95,41 @@ fn read_job(options: Options) -> Job {
   rebuilt
 }
 
+fn print_plan(rebuilt: Job, has_logs: Bool) -> u8 {
+  planned = plan.for_job(rebuilt) catch e {
+    return io.report(2, "sheets: {system.unquoted_line(e.message())}")
+  }
+
+  io.write_stdout(report.render_plan(rebuilt, planned, has_logs)) catch e {
+    return io.report(3, "sheets: the plan is incomplete: {e.unquoted()}")
+  }
+
+  if planned.needs_paper() { 1 } else { 0 }
+}
+
 fn main() -> u8 {
-  // The only report is of the job that the command line's files give, and it opens with that job's
-  // booklets.
+  // The only output is for the job that the command line's files give. Unless that asks for a plan,
+  // it opens with the job's booklets.
   claim io.write_stdout.calls.size <= 1
   claim before io.write_stdout(text) {
     any read_job(used) returned rebuilt {
-      text.starts_with(report.opening(rebuilt.ticket.job, booklets.possible(rebuilt.accounts)))
+      (used.plan
+          or text.starts_with(
+            report.opening(rebuilt.ticket.job, booklets.possible(rebuilt.accounts))
+          ))
         and any cli.read<Options>(_, _, _, _, _) returned asked { asked == used }
     }
   }
 
   // Once that's written, the exit code says whether they fill the order.
-  claim every read_job(_) returned rebuilt {
+  claim every read_job(used) returned rebuilt {
     is_filled = booklets.possible(rebuilt.accounts) >= rebuilt.ticket.booklets
-    if io.write_stdout returned _ {
-      result == if is_filled { 0 } else { 1 }
-    } else {
-      result == 3
-    }
+    used.plan
+      or if io.write_stdout returned _ {
+        result == if is_filled { 0 } else { 1 }
+      } else {
+        result == 3
+      }
   }
 
   claim if read_job failed _ { result == 2 }
@@ -120,6 +138,8 @@ fn main() -> u8 {
   rebuilt = read_job(options) catch e {
     return io.report(2, "sheets: {system.unquoted_line(e.message)}")
   }
+
+  if options.plan { return print_plan(rebuilt, has_logs: options.logs.size > 0) }
 
   io.write_stdout(report.render(rebuilt)) catch e {
     return io.report(3, "sheets: the report is incomplete: {e.unquoted()}")

@@ -1,6 +1,6 @@
 // These tests run the real main on a simulated machine.
 import server/scenarios { CommandResult, run_command, start_command, write_file }
-import ./helpers { log_text, ticket_text }
+import ./helpers { allowing, header, log_text, ticket_text }
 
 const full_order = """
   08:00 press setup 0 7/cover/print; 08:30 press run 5; 09:00 press run 30 7/inner/print
@@ -96,9 +96,47 @@ test "input that can't be used exits with 2, and prints no report" with scenario
   })
 }
 
-test "a report that's lost isn't taken for a verdict" with scenarios {
+test "a plan warns of logs that count nothing, but not of having no logs" with scenarios {
   with_log(full_order, () => {
-    process = start_command("ticket log")
+    write_file("blank", header)
+    alone = run_command("--plan ticket")
+    expect alone.exit_code == 1 and alone.stdout.lines()[1] == ""
+    expect run_command("--plan ticket blank").stdout
+      == alone.stdout.replace("100.\n", "100.\nThe logs count nothing for this job.\n")
+  })
+}
+
+test "a plan for a finished job lists no pass, and exits with 0" with scenarios {
+  stdout = """
+    Job 7: plan 100 sets for an order of 100.
+
+    Paper to print
+      Sheet  Needed  Finished  Fresh sheets
+      cover     100       100             0
+      inner     200       210             0
+
+    """
+  with_log(full_order, () => {
+    expect run_command("--plan ticket log") == CommandResult { stdout }
+  })
+}
+
+test "a plan that's too large is refused by its sheet's name" with scenarios {
+  huge = "\{\"setup\": {Int.max_value()}}"
+  with_log(full_order, () => {
+    write_file("pass", ticket_text.replace(`"print"}]`, allowing("print", huge, `"print"}]`)))
+    write_file("binder", ticket_text.replace("100", "100, \"binding\": {huge}"))
+    expect run_command("--plan pass")
+      == refused("there's no plan for inner, since its numbers grow too large")
+    expect run_command("--plan binder")
+      == refused("there's no plan for cover, since its numbers grow too large")
+  })
+}
+
+test "a report or a plan that's lost isn't taken for a verdict" with scenarios {
+  command = each("ticket log", "--plan ticket log")
+  with_log(full_order, () => {
+    process = start_command(command)
     process.close_output()
     expect process.wait_for_exit(1m) == 3
   })

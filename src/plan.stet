@@ -1,7 +1,7 @@
 // What each pass has to feed for the binder to fill the order, allowing for the waste to come.
-import ./job { Account }
+import ./job { Account, Job }
 import ./pile { Count, Positive }
-import ./ticket { Ticket }
+import ./ticket { Sheet, Ticket }
 import ./waste { Waste }
 
 // What a pass has to work with.
@@ -13,7 +13,32 @@ pub data Step { pass: Size, feed: Count, setup_waste: Count, run_waste: Count, p
 // `needed` is in finished pieces. There's a step for each pass that has to run, in order.
 pub data SheetPlan { needed: Count, fresh_sheets: Count, steps: List<Step> }
 
+// `sheets` are in the ticket's order.
+pub data Plan { sets: Count, sheets: List<SheetPlan> }
+
 pub type Obstacle = all_spoiled(pass: Size) | too_large
+
+pub data NoPlan { sheet: Sheet, obstacle: Obstacle }
+
+pub fn NoPlan.message(self) -> Text {
+  reason = match @obstacle {
+    :all_spoiled(at) => "{@sheet.passes[at].name} has spoiled all its runs, and has no percent"
+    :too_large => "its numbers grow too large"
+  }
+
+  "there's no plan for {@sheet.name}, since {reason}"
+}
+
+pub fn Plan.needs_paper(self) -> Bool { @sheets.any(sheet => sheet.fresh_sheets > 0) }
+
+pub fn for_job(job: Job) -> Plan {
+  sets = sets_for(job.ticket) else fail NoPlan { sheet: job.ticket.sheets[0], obstacle: :too_large }
+  sheets = job.accounts.map(account => for_sheet(account, sets) catch obstacle {
+    fail NoPlan { sheet: account.sheet, obstacle }
+  })
+
+  Plan { sets, sheets }
+}
 
 // The fewest sets that leave the order after the binder's setup and run, or none if that's too many
 // to count.

@@ -3,7 +3,6 @@ import ./pile { Outcome }
 import ./reprint
 import ./route { Route }
 import ./allowance { Allowance }
-import ./ticket { Sheet }
 import ./waste { Share }
 
 fn sets_with(binding: Str, booklets: Int = 1000) -> Int? {

@@ -6,7 +6,7 @@ import ./booklets
 import ./job { Account, Job }
 import ./losses
 import ./pile { Count }
-import ./plan { SheetPlan }
+import ./plan { Plan, SheetPlan }
 import ./reprint
 
 // How the report begins.
@@ -21,7 +21,19 @@ pub fn render(job: Job) -> Text {
   sections += job.accounts.map(pass_table)
   sections += [interrupted_passes(job), doubts(job)]
 
-  headline(job) + "\n" + sections.filter(section => not section.is_empty()).join("\n")
+  headline(job) + joined(sections)
+}
+
+pub fn render_plan(job: Job, planned: Plan, has_logs: Bool) -> Text {
+  var text = "Job {job.ticket.job}: plan {planned.sets.with_noun("set")}"
+  text += " for an order of {job.ticket.booklets.with_commas()}.\n"
+  if has_logs { text += warning_about_logs(job) }
+
+  var sections: List<Text> = [paper_table(job, planned)]
+  for at, account in job.accounts { sections.push(step_table(account, planned.sheets[at])) }
+  sections.push(doubts(job))
+
+  text + joined(sections)
 }
 
 fn headline(job: Job) -> Text {
@@ -32,14 +44,17 @@ fn headline(job: Job) -> Text {
   var text = opening(job.ticket.job, possible)
   text += " for an order of {ordered.with_commas()}"
   text += if possible < ordered { ", {(ordered - possible).with_commas()} short.\n" } else { ".\n" }
+  text + warning_about_logs(job)
+}
 
+fn warning_about_logs(job: Job) -> Text {
   if not job.doubts.is_empty() {
-    text += "Check {job.doubts.size.with_noun("doubt")} about the logs, listed at the end.\n"
+    "Check {job.doubts.size.with_noun("doubt")} about the logs, listed at the end.\n"
   } else if job.accounts.all(account => account.route.piles[0].entered == 0) {
-    text += "The logs count nothing for this job.\n"
+    "The logs count nothing for this job.\n"
+  } else {
+    ""
   }
-
-  text
 }
 
 fn sheet_table(job: Job) -> Text {
@@ -154,9 +169,35 @@ fn to_minute(moment: Moment) -> Text {
   "{time.date(moment)} {clock.hour.zero_pad(2)}:{clock.minute.zero_pad(2)}"
 }
 
+fn paper_table(job: Job, planned: Plan) -> Text {
+  var rows: List<List<Text>> = [["Sheet", "Needed", "Finished", "Fresh sheets"]]
+  for at, account in job.accounts {
+    SheetPlan { needed, fresh_sheets, .. } = planned.sheets[at]
+    rows.push(table_row([account.sheet.name], [needed, account.route.finished, fresh_sheets]))
+  }
+
+  section("Paper to print", aligned(rows, name_columns: 1))
+}
+
+fn step_table(account: Account, planned: SheetPlan) -> Text {
+  var rows: List<List<Text>> = [["Pass", "Waiting", "Feed", "Setup waste", "Run waste", "Pass on"]]
+  for step in planned.steps {
+    waiting = account.route.piles[step.pass].waiting
+    numbers: List<Int> = [waiting, step.feed, step.setup_waste, step.run_waste, step.pass_on]
+    rows.push(table_row([account.sheet.passes[step.pass].name], numbers))
+  }
+
+  section("Plan for {account.sheet.name}", aligned(rows, name_columns: 1))
+}
+
 fn doubts(job: Job) -> Text {
   lines = job.doubts.map(doubt => printf.replace_control_chars("{doubt}"))
   section("Doubts (these pieces are in no total)", lines.join("\n"))
+}
+
+// Puts a blank line before each section.
+fn joined(sections: [Text]) -> Text {
+  "\n" + sections.filter(section => not section.is_empty()).join("\n")
 }
 
 // A section with no body is left out.
