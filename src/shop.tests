@@ -1,11 +1,15 @@
 // A simulated shop moves real pieces of paper, and writes logs as it goes. The job that's rebuilt
 // from those logs has to match what's lying on the floor.
 import random
+import ./allowance { Allowance }
 import ./booklets
 import ./counter_log { Row }
 import ./helpers { header }
 import ./job { Job }
-import ./ticket
+import ./plan { Step }
+import ./report
+import ./route { Route }
+import ./ticket { Ticket }
 
 // The two sheets' passes have the same names, so that mixing them up would show.
 const ticket_text = """
@@ -323,4 +327,80 @@ test "a log with a gap that another log fills changes no total, unless it's doub
   machines = shop.machines.map(machine => with_gap(machine.rows, edit rng))
   rebuilt = rebuild(machines, edit rng)
   if rebuilt.doubts.is_empty() { shop.expect_match(rebuilt) } else { shop.expect_no_more(rebuilt) }
+}
+
+// The shop's ticket, with these allowances for as many of its passes as they cover.
+fn ticket_with(binding: Allowance, allowances: [Allowance?]) -> Ticket {
+  var given = Ticket { ..ticket.parse(ticket_text), binding }
+  for at, task in Task.all {
+    if task.sheet is some(sheet) and at < allowances.size {
+      given.sheets[sheet].passes[task.pass].allow = allowances[at]
+    }
+  }
+
+  given
+}
+
+fn sections_that_count(rebuilt: Job) -> List<Text> {
+  report.render(rebuilt).split_text("\n\n").map(section => "{section.trim()}").filter(section => {
+    not section.starts_with("To fill the order") and not section.starts_with("Over the allowance")
+  })
+}
+
+test "no allowance, however large, changes a count or stops the report" (
+  seed: u64,
+  actions: u8,
+  binding: Allowance,
+  allowances: List<Allowance?>,
+) {
+  var rng = random.new(seed)
+  shop = shop_after(actions, is_careful: true, edit rng)
+  logs = into_files(shop.machines.map(machine => with_gap(machine.rows, edit rng)), edit rng)
+  expect sections_that_count(job.rebuild(ticket_with(binding, allowances), logs))
+    == sections_that_count(job.rebuild(ticket.parse(ticket_text), logs))
+}
+
+// Feeds all that there is to each planned pass, and returns how many pieces are then finished.
+fn finished_after(
+  take route: Route,
+  steps: [Step],
+  fresh_sheets: Int,
+  wasted: fn(Int) -> Int,
+) -> Int {
+  for step in steps {
+    there = if step.pass == 0 { fresh_sheets } else { route.piles[step.pass].waiting }
+    in_setup = route.feed(step.pass, min(wasted(step.setup_waste), there), :setup_waste)
+    in_run = route.feed(step.pass, min(wasted(step.run_waste), there - in_setup), :run_waste)
+    _ = route.feed(step.pass, min(there, step.feed) - in_setup - in_run, :good)
+  }
+
+  route.finished
+}
+
+test "following a plan supplies the binder, and with just its waste one sheet fewer doesn't" (
+  seed: u64,
+  actions: u8,
+  sets: u8,
+) {
+  var rng = random.new(seed)
+  shop = shop_after(actions, is_careful: true, edit rng)
+  allowances = Task.all.map(_ => some(Allowance {
+    setup: if rng.below(2) == 0 { none } else { rng.below(20) },
+    percent: allowance.Percent { hundredths: rng.below(5000) },
+  }))
+
+  // Some logs end early, with their machines still at work.
+  machines = shop.machines.map(
+    machine => List.filled(1, copy machine.rows[..machine.rows.size - rng.below(2)])
+  )
+  rebuilt = job.rebuild(ticket_with(Allowance {}, allowances), into_files(machines, edit rng))
+  for account in rebuilt.accounts {
+    plan.SheetPlan { needed, fresh_sheets, steps } = plan.for_sheet(account, sets)
+    expect needed == Int(sets) * account.sheet.per_booklet
+    expect finished_after(account.route, steps, fresh_sheets, all => all) >= needed
+    expect finished_after(account.route, steps, fresh_sheets, all => rng.below(all + 1)) >= needed
+    if fresh_sheets > 0 {
+      expect finished_after(account.route, steps, fresh_sheets - 1, all => all) < needed
+    }
+  }
 }
