@@ -55,3 +55,28 @@ END
 "$PROGRAM" ticket.json 6.csv 7.csv fold.csv > report
 test "$(head -n 2 report)" = 'Job 7: 1,200,000 complete booklets for an order of 1,000,000.'
 grep -q 'fold  missing before the pass  300,000' report
+
+# A plan from the same logs, for an order that they leave 400,000 short, with nothing waiting.
+cat > ticket.json <<'END'
+{"job": "7", "booklets": 1600000, "sheets": [{"name": "leaf", "passes": [
+  {"name": "print", "allow": {"setup": 40}}, {"name": "fold", "allow": {"percent": 20}}]}]}
+END
+
+code=0
+"$PROGRAM" --plan ticket.json 6.csv 7.csv fold.csv > plan || code=$?
+test "$code" = 1
+grep -q 'leaf   1,600,000  1,200,000  *500,040$' plan
+
+# A plan for a sheet with 100,000 passes, each of which takes one piece to set up.
+awk 'BEGIN {
+  printf "{\"job\": \"7\", \"booklets\": 1000, \"sheets\": [{\"name\": \"leaf\", \"passes\": ["
+  for (pass = 0; pass < 100000; pass++) {
+    printf "%s{\"name\": \"%d\", \"allow\": {\"setup\": 1, \"percent\": 0}}", pass ? "," : "", pass
+  }
+  print "]}]}"
+}' > ticket.json
+
+code=0
+"$PROGRAM" --plan ticket.json > plan || code=$?
+test "$code" = 1
+grep -q 'leaf  *1,000  *0  *101,000$' plan
