@@ -34,6 +34,10 @@ pub spec fn is_doing(rows: [Row], at: Int, work: Work, outcome: Outcome) -> Bool
   work_before(rows, at) == work and outcome_before(rows, at) == outcome
 }
 
+pub spec fn ends_running(rows: [Row], work: Work) -> Bool {
+  is_doing(rows, rows.size, work, :good) or is_doing(rows, rows.size, work, :run_waste)
+}
+
 // How far the counter rose to row `at`. The step to a reset is no rise, whichever way it goes.
 pub spec fn rise(rows: [Row], at: Int) -> Int {
   claim result >= 0

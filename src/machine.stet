@@ -116,6 +116,16 @@ pub fn activity(rows: [Row], job: Str) -> Activity {
   claim if logged.is_well_kept(rows) { result.doubts.is_empty() }
   claim every stretch in result.stretches { stretch.work.job == job }
 
+  // The machine is left running only where its log says so, and is then unless there's a doubt.
+  claim every work: Work {
+    is_running = work.job == job and logged.ends_running(rows, work)
+    if result.left_running.has(work) {
+      is_running
+    } else {
+      not is_running or result.doubts.size > 0
+    }
+  }
+
   suspicions = counter.suspicions(rows)
   var found = Activity {}, state = State {}
   for at, row in rows {

@@ -96,6 +96,20 @@ fn read_job(options: Options) -> Job {
 }
 
 fn print_plan(rebuilt: Job, has_logs: Bool) -> u8 {
+  // Nothing is printed unless every sheet has a plan.
+  claim io.write_stdout.calls.size <= 1
+  claim if plan.for_job failed _ { result == 2 and io.write_stdout never called }
+
+  // Once the plan is written, the exit code says whether it takes fresh sheets.
+  claim every plan.for_job(used) returned planned {
+    used == rebuilt
+      and if io.write_stdout returned _ {
+        result == if planned.sheets.all(sheet => sheet.fresh_sheets == 0) { 0 } else { 1 }
+      } else {
+        result == 3
+      }
+  }
+
   planned = plan.for_job(rebuilt) catch e {
     return io.report(2, "sheets: {system.unquoted_line(e.message())}")
   }
@@ -130,6 +144,12 @@ fn main() -> u8 {
       } else {
         result == 3
       }
+  }
+
+  // A plan is for that job too, and gives the exit code.
+  claim after read_job(used) returned rebuilt {
+    not used.plan
+      or any print_plan(planned, _) returned code { planned == rebuilt and result == code }
   }
 
   claim if read_job failed _ { result == 2 }

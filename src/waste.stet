@@ -10,13 +10,27 @@ pub data Waste { setup: Count, share: Share }
 
 const unspoiled = Share { spoiled: 0, out_of: 1 }
 
+// What a run passes on, once its share has been spoiled and that's rounded up to whole pieces.
+pub spec fn Share.left_of(self, run: Int) -> Int { run - (run * @spoiled).ceil_div(@out_of) }
+
+pub proof fn longer_runs_leave_no_less(share: Share, shorter: Int, longer: Int) {
+  claim if shorter <= longer { share.left_of(shorter) <= share.left_of(longer) }
+}
+
 pub fn Share.of_run(self, run: Count) -> Count {
+  claim run - result == @left_of(run)
+
   run.mul_div(@spoiled, @out_of, :ceiling) else never
 }
 
 // The fewest pieces that a run can feed and pass on `good`, or none if that's too many to count.
 pub fn Share.shortest_run(self, good: Count) -> Count? {
   require @spoiled < @out_of
+  claim if result is some(run) {
+    @left_of(run - 1) < good and @left_of(run) == good <= run
+  } else {
+    @left_of(Int.max_value()) < good
+  }
 
   try good.mul_div(@out_of, @out_of - @spoiled, :ceiling)
 }
@@ -26,6 +40,16 @@ pub fn at_binder(binding: Allowance) -> Waste {
 }
 
 pub fn at_pass(account: Account, at: Size) -> Waste {
+  // What the ticket allows always comes before the waste so far.
+  claim if account.sheet.passes[at].allow is some(given) {
+    (if given.setup is some(setup) { result.setup == setup } else { true })
+      and (if given.percent is some(percent) {
+        result.share.spoiled * 10_000 == percent.hundredths * result.share.out_of
+      } else {
+        true
+      })
+  }
+
   allow = account.sheet.passes[at].allow
   worst_setup = account.sittings[at].map(sitting => sitting.setup_waste).max() else 0
   Waste {
