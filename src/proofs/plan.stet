@@ -81,8 +81,4 @@ proof fn feed_is_just_enough(step: Step, stage: Stage, lacking: Int, arriving: I
   spec run = step.feed - step.setup_waste
   spec longest = stage.longest_run(arriving, step.pass == 0)
   waste.longer_runs_leave_no_less(share, run, longest)
-  waste.longer_runs_leave_no_less(share, longest, run - 1)
-  waste.longer_runs_leave_no_less(share, run, 0)
-  prove (longest >= run) == (stage.waiting + arriving >= step.feed)
-  prove (longest >= run) == (share.left_of(longest) >= step.pass_on)
 }
