@@ -1,7 +1,7 @@
 # Notes
 
 ## Open questions
-None.
+- What should become of a rise that `counts_as` doesn't divide, as when a press is read between a sheet's two sides? The ticket doesn't say. Dropping what's left over would break rule 8, and rounding each row down would let a pause cost a piece, against rule 7. So we carry it on to the machine's next count where that can finish the piece, and otherwise doubt it, as "Other rules" has it. Can a piece also be finished after other work or a reset? We take it that it can't.
 
 ## Rules that must always hold
 1. The pieces that entered a pass equal those passed on, spoiled or still waiting.
@@ -17,6 +17,8 @@ None.
 11. Clearing a counter as new work starts gives the same totals as logging that reset, wherever the rows' order is known and is the same both ways.
 12. If nothing wastes more than the plan allows, following it fills the order. With just that waste, one fresh sheet fewer wouldn't.
 13. Allowances change no count of paper or complete booklets, nor the report's exit code.
+14. A pass's pieces, times its `counts_as`, are never more than its counters rose. Doubts give the counter's numbers, and all else is in pieces.
+15. If every reading is multiplied by one number, and every pass counts as that number, only the counts in the doubts change, in the report or the plan.
 
 ## Other rules
 - Names of jobs, sheets, passes and machines match exactly, case included. A log's cells are trimmed, its headings may be in any case or order, and extra columns are ignored. A log in which two columns have the same heading is refused.
@@ -41,6 +43,9 @@ None.
 - Only `setup`, `run` and `spoil` start new work. Any other event but `found` that names a different pass stops the machine, and the count since the last row is a doubt.
 - Pieces whose count is doubted at a pass are still shown as waiting or missing there.
 - Counts for a sheet or a pass that isn't on the ticket are doubts. Doubts don't change the exit code.
+- A `counts_as` that's `null`, in quotes, written with a point or beyond 64 bits is refused.
+- Part of a piece is carried on if the machine's next count starts from the same reading, at the same pass, and is of the same kind: setup waste, good or run waste. That may be after a stop. The piece is fed in the count that finishes it, so a doubt about its paper includes the part that was carried.
+- A part that isn't carried on is a doubt, even where a log ends in mid-run. It's listed at the last row whose rise `counts_as` didn't divide.
 - An allowance that's `null` or in quotes is refused, and so is a `setup` with a point or beyond 64 bits. A `percent` goes by its value, so 2.500 is 2.5.
 - A pass's waste so far is its exact share of run waste, not rounded to hundredths. It allows nothing for missing paper, or for a pass that hasn't run.
 - A plan has one setup for a pass, however many machines or sittings it will take. A machine that's left in a `setup`, or whose work rows of unknown order leave to a guess, saves no setup.
