@@ -4,6 +4,7 @@ import ./pile { Count }
 
 pub data Doubt { place: Place, machine: Text, reason: Reason }
 
+// Every count here is as the counter shows it, whatever a piece counts as.
 pub type Reason =
   | counter_fell
   | reset_unread
@@ -16,9 +17,10 @@ pub type Reason =
   | unannounced_change(Count)
   | not_on_ticket(Work, Count)
   | no_paper(Work, Count)
+  | part_of_a_piece(Work, Count)
 
-// The pieces that a counter showed, and that this doubt keeps out of the totals.
-pub spec fn Doubt.pieces(self) -> Int {
+// What a counter showed, and this doubt keeps out of the totals.
+pub spec fn Doubt.count(self) -> Int {
   claim result >= 0
 
   match @reason {
@@ -26,7 +28,7 @@ pub spec fn Doubt.pieces(self) -> Int {
     :jump_at_reset(count) | :came_back(count) | :taken_back(count) => count
     :order_unknown(count) | :after_unknown_order(count) => count
     :counted_while_stopped(count) | :unannounced_change(count) => count
-    :not_on_ticket(_, count) | :no_paper(_, count) => count
+    :not_on_ticket(_, count) | :no_paper(_, count) | :part_of_a_piece(_, count) => count
   }
 }
 
@@ -47,6 +49,8 @@ fn Reason.message(self) -> Text {
       "counted {count.with_commas()} for {work.sheet} / {work.pass}, which isn't on the ticket"
     :no_paper(work, count) =>
       "counted {count.with_commas()} more than was waiting at {work.sheet} / {work.pass}"
+    :part_of_a_piece(work, count) =>
+      "counted {count.with_commas()} beyond a whole number of pieces at {work.sheet} / {work.pass}"
   }
 }
 

@@ -39,6 +39,11 @@ pub fn job_from(shorthand: Str, given: Str = ticket_text) -> Job {
   job.rebuild(ticket.parse(given), [log(shorthand)])
 }
 
+// Says what a piece counts as at each of a ticket's passes that has this name.
+pub fn counting(pass: Str, counts_as: Int, given: Str = ticket_text) -> Text {
+  given.replace("\"{pass}\"", "\"{pass}\", \"counts_as\": {counts_as}")
+}
+
 // Gives an allowance to each of a ticket's passes that has this name.
 pub fn allowing(pass: Str, allowance: Str, given: Str = ticket_text) -> Text {
   given.replace("\"{pass}\"", "\"{pass}\", \"allow\": {allowance}")

@@ -39,7 +39,7 @@ pub spec fn Account.is_of(self, sheet: Sheet) -> Bool {
 
 // Every count for the job is in a total or in a doubt, and no jump to a reset is in either.
 pub spec fn Job.accounts_for(self, machines: [List<Row>]) -> Bool {
-  pieces = @accounts.sum(account => account.route.fed()) + @doubts.sum(doubt => doubt.pieces())
+  pieces = @accounts.sum(account => account.route.fed()) + @doubts.sum(doubt => doubt.count())
   machines.sum(rows => logged.total_on_job(rows, rows.size, @ticket.job))
     <= pieces
     <= machines.sum(rows => logged.total(rows, rows.size))
@@ -91,7 +91,7 @@ fn from_histories(ticket: Ticket, take machines: List<List<Row>>) -> Job {
       account.draws_on(all.stretches, ticket.job, doubts.size == 0)
     }
 
-    invariant accounts.sum(account => account.route.fed()) + doubts.sum(doubt => doubt.pieces())
+    invariant accounts.sum(account => account.route.fed()) + doubts.sum(doubt => doubt.count())
       == all.accounted_for()
         - counted_on(ticket.sheets, all.stretches)
         + counted_on(ticket.sheets[..done], all.stretches)
@@ -126,12 +126,12 @@ fn activity_of(take machines: List<List<Row>>, job: Name) -> Activity {
 }
 
 fn not_on_ticket(ticket: Ticket, stretches: [Stretch]) -> List<Doubt> {
-  claim result.sum(doubt => doubt.pieces())
+  claim result.sum(doubt => doubt.count())
     == stretches.sum(stretch => stretch.count) - counted_on(ticket.sheets, stretches)
 
   var doubts = List<Doubt>()
   for done, stretch in stretches {
-    invariant doubts.sum(doubt => doubt.pieces())
+    invariant doubts.sum(doubt => doubt.count())
       == stretches[..done].sum(stretch => stretch.count)
         - counted_on(ticket.sheets, stretches[..done])
 
@@ -143,7 +143,27 @@ fn not_on_ticket(ticket: Ticket, stretches: [Stretch]) -> List<Doubt> {
   doubts
 }
 
-// Also returns a doubt for each count that had no paper.
+// What the machines fed to a sheet's passes. Here the stretches count pieces, and each has a feed.
+data Intake { stretches: List<Stretch> = [], feeds: List<Feed> = [], doubts: List<Doubt> = [] }
+
+// Turns the counts for a sheet into whole pieces, and doubts what's left over.
+fn intake(sheet: Sheet, stretches: [Stretch]) -> Intake {
+  var found = Intake {}
+  for stretch in stretches {
+    pass = find_pass(sheet, stretch.work) else continue
+    Stretch { outcome, count, start, end, .. } = stretch
+    counts_as = sheet.passes[pass].counts_as
+    found.feeds.push(Feed { pass, outcome, unmatched: count / counts_as, start, end })
+    found.stretches.push(Stretch { ..stretch, count: count / counts_as })
+    if count % counts_as > 0 {
+      found.doubts.push(doubt_about(stretch, :part_of_a_piece(stretch.work, count % counts_as)))
+    }
+  }
+
+  found
+}
+
+// Also returns a doubt for each count that made no whole piece, or had no paper.
 fn account_for(sheet: Sheet, activity: Activity, job: Name) -> (Account, List<Doubt>) {
   proved require sheet.has_distinct_names()
   proved require every stretch in activity.stretches { stretch.work.job == job }
@@ -153,50 +173,33 @@ fn account_for(sheet: Sheet, activity: Activity, job: Name) -> (Account, List<Do
   }
 
   claim if succeeds {
-    result.0.route.fed() + result.1.sum(doubt => doubt.pieces())
+    result.0.route.fed() + result.1.sum(doubt => doubt.count())
       == counted_for(sheet, activity.stretches)
   }
 
-  var stretches = List<Stretch>(), feeds = List<Feed>()
-  for done, stretch in activity.stretches {
-    invariant feeds.size == stretches.size
-    invariant feeds.sum(feed => feed.unmatched) == counted_for(sheet, activity.stretches[..done])
-    invariant every at, pass in sheet.passes {
-      every outcome: Outcome {
-        tracing.counted(feeds, at, outcome) == machine.credited(
-          activity.stretches[..done],
-          Work { job, sheet: sheet.name, pass: pass.name },
-          outcome,
-        )
-      }
-    }
-
-    pass = find_pass(sheet, stretch.work) else continue
-    Stretch { outcome, count, start, end, .. } = stretch
-    feeds.push(Feed { pass, outcome, unmatched: count, start, end })
-    stretches.push(stretch)
-  }
-
-  if largest_total(sheet, stretches) is none { fail TooManyPieces { sheet: sheet.name } }
+  var fed = intake(sheet, activity.stretches)
+  if largest_total(sheet, fed.stretches) is none { fail TooManyPieces { sheet: sheet.name } }
 
   ran_out = notes_on(sheet, activity.empty_piles)
   turned_up = notes_on(sheet, activity.found_piles)
-  found = tracing.follow(sheet.passes.map(pass => pass.cuts_into), feeds, ran_out, turned_up)
+  found = tracing.follow(sheet.passes.map(pass => pass.cuts_into), fed.feeds, ran_out, turned_up)
   var doubts = List<Doubt>()
-  for at, edit stretch in stretches {
-    invariant doubts.sum(doubt => doubt.pieces()) == found.feeds[..at].sum(feed => feed.unmatched)
+  for at, edit stretch in fed.stretches {
+    invariant doubts.sum(doubt => doubt.count()) == found.feeds[..at].sum(feed => feed.unmatched)
     invariant if doubts.size == 0 {
       every feed in found.feeds[..at] { feed.unmatched == 0 }
     }
 
-    unmatched = found.feeds[at].unmatched
+    Feed { pass, unmatched, .. } = found.feeds[at]
     stretch.count -= unmatched
     if unmatched > 0 {
-      doubts.push(doubt_about(stretch, :no_paper(stretch.work, unmatched)))
+      count = unmatched * sheet.passes[pass].counts_as
+      doubts.push(doubt_about(stretch, :no_paper(stretch.work, count)))
     }
   }
 
-  by_pass = sheet.passes.map(pass => stretches.filter(stretch => stretch.work.pass == pass.name))
+  by_pass =
+    sheet.passes.map(pass => fed.stretches.filter(stretch => stretch.work.pass == pass.name))
   account = Account {
     sheet,
     route: found.route,
@@ -208,7 +211,7 @@ fn account_for(sheet: Sheet, activity: Activity, job: Name) -> (Account, List<Do
     })),
   }
 
-  (account, doubts)
+  (account, doubts + fed.doubts)
 }
 
 fn notes_on(sheet: Sheet, notes: [PileNote]) -> List<Note> {
@@ -220,7 +223,7 @@ fn find_pass(sheet: Sheet, work: Work) -> Size? {
   sheet.passes.find_where(pass => pass.name == work.pass)
 }
 
-// A bound on every total that can come of these counts, or none if it's too large for an Int.
+// A bound on every total that can come of these pieces, or none if it's too large for an Int.
 fn largest_total(sheet: Sheet, stretches: [Stretch]) -> Int? {
   var total = 0
   for stretch in stretches { total = try total.checked_add(stretch.count) }

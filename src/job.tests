@@ -1,4 +1,4 @@
-import ./helpers { job_from, log, ticket_text }
+import ./helpers { counting, job_from, log, ticket_text }
 
 fn Job.finished(self) -> List<Int> { @accounts.map(account => account.route.finished) }
 fn Job.messages(self) -> List<Text> { @doubts.map(doubt => "{doubt}") }
@@ -55,6 +55,43 @@ test "each doubt about a reset or a change of pass says what it left out" {
     "log:4: press counted 1,500 at the very time of a reset.",
     "log:5: press counted 30, but began on one pass and ended on another.",
   ]
+}
+
+// A cover is printed on both sides, and the cutter counts what comes out.
+fn counted_job(shorthand: Str) -> Job {
+  job_from(shorthand, counting("print", 2, counting("cut", 4)))
+}
+
+test "each pass's rises are divided by its own number, on any machine" {
+  job = counted_job("""
+    08:00 a setup 7 7/cover/print; 08:10 a run 13; 08:20 a spoil 63; 08:30 a run 67 7/cover/cut
+    09:00 a run 147 7/cover/fold; 10:00 a stop 227
+    """)
+  piles = job.accounts[0].route.piles
+  expect piles.map(pile => (pile.setup_waste, pile.run_waste, pile.passed_on))
+    == [(3, 2, 25), (0, 0, 20), (0, 0, 80)]
+  expect job.messages() == []
+}
+
+test "doubts give the counter's numbers" {
+  job = counted_job("""
+    08:00 a run 0 7/cover/print; 09:00 a stop 50; 09:30 a read 57
+    10:00 b run 0 7/cover/cut; 11:00 b run 143 7/inner/cut; 12:00 b stop 152
+    """)
+  expect job.accounts[0].route.piles.map(pile => pile.passed_on) == [25, 25, 0]
+  expect job.messages() == [
+    "log:4: a counted 7 outside any setup or run.",
+    "log:6: b counted 40 more than was waiting at cover / cut.",
+    "log:6: b counted 3 beyond a whole number of pieces at cover / cut.",
+    "log:7: b counted 9 for inner / cut, which isn't on the ticket.",
+  ]
+}
+
+test "it's the pieces that have to be few enough to add up, and not the counts" {
+  most = Int.max_value()
+  once = "08:00 a run 0 7/inner/print; 09:00 a stop {most}"
+  expect counted_job("{once}; {once.replace(" a ", " b ")}").finished() == [0, most - 1]
+  expect job_from(once, counting("print", most)).finished() == [0, 1]
 }
 
 fn Job.running(self) -> List<Text> {

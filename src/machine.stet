@@ -5,7 +5,7 @@ import ./doubt { Doubt, Reason }
 import ./logged
 import ./pile { Count, Outcome }
 
-// What a machine fed between one row of its log and the next.
+// What a machine counted between one row of its log and the next.
 pub data Stretch {
   machine: Text,
   work: Work,
@@ -60,8 +60,8 @@ fn may_change_state(row: Row) -> Bool {
 
 fn State.is_on(self, job: Str) -> Bool { @work is some(work) and work.job == job }
 
-// The pieces fed between two neighboring rows.
-fn fed_between(earlier: Row, later: Row) -> Count {
+// What the counter counted between two neighboring rows.
+fn counted_between(earlier: Row, later: Row) -> Count {
   claim if later.event == :reset or later.counter < earlier.counter {
     result == 0
   } else {
@@ -80,7 +80,7 @@ pub spec fn credited(stretches: [Stretch], work: Work, outcome: Outcome) -> Int 
 }
 
 pub spec fn Activity.accounted_for(self) -> Int {
-  @stretches.sum(stretch => stretch.count) + @doubts.sum(doubt => doubt.pieces())
+  @stretches.sum(stretch => stretch.count) + @doubts.sum(doubt => doubt.count())
 }
 
 // Holds if `state` agrees with the rows before `at`, as far as it claims to know.
@@ -193,7 +193,7 @@ type Verdict = counted(Stretch) | doubtful(Reason) | nothing
 
 // Says what the job gets from the time between two rows, which the machine spent in `state`.
 fn judge(earlier: Row, later: Row, suspicion: Suspicion?, state: State, job: Str) -> Verdict {
-  count = fed_between(earlier, later)
+  count = counted_between(earlier, later)
   if not later.is_order_known { return :doubtful(:order_unknown(count)) }
   if count > 0 and (state.is_lost or not earlier.is_order_known) {
     return :doubtful(:after_unknown_order(count))

@@ -7,7 +7,13 @@ import ./pile { Positive }
 pub type Name = Text
   where is_name(it), "can't be empty, have spaces around it or hold control characters"
 
-pub data Pass { name: Name, cuts_into: Positive = 1, allow: Allowance? = none }
+// `counts_as` is how far a machine's counter moves for each piece that's fed in at this pass.
+pub data Pass {
+  name: Name,
+  cuts_into: Positive = 1,
+  counts_as: Positive = 1,
+  allow: Allowance? = none,
+}
 
 Pass is Json { null_is_none = false }
 

@@ -38,6 +38,20 @@ test "nothing may be empty or zero" {
   expect refusal(cover.replace("4", "0")) == `"sheets[0].passes[1].cuts_into": must be at least 1`
 }
 
+fn counting_as(value: Str) -> Text { cover.replace("4", "4, \"counts_as\": {value}") }
+
+test "a piece counts as 1 unless its pass says otherwise, whatever it's cut into" {
+  counts_as = each(1, 3, 4, Int.max_value())
+  passes = parse(with_sheets(counting_as("{counts_as}"))).sheets[0].passes
+  expect passes.map(pass => (pass.cuts_into, pass.counts_as)) == [(1, 1), (4, counts_as)]
+}
+
+test "a `counts_as` that isn't a whole number from 1 up is refused by name" {
+  too_large = "9223372036854775808"
+  value = each("0", "-2", "1.5", "2.0", "1e400", too_large, `"2"`, "null", "true", "[2]", `{}`)
+  expect refusal(counting_as(value)).starts_with(`"sheets[0].passes[1].counts_as": `)
+}
+
 test "the pieces in a sheet and in the order have to be countable" {
   huge = Int.max_value() / 2
   sheet = each(
