@@ -6,7 +6,7 @@ import ./doubt { Doubt, Reason }
 import ./history
 import ./logged
 import ./machine { Activity, PileNote, Stretch }
-import ./pile { Outcome }
+import ./pile { Count, Outcome }
 import ./route { Route }
 import ./sittings { Sitting }
 import ./ticket { Name, Sheet, Ticket, pieces_per_sheet }
@@ -146,17 +146,25 @@ fn not_on_ticket(ticket: Ticket, stretches: [Stretch]) -> List<Doubt> {
 // What the machines fed to a sheet's passes. Here the stretches count pieces, and each has a feed.
 data Intake { stretches: List<Stretch> = [], feeds: List<Feed> = [], doubts: List<Doubt> = [] }
 
-// Turns the counts for a sheet into whole pieces, and doubts what's left over.
+// Turns the counts for a sheet into whole pieces. A counter may be read part way through a piece,
+// so what's left over goes to the stretch that takes it up, or else is doubted.
 fn intake(sheet: Sheet, stretches: [Stretch]) -> Intake {
-  var found = Intake {}
-  for stretch in stretches {
+  var found = Intake {}, left_over: Count = 0
+  var last_uneven: Size = 0  // the last stretch that didn't count a whole number of pieces
+  for at, stretch in stretches {
     pass = find_pass(sheet, stretch.work) else continue
     Stretch { outcome, count, start, end, .. } = stretch
     counts_as = sheet.passes[pass].counts_as
-    found.feeds.push(Feed { pass, outcome, unmatched: count / counts_as, start, end })
-    found.stretches.push(Stretch { ..stretch, count: count / counts_as })
-    if count % counts_as > 0 {
-      found.doubts.push(doubt_about(stretch, :part_of_a_piece(stretch.work, count % counts_as)))
+    pieces = (left_over + count) / counts_as
+    left_over = (left_over + count) % counts_as
+    found.feeds.push(Feed { pass, outcome, unmatched: pieces, start, end })
+    found.stretches.push(Stretch { ..stretch, count: pieces })
+
+    if count % counts_as > 0 { last_uneven = at }
+    if left_over > 0 and not (stretches.get(at + 1) is some(next) and next.takes_up(stretch)) {
+      reason = Reason.part_of_a_piece(stretch.work, left_over)
+      found.doubts.push(doubt_about(stretches[last_uneven], reason))
+      left_over = 0
     }
   }
 

@@ -87,11 +87,61 @@ test "doubts give the counter's numbers" {
   ]
 }
 
+test "a reading or a pause part way through a piece doesn't lose it" {
+  between = each(
+    "09:00 a read 101",
+    "09:00 a read 1; 09:10 a run 102 7/inner/print; 09:20 a found 103 7/cover/cut",
+    "09:00 a stop 101; 09:30 a run 101",
+    "09:00 a setup 101; 09:30 a run 101",
+  )
+  job = counted_job("08:00 a run 0 7/inner/print; {between}; 10:00 a stop 200")
+  expect job.finished() == [0, 100]
+  expect job.messages() == []
+}
+
+test "parts of two different pieces don't make one" {
+  rest = each(
+    "09:00 a stop 101; 09:00 b run 101 7/inner/print; 10:00 b stop 200",
+    "09:00 a run 101 8/flyer/print; 09:30 a run 301 7/inner/print; 10:00 a stop 400",
+    "09:00 a spoil 101; 09:30 a run 103; 10:00 a stop 202",
+    "09:00 a read 101; 09:00 a reset 0; 10:00 a stop 99",
+  )
+  job = counted_job("08:00 a run 0 7/inner/print; {rest}")
+  part = Reason.part_of_a_piece(Work { job: "7", sheet: "inner", pass: "print" }, 1)
+  expect job.finished() == [0, 99]
+  expect job.doubts.map(doubt => doubt.reason) == [part, part]
+}
+
+test "part of a wasted piece, or of another pass's, doesn't finish a good one" {
+  first = each("setup 0 7/inner/print", "spoil 0 7/inner/print", "run 0 7/cover/print")
+  job = counted_job("08:00 a {first}; 09:00 a run 1 7/inner/print; 10:00 a stop 200")
+  expect job.finished() == [0, 99]
+  expect job.doubts.map(doubt => doubt.place.line) == [3, 4]
+}
+
+test "a part that's never finished is doubted at the row that left it over" {
+  job = counted_job("""
+    08:00 a run 0 7/inner/print; 08:10 a read 1; 08:20 a read 10; 08:30 a read 21; 08:40 a read 31
+    """)
+  expect job.finished() == [0, 15]
+  expect job.messages() == ["log:5: a counted 1 beyond a whole number of pieces at inner / print."]
+}
+
+test "a piece that takes two counts still needs its paper" {
+  job = counted_job("""
+    08:00 a run 0 7/cover/print; 09:00 a run 2 7/cover/cut; 09:10 a read 9; 09:20 a stop 10
+    """)
+  expect job.accounts[0].route.piles[1].passed_on == 1
+  expect job.messages() == ["log:5: a counted 4 more than was waiting at cover / cut."]
+}
+
 test "it's the pieces that have to be few enough to add up, and not the counts" {
   most = Int.max_value()
   once = "08:00 a run 0 7/inner/print; 09:00 a stop {most}"
   expect counted_job("{once}; {once.replace(" a ", " b ")}").finished() == [0, most - 1]
-  expect job_from(once, counting("print", most)).finished() == [0, 1]
+
+  read_late = once.replace("; ", "; 08:30 a read {most - 1}; ")
+  expect job_from(each(once, read_late), counting("print", most)).finished() == [0, 1]
 }
 
 fn Job.running(self) -> List<Text> {

@@ -11,10 +11,20 @@ pub data Stretch {
   work: Work,
   outcome: Outcome,
   count: Count,
+  reading: Count,  // what the counter shows at the end
   start: Moment,
   end: Moment,
   place: Place,  // the row that ends it
   sitting: Int,  // goes up each time the machine restarts or changes its work
+}
+
+// Returns true if this takes up the same counting just where `earlier` left off, so that it can
+// finish a piece that was begun there.
+pub fn Stretch.takes_up(self, earlier: Stretch) -> Bool {
+  @machine == earlier.machine
+    and @work == earlier.work
+    and @outcome == earlier.outcome
+    and @reading - @count == earlier.reading
 }
 
 // The pass and time at which an operator logged that paper ran out, or turned up.
@@ -219,6 +229,7 @@ fn judge(earlier: Row, later: Row, suspicion: Suspicion?, state: State, job: Str
     work,
     outcome,
     count,
+    reading: later.counter,
     start: earlier.time,
     end: later.time,
     place: later.place,
