@@ -6,6 +6,7 @@ import ./booklets
 import ./counter_log { Row }
 import ./helpers { header }
 import ./job { Job }
+import ./pile { Positive }
 import ./plan { Step }
 import ./report
 import ./route { Route }
@@ -41,9 +42,10 @@ type Fate = waiting | used_in_setup | spoiled | mislaid | missing
 fn Task.piece(self, fate: Fate) -> Piece { Piece { sheet: @sheet, pass: @pass, fate } }
 
 // A careful shop reads every machine before it logs `empty`. Only then can the logs show exactly
-// how much is missing.
+// how much is missing. `counts_as` says how far each task moves a counter for a piece.
 type Shop {
   is_careful: Bool,
+  counts_as: List<Positive>,
   machines: List<Machine>,
   pieces: List<Piece> = [],
   passed_on: List<Int> = List.filled(Task.all.size, 0),
@@ -85,8 +87,20 @@ fn Shop.move(edit self, task: Task, from: Fate, to: Fate, limit: Int) {
 }
 
 fn Shop.feed(edit self, number: Size, limit: Int) {
+  before = @machines[number].counter
   for _ in 0..limit { @feed_one(number) }
   @minute += 1  // Only feeding takes time, so many rows share a minute.
+  if @machines[number].counter > before { @read_during_last_piece(number) }
+}
+
+// Logs a reading from just after the last piece was begun, if the counter can show that.
+fn Shop.read_during_last_piece(edit self, number: Size) {
+  rest = @counts_as[Int(@machines[number].task)] - 1
+  if rest == 0 { return }
+  @machines[number].counter -= rest
+  @write(number, "read")
+  @machines[number].counter += rest
+  @minute += 1
 }
 
 fn Shop.feed_one(edit self, number: Size) {
@@ -97,7 +111,7 @@ fn Shop.feed_one(edit self, number: Size) {
     _ = @pieces.remove(at)
   }
 
-  @machines[number].counter += 1
+  @machines[number].counter += @counts_as[Int(task)]
   if mode == :run {
     @passed_on[Int(task)] += 1
     @pieces.grow_by(task.cuts_into, Piece { ..task.piece(:waiting), pass: task.pass + 1 })
@@ -152,9 +166,16 @@ fn Shop.act_at_random(edit self, edit rng: random.Rng) {
   }
 }
 
-fn shop_after(actions: Int, is_careful: Bool, edit rng: random.Rng) -> Shop {
+const one_each = List<Positive>.filled(Task.all.size, 1)
+
+fn shop_after(
+  actions: Int,
+  is_careful: Bool,
+  edit rng: random.Rng,
+  counts_as: [Positive] = one_each,
+) -> Shop {
   idle = Machine { task: :other_job, mode: :stop }
-  var shop = Shop { is_careful, machines: List.filled(machine_count, idle) }
+  var shop = Shop { is_careful, counts_as, machines: List.filled(machine_count, idle) }
   for number, task in Task.all { shop.start(number, task, :run) }
   for _ in 0..actions { shop.act_at_random(edit rng) }
   for number in 0..machine_count { shop.write(number, "stop") }
@@ -327,6 +348,70 @@ test "a log with a gap that another log fills changes no total, unless it's doub
   machines = shop.machines.map(machine => with_gap(machine.rows, edit rng))
   rebuilt = rebuild(machines, edit rng)
   if rebuilt.doubts.is_empty() { shop.expect_match(rebuilt) } else { shop.expect_no_more(rebuilt) }
+}
+
+fn ticket_counting(counts_as: [Positive]) -> Ticket {
+  var given = ticket.parse(ticket_text)
+  for task in Task.all {
+    given.sheets[task.sheet else continue].passes[task.pass].counts_as = counts_as[Int(task)]
+  }
+
+  given
+}
+
+test "a job matches the floor whatever each pass counts as, with readings in mid-piece" (
+  seed: u64,
+  actions: u8,
+  is_careful: Bool,
+) {
+  var rng = random.new(seed)
+  counts_as: List<Positive> = Task.all.map(_ => 1 + rng.below(4))
+  shop = shop_after(actions, is_careful, edit rng, counts_as)
+  machines = shop.machines.map(machine => whole_and_early(machine.rows, edit rng))
+  shop.expect_match(job.rebuild(ticket_counting(counts_as), into_files(machines, edit rng)))
+}
+
+// Gets one reading in ten wrong, and one pass in twenty.
+fn with_slips(take logs: List<List<Row>>, edit rng: random.Rng) -> List<List<Row>> {
+  for edit log in logs {
+    for edit row in log {
+      if rng.below(10) == 0 { row.counter = rng.below(2) * rng.below(row.counter + 20) }
+      if rng.below(20) == 0 and edit row.work is some(work) { work.pass = "{rng.below(4)}" }
+    }
+  }
+
+  logs
+}
+
+// Multiplies the number after "counted" in each doubt, and leaves the rest of the text alone.
+fn with_doubts_times(text: Str, factor: Int) -> Text {
+  text.lines()
+    .map(line => {
+      (place, some(rest)) = line.cut_text(" counted ") else return "{line}\n"
+      count = rest.cut(' ').0.trim_suffix(",")
+      number = count.replace(",", "").to_int() else panic("a count follows")
+      "{place} counted {(number * factor).with_commas()}{rest[count.size..]}\n"
+    })
+    .join("")
+}
+
+fn report_and_plan(rebuilt: Job) -> Text {
+  planned = plan.for_job(rebuilt) catch e { return report.render(rebuilt) + "{e.message()}\n" }
+  report.render(rebuilt) + report.render_plan(rebuilt, planned, has_logs: true)
+}
+
+test "multiplying every reading and every `counts_as` changes only the counts in the doubts" (
+  seed: u64,
+  actions: u8,
+) {
+  var rng = random.new(seed)
+  shop = shop_after(actions, is_careful: false, edit rng)
+  machines = shop.machines.map(machine => cut_up(machine.rows, edit rng))
+  logs = with_slips(into_files(machines, edit rng), edit rng)
+  factor = [2, 3, 4, 1_000_000_000_000][rng.below(4)]
+  multiplied = logs.map(log => log.map(row => Row { ..row, counter: row.counter * factor }))
+  expect report_and_plan(job.rebuild(ticket_counting(one_each.map(_ => factor)), multiplied))
+    == with_doubts_times(report_and_plan(job.rebuild(ticket.parse(ticket_text), logs)), factor)
 }
 
 // The shop's ticket, with these allowances for as many of its passes as they cover.
