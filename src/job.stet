@@ -185,14 +185,14 @@ fn account_for(sheet: Sheet, activity: Activity, job: Name) -> (Account, List<Do
       == counted_for(sheet, activity.stretches)
   }
 
-  var fed = intake(sheet, activity.stretches)
-  if largest_total(sheet, fed.stretches) is none { fail TooManyPieces { sheet: sheet.name } }
+  var Intake { stretches, feeds, doubts: left_over } = intake(sheet, activity.stretches)
+  if largest_total(sheet, stretches) is none { fail TooManyPieces { sheet: sheet.name } }
 
   ran_out = notes_on(sheet, activity.empty_piles)
   turned_up = notes_on(sheet, activity.found_piles)
-  found = tracing.follow(sheet.passes.map(pass => pass.cuts_into), fed.feeds, ran_out, turned_up)
+  found = tracing.follow(sheet.passes.map(pass => pass.cuts_into), feeds, ran_out, turned_up)
   var doubts = List<Doubt>()
-  for at, edit stretch in fed.stretches {
+  for at, edit stretch in stretches {
     invariant doubts.sum(doubt => doubt.count()) == found.feeds[..at].sum(feed => feed.unmatched)
     invariant if doubts.size == 0 {
       every feed in found.feeds[..at] { feed.unmatched == 0 }
@@ -206,8 +206,7 @@ fn account_for(sheet: Sheet, activity: Activity, job: Name) -> (Account, List<Do
     }
   }
 
-  by_pass =
-    sheet.passes.map(pass => fed.stretches.filter(stretch => stretch.work.pass == pass.name))
+  by_pass = sheet.passes.map(pass => stretches.filter(stretch => stretch.work.pass == pass.name))
   account = Account {
     sheet,
     route: found.route,
@@ -219,7 +218,7 @@ fn account_for(sheet: Sheet, activity: Activity, job: Name) -> (Account, List<Do
     })),
   }
 
-  (account, doubts + fed.doubts)
+  (account, doubts + left_over)
 }
 
 fn notes_on(sheet: Sheet, notes: [PileNote]) -> List<Note> {

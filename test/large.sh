@@ -28,6 +28,19 @@ write_log fold 20
 "$PROGRAM" ticket.json fold.csv cut.csv print.csv > report
 test "$(head -n 2 report)" = 'Job 7: 6,666,660 complete booklets for an order of 1,000,000.'
 
+# The same logs, from counters that move 4 for a piece. The press and the cutter are then read in
+# mid-piece every other minute. Each ends with half a piece, which is a doubt. So is the one piece
+# that the folder counts before the cutter has finished it.
+cat > counted.json <<'END'
+{"job": "7", "booklets": 1000000, "sheets": [{"name": "leaf", "passes": [
+  {"name": "print", "counts_as": 4}, {"name": "cut", "cuts_into": 2, "counts_as": 4},
+  {"name": "fold", "counts_as": 4}]}]}
+END
+
+"$PROGRAM" counted.json fold.csv cut.csv print.csv > report
+test "$(head -n 2 report)" = 'Job 7: 1,666,664 complete booklets for an order of 1,000,000.
+Check 3 doubts about the logs, listed at the end.'
+
 # A million rows again. A press changes job each minute, clearing its counter, and each job has its
 # own log. The folder runs out 2 short each time, and finds what's missing every other time.
 awk 'function at(minute,   day) {
