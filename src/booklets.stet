@@ -27,13 +27,15 @@ pub spec fn are_borne_out(count: Int, rebuilt: Job, machines: [List<Row>]) -> Bo
     every at, pass in account.sheet.passes {
       work = Work { job: rebuilt.ticket.job, sheet: account.sheet.name, pass: pass.name }
       account.route.yields.get(at) is some(pieces)
-        and count * account.sheet.per_booklet <= job.soundly_counted(machines, work, :good) * pieces
+        and count * account.sheet.per_booklet * pass.counts_as
+          <= job.soundly_counted(machines, work, :good) * pieces
     }
   })
     and (rebuilt.doubts.size > 0 or any sheet in rebuilt.ticket.sheets {
       pass = sheet.passes[sheet.passes.size - 1]
       work = Work { job: rebuilt.ticket.job, sheet: sheet.name, pass: pass.name }
-      (count + 1) * sheet.per_booklet > job.counted(machines, work, :good) * pass.cuts_into
+      (count + 1) * sheet.per_booklet * pass.counts_as
+        > job.counted(machines, work, :good) * pass.cuts_into
     })
 }
 
@@ -56,4 +58,31 @@ pub proof fn follow_from_logs(count: Int, rebuilt: Job, machines: [List<Row>]) {
   } by {
     route.finished_went_through(account.route, at)
   }
+
+  prove every account in rebuilt.accounts {
+    every at, pass in account.sheet.passes {
+      work = Work { job: rebuilt.ticket.job, sheet: account.sheet.name, pass: pass.name }
+      count * account.sheet.per_booklet * pass.counts_as
+        <= job.soundly_counted(machines, work, :good) * account.route.yields[at]
+    }
+  } by {
+    holds_of_counts(
+      count * account.sheet.per_booklet,
+      account.route.piles[at].fed(:good),
+      account.route.yields[at],
+      pass.counts_as,
+      job.soundly_counted(
+        machines,
+        Work { job: rebuilt.ticket.job, sheet: account.sheet.name, pass: pass.name },
+        :good,
+      ),
+    )
+  }
+}
+
+// If a pass fed enough for what's needed, its counter showed enough too.
+proof fn holds_of_counts(needed: Int, fed: Int, each_yields: Int, counts_as: Int, shown: Int) {
+  require each_yields > 0 and counts_as > 0
+  require needed <= fed * each_yields and fed * counts_as <= shown
+  claim needed * counts_as <= shown * each_yields
 }

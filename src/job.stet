@@ -37,23 +37,37 @@ pub spec fn Account.is_of(self, sheet: Sheet) -> Bool {
     and every at, pass in sheet.passes { @route.piles[at].cuts_into == pass.cuts_into }
 }
 
+// All that the passes have fed, as their counters would show it.
+pub spec fn Account.count(self) -> Int { @count_before(@sheet.passes.size) }
+
+spec fn Account.count_before(self, end: Int) -> Int {
+  range_list(0, end).sum(at => if @route.piles.get(at) is some(pile) {
+    (pile.setup_waste + pile.run_waste + pile.passed_on) * counts_as_at(@sheet, at)
+  } else {
+    0
+  })
+}
+
+spec fn counts_as_at(sheet: Sheet, pass: Int) -> Int { sheet.passes.get(pass)?.counts_as else 0 }
+
 // Every count for the job is in a total or in a doubt, and no jump to a reset is in either.
 pub spec fn Job.accounts_for(self, machines: [List<Row>]) -> Bool {
-  pieces = @accounts.sum(account => account.route.fed()) + @doubts.sum(doubt => doubt.count())
+  count = @accounts.sum(account => account.count()) + @doubts.sum(doubt => doubt.count())
   machines.sum(rows => logged.total_on_job(rows, rows.size, @ticket.job))
-    <= pieces
+    <= count
     <= machines.sum(rows => logged.total(rows, rows.size))
 }
 
-// A pass's good pieces, setup waste and run waste are no more than were soundly counted for each.
-// If there's no doubt, they're all that were counted.
+// A pass's good pieces, setup waste and run waste, times what a piece counts as, are no more than
+// was soundly counted for each. If there's no doubt, they're all that was counted.
 pub spec fn Job.credits_rightly(self, machines: [List<Row>]) -> Bool {
   every account in @accounts {
     every at, pass in account.sheet.passes {
       work = Work { job: @ticket.job, sheet: account.sheet.name, pass: pass.name }
       account.route.piles.get(at) is some(pile) and every outcome: Outcome {
-        pile.fed(outcome) <= soundly_counted(machines, work, outcome)
-          and (@doubts.size > 0 or pile.fed(outcome) == counted(machines, work, outcome))
+        count = pile.fed(outcome) * pass.counts_as
+        count <= soundly_counted(machines, work, outcome)
+          and (@doubts.size > 0 or count == counted(machines, work, outcome))
       }
     }
   }
@@ -91,7 +105,7 @@ fn from_histories(ticket: Ticket, take machines: List<List<Row>>) -> Job {
       account.draws_on(all.stretches, ticket.job, doubts.size == 0)
     }
 
-    invariant accounts.sum(account => account.route.fed()) + doubts.sum(doubt => doubt.count())
+    invariant accounts.sum(account => account.count()) + doubts.sum(doubt => doubt.count())
       == all.accounted_for()
         - counted_on(ticket.sheets, all.stretches)
         + counted_on(ticket.sheets[..done], all.stretches)
@@ -148,10 +162,27 @@ data Intake { stretches: List<Stretch> = [], feeds: List<Feed> = [], doubts: Lis
 
 // Turns the counts for a sheet into whole pieces. A counter may be read part way through a piece,
 // so what's left over goes to the stretch that takes it up, or else is doubted.
-fn intake(sheet: Sheet, stretches: [Stretch]) -> Intake {
+fn intake(sheet: Sheet, stretches: [Stretch], job: Name) -> Intake {
+  proved require sheet.has_distinct_names()
+  proved require every stretch in stretches { stretch.work.job == job }
+  claim result.feeds.size == result.stretches.size
+  claim result.count(sheet) == counted_for(sheet, stretches)
+  claim result.draws_on(sheet, stretches, job, none, 0)
+
+  // No whole piece is doubted, and nothing is if the counters only ever showed whole pieces.
+  claim every doubt in result.doubts { is_under_a_piece(sheet, doubt) }
+  claim if are_all_even(sheet, stretches) { result.doubts.is_empty() }
+
   var found = Intake {}, left_over: Count = 0
   var last_uneven: Size = 0  // the last stretch that didn't count a whole number of pieces
   for at, stretch in stretches {
+    invariant found.feeds.size == found.stretches.size
+    invariant left_over == 0 or (stretches.get(at) is some(next) and is_for(sheet, next.work))
+    invariant found.count(sheet) + left_over == counted_for(sheet, stretches[..at])
+    invariant found.draws_on(sheet, stretches[..at], job, stretches.get(at), left_over)
+    invariant every doubt in found.doubts { is_under_a_piece(sheet, doubt) }
+    invariant if are_all_even(sheet, stretches) { left_over == 0 and found.doubts.is_empty() }
+
     pass = find_pass(sheet, stretch.work) else continue
     Stretch { outcome, count, start, end, .. } = stretch
     counts_as = sheet.passes[pass].counts_as
@@ -181,11 +212,11 @@ fn account_for(sheet: Sheet, activity: Activity, job: Name) -> (Account, List<Do
   }
 
   claim if succeeds {
-    result.0.route.fed() + result.1.sum(doubt => doubt.count())
+    result.0.count() + result.1.sum(doubt => doubt.count())
       == counted_for(sheet, activity.stretches)
   }
 
-  var Intake { stretches, feeds, doubts: left_over } = intake(sheet, activity.stretches)
+  var Intake { stretches, feeds, doubts: left_over } = intake(sheet, activity.stretches, job)
   if largest_total(sheet, stretches) is none { fail TooManyPieces { sheet: sheet.name } }
 
   ran_out = notes_on(sheet, activity.empty_piles)
@@ -193,7 +224,7 @@ fn account_for(sheet: Sheet, activity: Activity, job: Name) -> (Account, List<Do
   found = tracing.follow(sheet.passes.map(pass => pass.cuts_into), feeds, ran_out, turned_up)
   var doubts = List<Doubt>()
   for at, edit stretch in stretches {
-    invariant doubts.sum(doubt => doubt.count()) == found.feeds[..at].sum(feed => feed.unmatched)
+    invariant doubts.sum(doubt => doubt.count()) == count_of(sheet, found.feeds[..at])
     invariant if doubts.size == 0 {
       every feed in found.feeds[..at] { feed.unmatched == 0 }
     }
@@ -206,6 +237,7 @@ fn account_for(sheet: Sheet, activity: Activity, job: Name) -> (Account, List<Do
     }
   }
 
+  spec unfed = found.feeds
   by_pass = sheet.passes.map(pass => stretches.filter(stretch => stretch.work.pass == pass.name))
   account = Account {
     sheet,
@@ -218,6 +250,7 @@ fn account_for(sheet: Sheet, activity: Activity, job: Name) -> (Account, List<Do
     })),
   }
 
+  proof fed_is_counted(account, feeds, unfed, sheet.passes.size)
   (account, doubts + left_over)
 }
 

@@ -19,9 +19,96 @@ spec fn Account.draws_on(self, stretches: [Stretch], job: Name, is_whole: Bool) 
     work = Work { job, sheet: @sheet.name, pass: pass.name }
     @route.piles.get(at) is some(pile) and every outcome: Outcome {
       credited = machine.credited(stretches, work, outcome)
-      pile.fed(outcome) <= credited and (not is_whole or pile.fed(outcome) == credited)
+      count = pile.fed(outcome) * pass.counts_as
+      count <= credited and (not is_whole or count == credited)
     }
   }
+}
+
+// The unmatched pieces of these feeds, as the counters showed them.
+spec fn count_of(sheet: Sheet, feeds: [Feed]) -> Int {
+  feeds.sum(feed => feed.unmatched * counts_as_at(sheet, feed.pass))
+}
+
+spec fn Intake.count(self, sheet: Sheet) -> Int {
+  count_of(sheet, @feeds) + @doubts.sum(doubt => doubt.count())
+}
+
+// Each pass's feeds, with what's `carried` on to the `next` stretch, are no more than its stretches
+// counted, and are all of that if there's no doubt.
+spec fn Intake.draws_on(
+  self,
+  sheet: Sheet,
+  stretches: [Stretch],
+  job: Name,
+  next: Stretch?,
+  carried: Int,
+) -> Bool {
+  every at, pass in sheet.passes {
+    work = Work { job, sheet: sheet.name, pass: pass.name }
+    every outcome: Outcome {
+      is_next = next is some(stretch) and stretch.work == work and stretch.outcome == outcome
+      count = tracing.counted(@feeds, at, outcome) * pass.counts_as
+        + if is_next { carried } else { 0 }
+      credited = machine.credited(stretches, work, outcome)
+      count <= credited and (@doubts.size > 0 or count == credited)
+    }
+  }
+}
+
+spec fn is_under_a_piece(sheet: Sheet, doubt: Doubt) -> Bool {
+  doubt.reason is :part_of_a_piece(work, count)
+    and sheet.passes.any(pass => pass.name == work.pass and 0 < count < pass.counts_as)
+}
+
+spec fn are_all_even(sheet: Sheet, stretches: [Stretch]) -> Bool {
+  every stretch in stretches {
+    every pass in sheet.passes {
+      stretch.work.sheet != sheet.name
+        or stretch.work.pass != pass.name
+        or stretch.count % pass.counts_as == 0
+    }
+  }
+}
+
+spec fn count_before(sheet: Sheet, feeds: [Feed], end: Int) -> Int {
+  feeds.sum(feed => if feed.pass < end {
+    feed.unmatched * counts_as_at(sheet, feed.pass)
+  } else {
+    0
+  })
+}
+
+// Adding up by pass gives what adding up by feed does. `left` is what the piles didn't take.
+proof fn fed_is_counted(account: Account, feeds: [Feed], left: [Feed], end: Int) {
+  require 0 <= end <= account.route.piles.size
+  require every pass, pile in account.route.piles {
+    every outcome: Outcome {
+      pile.fed(outcome) + tracing.counted(left, pass, outcome)
+        == tracing.counted(feeds, pass, outcome)
+    }
+  }
+
+  claim account.count_before(end) + count_before(account.sheet, left, end)
+    == count_before(account.sheet, feeds, end)
+  decreases end
+
+  if end > 0 {
+    fed_is_counted(account, feeds, left, end - 1)
+    one_more_pass(account.sheet, feeds, end - 1)
+    one_more_pass(account.sheet, left, end - 1)
+  }
+}
+
+proof fn one_more_pass(sheet: Sheet, feeds: [Feed], pass: Int) {
+  claim count_before(sheet, feeds, pass + 1)
+    == count_before(sheet, feeds, pass) + counts_as_at(sheet, pass) * (
+      tracing.counted(feeds, pass, :setup_waste) + tracing.counted(feeds, pass, :run_waste)
+        + tracing.counted(feeds, pass, :good)
+    )
+  decreases feeds.size
+
+  if feeds.size > 0 { one_more_pass(sheet, feeds[..feeds.size - 1], pass) }
 }
 
 spec fn is_for(sheet: Sheet, work: Work) -> Bool {
