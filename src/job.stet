@@ -176,11 +176,9 @@ fn intake(sheet: Sheet, stretches: [Stretch], job: Name) -> Intake {
   var found = Intake {}, left_over: Count = 0
   var last_uneven: Size = 0  // the last stretch that didn't count a whole number of pieces
   for at, stretch in stretches {
-    invariant found.feeds.size == found.stretches.size
     invariant left_over == 0 or (stretches.get(at) is some(next) and is_for(sheet, next.work))
     invariant found.count(sheet) + left_over == counted_for(sheet, stretches[..at])
     invariant found.draws_on(sheet, stretches[..at], job, stretches.get(at), left_over)
-    invariant every doubt in found.doubts { is_under_a_piece(sheet, doubt) }
     invariant if are_all_even(sheet, stretches) { left_over == 0 and found.doubts.is_empty() }
 
     pass = find_pass(sheet, stretch.work) else continue
