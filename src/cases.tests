@@ -773,3 +773,52 @@ test "a piece can't count as 0, or as a fraction" with scenarios {
   stderr = `sheets: ticket.json: "sheets[0].passes[0].counts_as": ` + "{reason}\n"
   expect_result(ticket, [("press.csv", log_text(press))], CommandResult { exit_code: 2, stderr })
 }
+
+// A ticket for 1,000 booklets of one leaf, which takes these passes.
+fn leaf_ticket(passes: Str) -> Text {
+  list = passes.words().map(name => "\{\"name\": \"{name}\"}").join(", ")
+  "\{\"job\": \"7\", \"booklets\": 1000, \"sheets\": [\{\"name\": \"leaf\", \"passes\": [{list}]}]}"
+}
+
+test "a log of one start doesn't take the old counter's stop for its run" with scenarios {
+  a = log_text("08:00 press stop 5000; 09:00 press run 0 6/card/print")
+  b = log_text("08:00 press run 0 7/leaf/print")
+  stdout = """
+    Job 7: 0 complete booklets for an order of 1,000, 1,000 short.
+    The logs count nothing for this job.
+
+    Finished sheets
+      Sheet  Needed  Finished  Booklets
+      leaf    1,000         0         0  <- scarcest
+
+    To fill the order
+      leaf: print at least 1,000 sheets.
+
+    Passes of leaf
+      Pass   Entered  Setup waste  Run waste  Missing  Waiting  Passed on  Cut into
+      print        0            0          0        0        0          0
+
+    """
+  expect_result(leaf_ticket("print"), [("a.csv", a), ("b.csv", b)], CommandResult {
+    exit_code: 1,
+    stdout,
+  })
+}
+
+test "a log of one reading doesn't take back the run that ends in its minute" with scenarios {
+  a = log_text("08:00 press run 0 7/leaf/print; 09:00 press stop 1000")
+  b = log_text("09:00 press read 990")
+  stdout = """
+    Job 7: 1,000 complete booklets for an order of 1,000.
+
+    Finished sheets
+      Sheet  Needed  Finished  Booklets
+      leaf    1,000     1,000     1,000  <- scarcest
+
+    Passes of leaf
+      Pass   Entered  Setup waste  Run waste  Missing  Waiting  Passed on  Cut into
+      print    1,000            0          0        0        0      1,000
+
+    """
+  expect_result(leaf_ticket("print"), [("a.csv", a), ("b.csv", b)], CommandResult { stdout })
+}

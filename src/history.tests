@@ -153,6 +153,19 @@ test "a reading goes after a start at 0 if the machine had no other work in hand
   expect (rebuilt.leaves(), rebuilt.doubts) == (1100, [])
 }
 
+test "a short log's reading, or one at the machine's first time, may be the old counter's too" {
+  start = "09:00 press run 0 7/inner/print"
+  (events, readings) = each(
+    ("08:00 press run 0 8/flyer/print; {start}", "09:00 press read 5000"),
+    (start, "09:00 press read 5000"),
+    (start, "09:00 press read 5000; 10:00 press read 120"),
+    ("{start}; 09:30 press run 0 8/flyer/print", "09:00 press read 5000; 10:00 press read 120"),
+  )
+  rebuilt = job_of([log(events, each("a", "z")), log(readings)])
+  expect rebuilt.leaves() == 0
+  expect rebuilt.reasons().has(:order_unknown(0))
+}
+
 test "a jump isn't credited because the rows that take it back are in an unknown order" {
   ours = "08:00 press run 51000 7/inner/print; 08:30 press read 512000; 09:00 press stop 51500"
     + "; 11:00 press run 52000 7/inner/print; 12:00 press stop 52100"
