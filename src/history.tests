@@ -331,3 +331,79 @@ test is_ordered {
   "stop 900", "reset 0; setup 0"                 => false
   "run 900 7/cover/print", "run 900 8/card/fold" => false
 }
+
+fn Job.printed(self) -> List<Int> { @accounts.map(account => account.route.piles[0].passed_on) }
+
+// Makes a log of each list that has any rows.
+fn logs_of(lists: [List<Text>]) -> List<List<Row>> {
+  lists.filter(rows => not rows.is_empty()).map(rows => log(rows.join("; "), rows[0]))
+}
+
+// Which of a machine's logs has its earlier or later rows, if it has any.
+type Holder = neither | first | second
+
+fn Holder.rows_in(self, log: Holder, row: Str) -> List<Text> {
+  if self == log { [row] } else { [] }
+}
+
+test "a stop and its start give what one log would, however little else their logs have" {
+  (earlier, later) = (each(Holder.all), each(Holder.all))
+
+  // These would be the halves of a log that has the start first.
+  if (earlier, later) == (:second, :first) { return }
+
+  counter = each(0, 500)
+  opening = "08:00 press run 100 7/cover/print"
+  stop = "09:00 press {each("stop", "empty")} 500"
+  start = "09:00 press {each("setup", "run", "spoil")} {counter} 7/inner/print"
+  closing = "10:00 press read {counter + 70}"
+  first = earlier.rows_in(:first, opening) + [stop] + later.rows_in(:first, closing)
+  second = earlier.rows_in(:second, opening) + [start] + later.rows_in(:second, closing)
+  whole = (first + second).sorted_by(row => (row.first_bytes(5), row == start))
+  expect job_of(logs_of([first, second])) == job_of(logs_of([whole]))
+}
+
+// A press changes from covers to leaves at 09:00, and is read in that minute before and after.
+// `fed` is what it feeds up to each of those three times, and by 10:00.
+data Change { base: u8, fed: [u8; 4], has_stop: Bool, is_cleared: Bool }
+
+fn Change.rows(self) -> List<Text> {
+  [a, b, c, d] = @fed.map(count => Int(count)) else panic("there are four")
+  old_end = @base + a + b
+  start = if @is_cleared { 0 } else { old_end }
+  [
+    "08:00 press run {@base} 7/cover/print",
+    "09:00 press read {@base + a}",
+    "09:00 press {if @has_stop { "stop" } else { "read" }} {old_end}",
+    "09:00 press run {start} 7/inner/print",
+    "09:00 press read {start + c}",
+    "10:00 press stop {start + c + d}",
+  ]
+}
+
+test "a log of one minute's readings gives what one log would, and no more if they span a 0" (
+  change: Change,
+  is_moved: [Bool; 6],
+  has_earlier: Bool,
+  has_later: Bool,
+  cut: u8,
+) {
+  whole = copy change.rows()[if has_earlier { 0 } else { 1 }..if has_later { 6 } else { 5 }]
+  var readings = List<Text>(), rest = List<Text>()
+  for at, row in whole {
+    if is_moved[at] and row.contains("read") { readings.push(row) } else { rest.push(row) }
+  }
+
+  // The other log may itself be cut in two in that minute.
+  at = if has_earlier and has_later and rest.size > 3 { 2 + Int(cut) % (rest.size - 2) } else { 0 }
+  halves: List<List<Text>> = if at < rest.size - 1 { [rest[..at], rest[at..]] } else { [rest] }
+  rebuilt = job_of(logs_of(halves + [readings]))
+  expected = job_of(logs_of([whole]))
+  if not whole.has("09:00 press run 0 7/inner/print") {
+    expect (rebuilt.printed(), rebuilt.doubts) == (expected.printed(), [])
+  }
+
+  expect rebuilt.printed()[0] <= Int(change.fed[0]) + change.fed[1]
+  expect rebuilt.printed()[1] <= Int(change.fed[2]) + change.fed[3]
+  expect rebuilt.printed() == expected.printed() or rebuilt.doubts.size > 0
+}

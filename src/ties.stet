@@ -27,6 +27,13 @@ fn merge(parts: [Part], before: [Row]) -> List<Row> {
     if is_handover(parts, stop, start) { is_left_unmarked(result, parts) }
   }
 
+  // The stop goes first, unless one log ends with the start and another begins with the stop.
+  claim every stop: Row, start: Row {
+    if is_handover(parts, stop, start) and not is_cut_after(parts, start, stop) {
+      has_stop_first(result, stop, start)
+    }
+  }
+
   if parts.size == 1 { return parts[0].rows }
   splice(parts)
     else with_readings(parts, before)

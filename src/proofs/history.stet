@@ -82,6 +82,20 @@ spec fn is_handover(parts: [Part], stop: Row, start: Row) -> Bool {
     }
 }
 
+spec fn has_stop_first(rows: [Row], stop: Row, start: Row) -> Bool {
+  every second in 0..rows.size {
+    every first in 0..second {
+      not (is_copy(rows[first], start) and is_copy(rows[second], stop))
+    }
+  }
+}
+
+// One log ends at this time and has `first`, and another begins at it and has `second`.
+spec fn is_cut_after(parts: [Part], first: Row, second: Row) -> Bool {
+  parts.any(part => part.has_earlier and not part.has_later and has_copy(part.rows, first))
+    and parts.any(part => part.has_later and not part.has_earlier and has_copy(part.rows, second))
+}
+
 spec fn is_shortest_join(rows: [Row], first: [Row], second: [Row]) -> Bool {
   first.is_prefix_of(rows)
     and appear_at(rows, second, rows.size - second.size)
