@@ -24,11 +24,13 @@
 - Names of jobs, sheets, passes and machines match exactly, case included. A log's cells are trimmed, its headings may be in any case or order, and extra columns are ignored. A log in which two columns have the same heading is refused.
 - A ticket with an unknown field or a repeated name is refused, and so is a log with any bad row, even another job's.
 - Within one file, a machine's times can't go back. A log that spans the clocks going back needs its times mended first.
-- A machine's rows of one time keep their order within a log. The log that has earlier rows for that machine goes first, and the one that has later rows goes last. One that has neither goes between them.
+- A machine's rows of one time keep their order within a log. The log that has earlier rows for that machine goes first, and the one that has later rows goes last.
 - Rows where two logs overlap are taken once, even if the machine really logged them twice at that time.
-- Logs that run side by side may differ in `found` rows, and in `read` rows that name no work. Those go in by the counter, ahead of other rows with the same reading. They can't if that time has a reset, or if new work starts at 0 and one of them could be the old counter's.
+- Logs that run side by side may differ in `found` rows, and in `read` rows that name no work. Those go in by the counter, ahead of other rows with the same reading. They can't if that time has a reset, or if new work starts at 0 and one of them could be the old counter's. At a machine's first time, any reading above 0 could be.
 - A `found` that names no pass keeps its place among its own log's events of that time, or else the order is unknown.
 - Where none of that gives an order, a stop goes before a start if, apart from copies, the rows are just one `stop` or `empty` and one `setup`, `run` or `spoil`. The start has to have the stop's reading or 0, and no log may have both with the start first.
+- A short log, which has only one time for a machine, comes under the rules for readings and stops too. Its order is unknown if it has only readings and they can't go in by the counter. So it is if the logs differ only in readings, and one that could be the old counter's would follow a start at 0. Otherwise it goes between the log with earlier rows and the one with later rows.
+- A `found` that names no pass, in a log with no other events of that time, also stays where a short log's cut would put it, if the counter allows that.
 - Any other order is unknown. Each such row is a doubt, and so is the count after it. If one of them starts, stops or names work, nothing counts until the work is named again and started.
 - The first pass draws on unlimited stock, so nothing ever waits there.
 - A pass can use the pieces of a good run at the pass before, even if that run has yet to be read. A run that begins at the very time of a reading supplies it only if it ends then too.

@@ -394,6 +394,9 @@ test "a log of one minute's readings gives what one log would, and no more if th
     if is_moved[at] and row.contains("read") { readings.push(row) } else { rest.push(row) }
   }
 
+  // No program could tell a repeated row from an overlap.
+  if readings.any(row => rest.has(row)) { return }
+
   // The other log may itself be cut in two in that minute.
   at = if has_earlier and has_later and rest.size > 3 { 2 + Int(cut) % (rest.size - 2) } else { 0 }
   halves: List<List<Text>> = if at < rest.size - 1 { [rest[..at], rest[at..]] } else { [rest] }
@@ -403,7 +406,47 @@ test "a log of one minute's readings gives what one log would, and no more if th
     expect (rebuilt.printed(), rebuilt.doubts) == (expected.printed(), [])
   }
 
-  expect rebuilt.printed()[0] <= Int(change.fed[0]) + change.fed[1]
-  expect rebuilt.printed()[1] <= Int(change.fed[2]) + change.fed[3]
-  expect rebuilt.printed() == expected.printed() or rebuilt.doubts.size > 0
+  for sheet, printed in rebuilt.printed() {
+    expect printed <= Int(change.fed[2 * sheet]) + change.fed[2 * sheet + 1]
+    expect printed == expected.printed()[sheet] or rebuilt.doubts.size > 0
+  }
+}
+
+test "a short log's reading goes by the counter where one job's log ends and another's begins" {
+  rebuilt = job_of([
+    log("08:00 press run 0 7/inner/print; 09:00 press stop 1000", "a"),
+    log("09:00 press {each("read 990", "found 990 8/flyer/print")}", each("0", "z")),
+    log("09:00 press run 1000 8/flyer/print; 10:00 press stop 1500", "b"),
+  ])
+  expect (rebuilt.leaves(), rebuilt.doubts) == (1000, [])
+}
+
+test "beside a reset its order is unknown, so that the reset's jump isn't a run" {
+  rebuilt = job_of([
+    log("08:00 press run 100 7/inner/print", "a"),
+    log("09:00 press read 90005", "b"),
+    log("09:00 press reset 90000; 10:00 press read 90100; 11:00 press stop 90170", "c"),
+  ])
+  expect rebuilt.leaves() == 70
+  expect rebuilt.reasons().count(reason => reason is :order_unknown(_)) == 2
+}
+
+test "a short log that comes under neither rule is taken as cut from the other" {
+  ours = "08:00 press run 5000 7/inner/print; 09:00 press stop 6000"
+  started = job_of([log(ours, each("a", "z")), log("08:00 press run 5000 8/flyer/print")])
+  expect (started.leaves(), started.doubts) == (1000, [])
+
+  read = "08:00 press run 100 7/inner/print; 09:00 press read 600"
+  last = each("reset 0", "run 0 8/flyer/print")
+  ended = job_of([log(read, each("a", "z")), log("09:00 press {last}")])
+  expect (ended.leaves(), ended.doubts) == (500, [])
+}
+
+test "cutting a `found` off the end of its log doesn't give it to the pass before" {
+  losses = """
+    06:00 press run 0 7/cover/print; 07:00 press stop 25; 08:00 folder empty 0 7/cover/fold
+    07:00 cutter run 0 7/cover/cut; 08:00 cutter empty 5; 09:00 cutter setup 5 7/cover/fold
+    """
+  rebuilt = job_of([log(losses, each("a", "z")), log("09:00 cutter found 5")])
+  expect rebuilt.accounts[0].route.piles.map(pile => pile.missing) == [0, 20, 0]
 }

@@ -316,6 +316,13 @@ test "so does one whose logs have seconds in some parts and copies, and not in o
   shop.expect_match(rebuild(machines, edit rng))
 }
 
+// The counter can't place a reading in a minute when it was reset, or cleared for new work.
+fn has_reading_and_reset(rows: [Text], time: Str) -> Bool {
+  own = rows.filter(row => time_of(row) == time)
+  own.any(row => row.contains(",read,") or row.contains(",found,"))
+    and own.any(row => row.contains(",reset,") or row.contains(",setup,0,"))
+}
+
 test "a part that lies within one minute changes no total, unless it's doubted" (
   seed: u64,
   actions: u8,
@@ -331,8 +338,8 @@ test "a part that lies within one minute changes no total, unless it's doubted" 
   if short_parts.any(part => part.any(row => rows.count(other => other == row) > 1)) { return }
 
   rebuilt = rebuild(machines, edit rng)
-  if rebuilt.doubts.any(doubt => doubt.reason is :order_unknown(_)) {
-    expect short_parts.size > 1
+  if rebuilt.doubts.any(doubt => doubt.reason is :order_unknown(_) | :after_unknown_order(_)) {
+    expect short_parts.size > 1 or has_reading_and_reset(rows, time_of(short_parts[0][0]))
     shop.expect_no_more(rebuilt)
   } else {
     shop.expect_match(rebuilt)

@@ -35,10 +35,45 @@ fn merge(parts: [Part], before: [Row]) -> List<Row> {
   }
 
   if parts.size == 1 { return parts[0].rows }
-  splice(parts)
-    else with_readings(parts, before)
-    else stop_then_start(parts)
-    else in_unknown_order(parts)
+  ordered = match splice(parts) {
+    some(spliced) => with_short_logs(parts, spliced, before)
+    none => with_readings(parts, before) else stop_then_start(parts)
+  }
+
+  ordered else in_unknown_order(parts)
+}
+
+// A log that has only this time fits between any others, so fitting doesn't show that it was cut
+// from them. The rules for logs that run side by side come first.
+fn with_short_logs(parts: [Part], spliced: [Row], before: [Row]) -> List<Row>? {
+  longer = join(longest(parts, part => part.has_earlier), longest(parts, part => part.has_later))
+  short = parts.filter(part => not includes(longer, part.rows))
+  if longer.is_empty() or short.is_empty() { return copy spliced }
+
+  // The two halves of a log are one side, but only a single log can place readings around a reset.
+  whole = Part { rows: longer, has_earlier: true, has_later: true }
+  sides = if has_reset(longer) { copy parts } else { [whole] + short }
+  if (with_readings(sides, before) else stop_then_start(parts)) is some(rows) {
+    // If the counter allows both orders, moving such a `found` could only give it another pass.
+    return if only_rises(spliced) and parts.any(has_lone_found) { spliced } else { rows }
+  }
+
+  // A reading that the counter couldn't place is in an unknown order, if it has a log of its own
+  // or the splice would credit it to new work.
+  events = events_of(longest(short, _ => true))
+  if events.is_empty() { return none }
+  late = spliced[spliced.find_where(row => not is_reading(row)) else spliced.size..]
+  is_suspect = may_precede_clearing(late.filter(is_reading), late, before)
+  if is_suspect and parts.all(part => part.has_no_events_but(events)) { none } else { spliced }
+}
+
+fn has_lone_found(part: Part) -> Bool {
+  part.rows.all(is_reading) and part.rows.any(depends_on_events)
+}
+
+fn Part.has_no_events_but(self, events: [Row]) -> Bool {
+  own = events_of(@rows)
+  own.is_empty() or are_the_same(own, events)
 }
 
 // Takes each log for an unbroken excerpt. One that has earlier rows shows how this time began, and
@@ -108,24 +143,24 @@ fn with_readings(parts: [Part], before: [Row]) -> List<Row>? {
       }
     }
 
-    own = events_of(part.rows)
-    if not own.is_empty() and not are_the_same(own, events) { return none }
+    if not part.has_no_events_but(events) { return none }
     extra = part.rows.filter(row => is_reading(row) and not known.has(reading_key(row)))
-    if not own.is_empty() and extra.any(depends_on_events) { return none }
+    if not part.rows.all(is_reading) and extra.any(depends_on_events) { return none }
     others += extra
   }
 
   if others.is_empty() { return copy fullest }
   if not parts.all(part => only_rises(part.rows)) { return none }
-  if may_precede_clearing(others, fullest[0], before) { return none }
+  if may_precede_clearing(others, fullest, before) { return none }
   (others + fullest).sorted_by(row => row.counter)
 }
 
-// Returns true if `start` begins other work at 0, and one of the readings could be the old
-// counter's.
-fn may_precede_clearing(readings: [Row], start: Row, before: [Row]) -> Bool {
+// Returns true if the first event in `rows` begins other work at 0, and one of the readings could
+// be the old counter's. At a machine's first time, that counter could have stood anywhere.
+fn may_precede_clearing(readings: [Row], rows: [Row], before: [Row]) -> Bool {
+  start = rows.first_where(row => not is_reading(row)) else return false
   if not start.starts_work() or start.counter > 0 or start.work is none { return false }
-  last = before.last() else return false
+  last = before.last() else return readings.any(row => row.counter > 0)
   if readings.all(row => row.counter < max(last.counter, 1)) { return false }
   if before.last_where(row => row.machine_work() is not none)?.work == start.work { return false }
 
@@ -148,8 +183,10 @@ fn is_reading(row: Row) -> Bool {
 fn reading_key(row: Row) -> (Event, Int, Work?) { (row.event, row.counter, row.work) }
 fn events_of(rows: [Row]) -> List<Row> { rows.filter(row => not is_reading(row)) }
 
+fn has_reset(rows: [Row]) -> Bool { rows.any(row => row.event == :reset) }
+
 fn only_rises(rows: [Row]) -> Bool {
-  rows.all(row => row.event != :reset) and rows.map(row => row.counter).is_sorted()
+  not has_reset(rows) and rows.map(row => row.counter).is_sorted()
 }
 
 // For a log that has a gap where another has the next job. A machine stops one thing before it
