@@ -135,8 +135,6 @@ fn Shop.run_out(edit self, number: Size) {
 // Finds at most `limit` of a pass's missing pieces, and logs that at a machine, whatever it's
 // doing.
 fn Shop.find_paper(edit self, number: Size, task: Task, limit: Int) {
-  // A careful shop's machines agree about seconds, so it may log this in the minute of an `empty`.
-  if not @is_careful { @minute += 1 }
   @move(task, :missing, :waiting, limit)
   @move(task, :missing, :mislaid, @pieces.size)
   @write(number, "found", if task == @machines[number].task { ",," } else { task.work })
@@ -301,11 +299,10 @@ fn with_seconds(rows: [Text]) -> List<Text> {
 test "so does one whose logs have seconds in some parts and copies, and not in others" (
   seed: u64,
   actions: u8,
+  is_careful: Bool,
 ) {
   var rng = random.new(seed)
-
-  // Between machines, what's known to have arrived by an `empty` does depend on the seconds.
-  shop = shop_after(actions, is_careful: false, edit rng)
+  shop = shop_after(actions, is_careful, edit rng)
   machines = shop.machines.map(machine => {
     var parts = cut_up(machine.rows, edit rng)
     if parts.any(part => is_of_one_minute(part)) { parts = [machine.rows] }
