@@ -2,6 +2,7 @@
 
 ## Open questions
 - What should become of a rise that `counts_as` doesn't divide, as when a press is read between a sheet's two sides? The ticket doesn't say. Dropping what's left over would break rule 8, and rounding each row down would let a pause cost a piece, against rule 7. So we carry it on to the machine's next count where that can finish the piece, and otherwise doubt it, as "Other rules" has it. Can a piece also be finished after other work or a reset? We take it that it can't.
+- In a minute where one of a sheet's rows has no seconds, the ticket has its paper followed as if none had, and each machine's rows keep their order. Those can clash: with no seconds, a `found` takes effect after a later `empty`, and an `empty` after a later count. We let the machine's own order win, since the other way would feed missing paper. Is that what's wanted?
 
 ## Rules that must always hold
 1. The pieces that entered a pass equal those passed on, spoiled or still waiting.
@@ -19,6 +20,7 @@
 13. Allowances change no count of paper or complete booklets, nor the report's exit code.
 14. A pass's pieces, times its `counts_as`, are never more than its counters rose. Doubts give the counter's numbers, and all else is in pieces.
 15. If every reading is multiplied by one number, and every pass counts as that number, only the counts in the doubts change, in the report or the plan.
+16. A time with no seconds means any moment of that minute, not its start.
 
 ## Other rules
 - Names of jobs, sheets, passes and machines match exactly, case included. A log's cells are trimmed, its headings may be in any case or order, and extra columns are ignored. A log in which two columns have the same heading is refused.
@@ -32,6 +34,8 @@
 - A short log, which has only one time for a machine, comes under the rules for readings and stops too. Its order is unknown if it has only readings and they can't go in by the counter. So it is if the logs differ only in readings, and one that could be the old counter's would follow a start at 0. Otherwise it goes between the log with earlier rows and the one with later rows.
 - A `found` that names no pass, in a log with no other events of that time, also stays where a short log's cut would put it, if the counter allows that.
 - Any other order is unknown. Each such row is a doubt, and so is the count after it. If one of them starts, stops or names work, nothing counts until the work is named again and started.
+- A row is a sheet's if it names that sheet, if it names nothing and the machine's last work was that sheet, or if the machine was working on that sheet up to it. One whose seconds are ignored for its machine counts as having none for its sheet too.
+- If following a minute as if it had no seconds would put one machine's counts, `empty` and `found` rows for a sheet out of order, that machine keeps its seconds. Other machines' counts come before its steps, except at passes after all of its own, and their `empty` and `found` rows come after.
 - The first pass draws on unlimited stock, so nothing ever waits there.
 - A pass can use the pieces of a good run at the pass before, even if that run has yet to be read. A run that begins at the very time of a reading supplies it only if it ends then too.
 - When two machines count more than one pile held, the one that was read first gets the paper, unless a later pass has already used the other's. A tie goes by name.

@@ -10,6 +10,7 @@ import ./pile { Count, Outcome }
 import ./route { Route }
 import ./sittings { Sitting }
 import ./ticket { Name, Sheet, Ticket, pieces_per_sheet }
+import ./timing { Kind, Step, Timing }
 import ./tracing { Feed, Note }
 
 // What became of one of the ticket's sheets. `sittings` has a list for each pass, and
@@ -97,6 +98,7 @@ fn from_histories(ticket: Ticket, take machines: List<List<Row>>) -> Job {
   claim if succeeds { result.accounts_for(old machines) }
   claim if succeeds { result.credits_rightly(old machines) }
 
+  rough = rough_minutes(machines, ticket.job)
   all = activity_of(machines, ticket.job)
   var accounts = List<Account>(), doubts = all.doubts + not_on_ticket(ticket, all.stretches)
   for done, sheet in ticket.sheets {
@@ -110,7 +112,7 @@ fn from_histories(ticket: Ticket, take machines: List<List<Row>>) -> Job {
         - counted_on(ticket.sheets, all.stretches)
         + counted_on(ticket.sheets[..done], all.stretches)
 
-    (account, unmatched) = account_for(sheet, all, ticket.job)
+    (account, unmatched) = account_for(sheet, all, ticket.job, timing_of(sheet, all, rough))
     proof one_more_sheet(ticket.sheets, done, all.stretches)
     accounts.push(account)
     doubts += unmatched
@@ -118,6 +120,42 @@ fn from_histories(ticket: Ticket, take machines: List<List<Row>>) -> Job {
 
   doubts.sort_by(doubt => (doubt.place.file[..], doubt.place.line))
   Job { ticket, accounts, doubts }
+}
+
+// For each sheet, the minutes in which it has a row with no seconds. They only matter if some row
+// has seconds.
+fn rough_minutes(machines: [List<Row>], job: Name) -> Map<Text, Set<Moment>> {
+  var by_sheet = Map<Text, Set<Moment>>()
+  if machines.any(rows => rows.any(row => row.has_seconds)) {
+    for rows in machines { machine.add_rough_minutes(edit by_sheet, rows, job) }
+  }
+
+  by_sheet
+}
+
+fn timing_of(sheet: Sheet, activity: Activity, rough: Map<Text, Set<Moment>>) -> Timing {
+  minutes = rough.get(sheet.name) else return Timing(Set(), [])
+  counts = activity.stretches.filter_map(stretch => {
+    some(count_step(stretch, try find_pass(sheet, stretch.work)))
+  })
+
+  empties = note_steps(sheet, activity.empty_piles, :empty)
+  Timing(minutes, counts + empties + note_steps(sheet, activity.found_piles, :found))
+}
+
+fn count_step(stretch: Stretch, pass: Size) -> Step {
+  Step { machine: stretch.machine, time: stretch.end, kind: :count, pass }
+}
+
+fn note_steps(sheet: Sheet, notes: [PileNote], kind: Kind) -> List<Step> {
+  notes.filter_map(note => {
+    some(Step {
+      machine: note.machine,
+      time: note.time,
+      kind,
+      pass: try find_pass(sheet, note.work),
+    })
+  })
 }
 
 // Takes the rows, so that each machine's are freed as soon as they've been read.
@@ -162,7 +200,7 @@ data Intake { stretches: List<Stretch> = [], feeds: List<Feed> = [], doubts: Lis
 
 // Turns the counts for a sheet into whole pieces. A counter may be read part way through a piece,
 // so what's left over goes to the stretch that takes it up, or else is doubted.
-fn intake(sheet: Sheet, stretches: [Stretch], job: Name) -> Intake {
+fn intake(sheet: Sheet, stretches: [Stretch], job: Name, times: Timing) -> Intake {
   proved require sheet.has_distinct_names()
   proved require every stretch in stretches { stretch.work.job == job }
   claim result.feeds.size == result.stretches.size
@@ -182,7 +220,9 @@ fn intake(sheet: Sheet, stretches: [Stretch], job: Name) -> Intake {
     invariant if are_all_even(sheet, stretches) { left_over == 0 and found.doubts.is_empty() }
 
     pass = find_pass(sheet, stretch.work) else continue
-    Stretch { outcome, count, start, end, .. } = stretch
+    Stretch { outcome, count, .. } = stretch
+    end = times.time_of(count_step(stretch, pass))
+    start = times.start_of(stretch.start, end)
     counts_as = sheet.passes[pass].counts_as
     pieces = (left_over + count) / counts_as
     left_over = (left_over + count) % counts_as
@@ -201,7 +241,12 @@ fn intake(sheet: Sheet, stretches: [Stretch], job: Name) -> Intake {
 }
 
 // Also returns a doubt for each count that made no whole piece, or had no paper.
-fn account_for(sheet: Sheet, activity: Activity, job: Name) -> (Account, List<Doubt>) {
+fn account_for(
+  sheet: Sheet,
+  activity: Activity,
+  job: Name,
+  times: Timing,
+) -> (Account, List<Doubt>) {
   proved require sheet.has_distinct_names()
   proved require every stretch in activity.stretches { stretch.work.job == job }
   claim if succeeds { result.0.is_of(sheet) }
@@ -214,11 +259,11 @@ fn account_for(sheet: Sheet, activity: Activity, job: Name) -> (Account, List<Do
       == counted_for(sheet, activity.stretches)
   }
 
-  var Intake { stretches, feeds, doubts: left_over } = intake(sheet, activity.stretches, job)
+  var Intake { stretches, feeds, doubts: left_over } = intake(sheet, activity.stretches, job, times)
   if largest_total(sheet, stretches) is none { fail TooManyPieces { sheet: sheet.name } }
 
-  ran_out = notes_on(sheet, activity.empty_piles)
-  turned_up = notes_on(sheet, activity.found_piles)
+  ran_out = notes_on(sheet, activity.empty_piles, :empty, times)
+  turned_up = notes_on(sheet, activity.found_piles, :found, times)
   found = tracing.follow(sheet.passes.map(pass => pass.cuts_into), feeds, ran_out, turned_up)
   var doubts = List<Doubt>()
   for at, edit stretch in stretches {
@@ -252,8 +297,8 @@ fn account_for(sheet: Sheet, activity: Activity, job: Name) -> (Account, List<Do
   (account, doubts + left_over)
 }
 
-fn notes_on(sheet: Sheet, notes: [PileNote]) -> List<Note> {
-  notes.filter_map(note => some(Note { pass: try find_pass(sheet, note.work), time: note.time }))
+fn notes_on(sheet: Sheet, notes: [PileNote], kind: Kind, times: Timing) -> List<Note> {
+  note_steps(sheet, notes, kind).map(step => Note { pass: step.pass, time: times.time_of(step) })
 }
 
 fn find_pass(sheet: Sheet, work: Work) -> Size? {

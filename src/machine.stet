@@ -28,7 +28,7 @@ pub fn Stretch.takes_up(self, earlier: Stretch) -> Bool {
 }
 
 // The pass and time at which an operator logged that paper ran out, or turned up.
-pub data PileNote { work: Work, time: Moment }
+pub data PileNote { machine: Text, work: Work, time: Moment }
 
 pub data Activity {
   stretches: List<Stretch> = [],
@@ -168,11 +168,11 @@ pub fn activity(rows: [Row], job: Str) -> Activity {
     }
 
     if row.event == :empty and not next.is_lost and next.work is some(work) and work.job == job {
-      found.empty_piles.push(PileNote { work, time: row.time })
+      found.empty_piles.push(PileNote { machine: row.machine, work, time: row.time })
     }
 
     if found_pile(rows, at, state) is some(work) and work.job == job {
-      found.found_piles.push(PileNote { work, time: row.time })
+      found.found_piles.push(PileNote { machine: row.machine, work, time: row.time })
     }
 
     state = next
@@ -197,6 +197,24 @@ fn found_pile(rows: [Row], at: Size, state: State) -> Work? {
   }
 
   if state.is_lost { none } else { state.work }
+}
+
+// Adds the time of each row that has no seconds to its sheets' minutes. A row is for the work that
+// it names or else its machine's own, and it's also a reading of any work that was under way.
+pub fn add_rough_minutes(edit by_sheet: Map<Text, Set<Moment>>, rows: [Row], job: Str) {
+  var state = State {}
+  for row in rows {
+    if not row.has_seconds {
+      under_way = if state.outcome is none { none } else { state.work }
+      for either in [row.work else state.work, under_way] {
+        if either is some(work) and work.job == job {
+          by_sheet.get_or_insert(work.sheet, Set()).add(row.time)
+        }
+      }
+    }
+
+    state = state.after(row, job)
+  }
 }
 
 type Verdict = counted(Stretch) | doubtful(Reason) | nothing

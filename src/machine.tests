@@ -90,8 +90,13 @@ test "pieces that no pass can claim are doubted" {
 test "an empty pile ends the run, and every row may name the work" {
   found = after_start("09:00 m read 150 7/cover/front; 10:00 m empty 170; 11:00 m read 171")
   expect found.counts() == "front good 50, front good 20"
-  expect found.empty_piles
-    == [PileNote { work: Work { job: "7", sheet: "cover", pass: "front" }, time: at("10:00") }]
+  expect found.empty_piles == [
+    PileNote {
+      machine: "m",
+      work: Work { job: "7", sheet: "cover", pass: "front" },
+      time: at("10:00"),
+    },
+  ]
 }
 
 fn Activity.found_at(self) -> List<Text> { @found_piles.map(note => note.work.pass) }

@@ -6,7 +6,7 @@ import ./counter_log { Row }
 spec fn shares_rough_minute(logs: [List<Row>], row: Row) -> Bool {
   any log in logs {
     any other in log {
-      not other.has_seconds and other.machine == row.machine and other.time == minute_of(row)
+      not other.has_seconds and other.machine == row.machine and other.time == minute_of(row.time)
     }
   }
 }
@@ -14,10 +14,15 @@ spec fn shares_rough_minute(logs: [List<Row>], row: Row) -> Bool {
 // Nothing but the seconds has been dropped from `row`, and those just where they can't be compared.
 spec fn is_evened(evened: Row, row: Row, logs: [List<Row>]) -> Bool {
   loses_seconds = row.has_seconds and shares_rough_minute(logs, row)
-  evened == Row { ..row, time: if loses_seconds { minute_of(row) } else { row.time } }
+  evened
+    == if loses_seconds {
+      Row { ..row, time: minute_of(row.time), has_seconds: false }
+    } else {
+      row
+    }
 }
 
-fn minute_of(row: Row) -> Moment { row.time.round_down(1m) }
+pub fn minute_of(time: Moment) -> Moment { time.round_down(1m) }
 
 pub fn even_out(take logs: List<List<Row>>) -> List<List<Row>> {
   claim result.size == (old logs).size and every number, log in old logs {
@@ -35,19 +40,27 @@ pub fn even_out(take logs: List<List<Row>>) -> List<List<Row>> {
 
 fn drop_seconds(edit log: [Row], minutes: Set<(Text, Moment)>) {
   claim every at, row in old log {
-    loses_seconds = row.has_seconds and minutes.has((row.machine, minute_of(row)))
-    log[at] == Row { ..row, time: if loses_seconds { minute_of(row) } else { row.time } }
+    loses_seconds = row.has_seconds and minutes.has((row.machine, minute_of(row.time)))
+    log[at]
+      == if loses_seconds {
+        Row { ..row, time: minute_of(row.time), has_seconds: false }
+      } else {
+        row
+      }
   }
 
   for edit row in log {
-    if row.has_seconds and minutes.has((row.machine, minute_of(row))) { row.time = minute_of(row) }
+    if row.has_seconds and minutes.has((row.machine, minute_of(row.time))) {
+      row.time = minute_of(row.time)
+      row.has_seconds = false
+    }
   }
 }
 
 // The machine and time of each row that has no seconds.
 fn rough_minutes(logs: [List<Row>]) -> Set<(Text, Moment)> {
   claim every row: Row {
-    result.has((row.machine, minute_of(row))) == shares_rough_minute(logs, row)
+    result.has((row.machine, minute_of(row.time))) == shares_rough_minute(logs, row)
   }
 
   var minutes = Set<(Text, Moment)>()

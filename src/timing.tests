@@ -1,7 +1,9 @@
 import random
 import ./counter_log { Event }
-import ./helpers { job_from }
+import ./helpers { job_from, log, ticket_text }
+import ./job
 import ./route { Route }
+import ./ticket
 
 fn covers(rows: [Text]) -> Route { job_from(rows.join("; ")).accounts[0].route }
 
@@ -47,4 +49,32 @@ test "a machine's own rows keep their order there" (seed: u64) {
   }
 
   expect covers(own + ["08:00 b read 0 7/cover/print"]) == covers(own)
+}
+
+// The cutter stops in the minute that the folder runs out, 12 short. Returns what's then missing.
+fn missing_after(cutter: Str, folder: Str) -> Int {
+  covers([
+    "07:00 a run 0 7/cover/print; 07:30 a run 25 7/cover/cut; {cutter}",
+    "07:40 b run 0 7/cover/fold; {folder}",
+  ]).piles[2].missing
+}
+
+test missing_after {
+  "08:00:40 a stop 50", "08:00 b empty 88"                                        => 12
+  "08:00 a stop 50", "08:00:20 b empty 88"                                        => 12
+  "08:00:40 a stop 50", "08:00:20 b empty 88"                                     => 0
+  "08:01:00 a stop 50", "08:00 b empty 88"                                        => 0
+  "08:00:40 a stop 50", "08:00:20 b empty 88; 08:00 c read 0 7/cover/print"       => 12
+  "08:00:40 a stop 50", "08:00:20 b empty 88; 08:00 c read 0 7/inner/print"       => 0
+  "08:00:40 a stop 50", "08:00:20 b empty 88; 08:00 c read 0 8/cover/print"       => 0
+  "08:00:10 a stop 50; 08:00:20 a run 50 7/cover/print; 08:00:30 a stop 55", "08:00 b empty 88" => 12
+  "08:00 a stop 50", "08:00:10 b found 80; 08:00:20 b empty 88"                   => 12
+  "08:00 a stop 50", "08:00:10 b empty 88; 08:00:20 b run 88; 08:00:30 b stop 95" => 12
+}
+
+test "a row that lost its seconds to another job's on its machine isn't the first of its minute" {
+  ours = "07:00 a run 0 7/cover/print; 07:30 a run 25 7/cover/cut; 08:00:40 a stop 50"
+    + "; 07:40 b run 0 7/cover/fold; 08:00:50 b empty 88"
+  logs = [log(ours), log("08:00 b run 88 8/card/fold; 09:00 b stop 99")]
+  expect job.rebuild(ticket.parse(ticket_text), logs).accounts[0].route.piles[2].missing == 12
 }
