@@ -50,6 +50,11 @@ test "one machine's times can't go back" {
     == "line 3: this is earlier than the row before it for press"
 }
 
+test "a row with no seconds may follow one of its minute that has them" {
+  rows = "{header}\n2027-01-04 09:00:20,press,read,995,,,\n2027-01-04 09:00,press,stop,1000,,,"
+  expect refusal(rows) == "accepted"
+}
+
 table Note | cell: Str {
   blank    | ""
   plain    | "jam"
