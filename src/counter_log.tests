@@ -55,6 +55,27 @@ test "a row with no seconds may follow one of its minute that has them" {
   expect refusal(rows) == "accepted"
 }
 
+// The first and last second after 09:00 that each time could mean.
+table Time   | clock: Str | first: Int | last: Int {
+  rough      | "09:00"    | 0          | 59
+  start      | "09:00:00" | 0          | 0
+  end        | "09:00:59" | 59         | 59
+  next_rough | "09:01"    | 60         | 119
+  next_start | "09:01:00" | 60         | 60
+}
+
+test "a log is refused just if no moments that its times could mean are in order" {
+  times = [each(Time.all), each(Time.all), each(Time.all)]
+  var now = 0, is_possible = true, text: Text = header
+  for time in times {
+    now = max(now, time.first)
+    if now > time.last { is_possible = false }
+    text += "\n2027-01-04 {time.clock},press,read,1,,,"
+  }
+
+  expect (refusal(text) == "accepted") == is_possible
+}
+
 table Note | cell: Str {
   blank    | ""
   plain    | "jam"
