@@ -25,7 +25,7 @@
 ## Other rules
 - Names of jobs, sheets, passes and machines match exactly, case included. A log's cells are trimmed, its headings may be in any case or order, and extra columns are ignored. A log in which two columns have the same heading is refused.
 - A ticket with an unknown field or a repeated name is refused, and so is a log with any bad row, even another job's.
-- Within one file, a machine's times can't go back. A log that spans the clocks going back needs its times mended first.
+- Within one file, a machine's times can't go back, though a row with no seconds may come anywhere in its minute. A log that spans the clocks going back needs its times mended first.
 - A machine's rows of one time keep their order within a log. The log that has earlier rows for that machine goes first, and the one that has later rows goes last.
 - Rows where two logs overlap are taken once, even if the machine really logged them twice at that time.
 - Logs that run side by side may differ in `found` rows, and in `read` rows that name no work. Those go in by the counter, ahead of other rows with the same reading. They can't if that time has a reset, or if new work starts at 0 and one of them could be the old counter's. At a machine's first time, any reading above 0 could be.

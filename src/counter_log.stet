@@ -117,11 +117,12 @@ fn check_time_order(rows: [Row]) {
   var latest = Map<Text, Moment>()
   for row in rows {
     edit time = latest.get_or_insert(row.machine, row.time)
-    if row.time < time {
+    earliest = if row.has_seconds { time } else { time.round_down(1m) }
+    if row.time < earliest {
       fail invalid_line(row.place.line, "this is earlier than the row before it for {row.machine}")
     }
 
-    time = row.time
+    time = max(time, row.time)
   }
 }
 

@@ -254,6 +254,11 @@ test "a row with no seconds isn't taken to be the first of its minute" {
   expect (rebuilt.leaves(), rebuilt.doubts) == (860, [])
 }
 
+test "nor is one that's typed into a log that has them" {
+  rows = log("08:00 press run 0 7/inner/print; 09:00:20 press read 995; 09:00 press stop 1000")
+  expect (job_of([rows]).leaves(), job_of([rows]).doubts) == (1000, [])
+}
+
 test "nor is a reset with no seconds, which would make the old readings a run" {
   events = "08:00 press run 51000 7/inner/print; 12:00 press reset 0; 13:00 press stop 200"
   readings = """
