@@ -912,3 +912,48 @@ test "seconds on the folder don't void a `found` in the minute of its `empty`" w
   logs = [("press.csv", press), ("folder.csv", folder)]
   expect_result(leaf_ticket("print fold"), logs, CommandResult { stdout }, "--plan")
 }
+
+test "an `empty` that's noted in another log than the stop isn't dropped" with scenarios {
+  folder = log_text("""
+    11:00 folder run 0 7/leaf/fold; 11:58 folder read 900; 12:00 folder stop 900
+    14:00 folder run 900 7/leaf/fold; 14:10 folder stop 1000
+    """)
+  hand = log_text("12:00 folder empty 900 7/leaf/fold")
+  stdout = """
+    Job 7: 900 complete booklets for an order of 1,000, 100 short.
+    Check 3 doubts about the logs, listed at the end.
+
+    Finished sheets
+      Sheet  Needed  Finished  Booklets
+      leaf    1,000       900       900  <- scarcest
+
+    To fill the order
+      leaf: finish the 100 waiting at back.
+      leaf: no reprint yet, with 0 finished pieces to spare.
+
+    Where the paper went
+      Sheet  Pass  Cause                    Pieces  Booklets' worth
+      leaf   fold  missing before the pass     100              100
+
+    Passes of leaf
+      Pass   Entered  Setup waste  Run waste  Missing  Waiting  Passed on  Cut into
+      front    1,100            0          0        0        0      1,100
+      back     1,100            0          0        0      100      1,000
+      fold     1,000            0          0      100        0        900
+
+    Interrupted passes, joined above
+      Sheet  Pass   Machine  From              To                  Fed  Setup waste
+      leaf   front  press    2027-01-04 08:00  2027-01-04 09:00  1,000            0
+      leaf   front  press    2027-01-04 13:00  2027-01-04 13:10    100            0
+      leaf   fold   folder   2027-01-04 11:00  2027-01-04 11:58    900            0
+      leaf   fold   folder   2027-01-04 14:00  2027-01-04 14:10      0            0
+
+    Doubts (these pieces are in no total)
+      folder.csv:4: folder counted 0 up to this row, whose order among others of that time is unknown.
+      folder.csv:6: folder counted 100 more than was waiting at leaf / fold.
+      hand.csv:2: folder counted 0 up to this row, whose order among others of that time is unknown.
+
+    """
+  logs = [("press.csv", log_text(unbacked_reprint)), ("folder.csv", folder), ("hand.csv", hand)]
+  expect_result(leaf_ticket("front back fold"), logs, CommandResult { exit_code: 1, stdout })
+}
