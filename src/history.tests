@@ -238,6 +238,24 @@ test "nor is paper that turns up, unless the row names its pass" {
   expect rebuilt.accounts[0].route.piles[1].missing == missing
 }
 
+test "an `empty` that names its pass takes effect, whichever log has it and whatever is beside it" {
+  events = ["setup", "run", "spoil", "stop", "empty", "read", "reset"]
+  work = each("", "7/cover/cut", "7/cover/fold", "8/flyer/cut")
+  other = "09:00 cutter {each(events)} {each(0, 5)} {work}"
+  (earlier, later) = (each(Holder.all), each(Holder.all))
+  logs = [(Holder.first, "09:00 cutter empty 5 7/cover/cut"), (Holder.second, other)].map(
+    ((own, row)) => {
+      earlier.rows_in(own, "08:30 cutter read 5")
+        + [row]
+        + later.rows_in(own, "10:00 cutter read 5")
+    }
+  )
+
+  start =
+    log("07:00 press run 0 7/cover/print; 08:00 press stop 25; 08:00 cutter run 5 7/cover/cut")
+  expect job_of([start] + logs_of(logs)).accounts[0].route.piles[1].missing == 25
+}
+
 test "a copy of a log that has lost its seconds changes nothing" {
   exact = "08:00:05 press run 51000 7/inner/print; 12:00:10 press read 51500"
     + "; 12:00:10 press reset 0; 13:00:20 press stop 200"

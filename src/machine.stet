@@ -93,6 +93,14 @@ pub spec fn Activity.accounted_for(self) -> Int {
   @stretches.sum(stretch => stretch.count) + @doubts.sum(doubt => doubt.count())
 }
 
+spec fn is_noted(empty_piles: [PileNote], row: Row, job: Str) -> Bool {
+  if row.event == :empty and row.work is some(work) and work.job == job {
+    empty_piles.any(note => note.work == work and note.time == row.time)
+  } else {
+    true
+  }
+}
+
 // Holds if `state` agrees with the rows before `at`, as far as it claims to know.
 spec fn State.follows(self, rows: [Row], at: Int, job: Str) -> Bool {
   (@is_lost or @work == logged.work_before(rows, at))
@@ -126,6 +134,9 @@ pub fn activity(rows: [Row], job: Str) -> Activity {
   claim if logged.is_well_kept(rows) { result.doubts.is_empty() }
   claim every stretch in result.stretches { stretch.work.job == job }
 
+  // Whatever is known of their order, no `empty` that names one of the job's passes is dropped.
+  claim every row in rows { is_noted(result.empty_piles, row, job) }
+
   // The machine is left running only where its log says so, and is then unless there's a doubt.
   claim every work: Work {
     is_running = work.job == job and logged.ends_running(rows, work)
@@ -155,6 +166,7 @@ pub fn activity(rows: [Row], job: Str) -> Activity {
     }
 
     invariant every stretch in found.stretches { stretch.work.job == job }
+    invariant every done in rows[..at] { is_noted(found.empty_piles, done, job) }
 
     next = state.after(row, job)
     if state.is_on(job) or next.is_on(job) {
