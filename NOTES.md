@@ -21,6 +21,7 @@
 14. A pass's pieces, times its `counts_as`, are never more than its counters rose. Doubts give the counter's numbers, and all else is in pieces.
 15. If every reading is multiplied by one number, and every pass counts as that number, only the counts in the doubts change, in the report or the plan.
 16. A time with no seconds means any moment of that minute, not its start.
+17. Paper that an `empty` shows to be lost at a named pass stays missing until it's `found`, whichever log has the row.
 
 ## Other rules
 - Names of jobs, sheets, passes and machines match exactly, case included. A log's cells are trimmed, its headings may be in any case or order, and extra columns are ignored. A log in which two columns have the same heading is refused.

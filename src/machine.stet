@@ -179,7 +179,7 @@ pub fn activity(rows: [Row], job: Str) -> Activity {
       }
     }
 
-    if row.event == :empty and not next.is_lost and next.work is some(work) and work.job == job {
+    if empty_pile(row, next) is some(work) and work.job == job {
       found.empty_piles.push(PileNote { machine: row.machine, work, time: row.time })
     }
 
@@ -195,6 +195,14 @@ pub fn activity(rows: [Row], job: Str) -> Activity {
   }
 
   found
+}
+
+// The pass that ran out at this row, which left the machine in `state`. That's the machine's own if
+// the row names none, unless rows of unknown order leave its own to a guess.
+fn empty_pile(row: Row, state: State) -> Work? {
+  if row.event != :empty { return none }
+  if row.work is not none { return row.work }
+  if state.is_lost { none } else { state.work }
 }
 
 // The pass whose missing paper turned up at row `at`. That's the machine's own if the row names
