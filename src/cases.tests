@@ -957,3 +957,41 @@ test "an `empty` that's noted in another log than the stop isn't dropped" with s
   logs = [("press.csv", log_text(unbacked_reprint)), ("folder.csv", folder), ("hand.csv", hand)]
   expect_result(leaf_ticket("front back fold"), logs, CommandResult { exit_code: 1, stdout })
 }
+
+test "only the counts around rows of unknown order are doubted, whatever the logs are called"
+    with scenarios {
+  other = log_text(
+    "09:00 press run 100 6/card/print; 10:00 press stop 600; 13:00 press run 1100 6/card/print"
+  )
+  ours = log_text("""
+    08:00 press run 0 7/leaf/print; 09:00 press stop 100; 10:00 press setup 0 7/leaf/print
+    10:00 press run 5; 10:30 press run 100 7/leaf/print; 12:00 press stop 1100
+    """)
+  stdout = """
+    Job 7: 1,100 complete booklets for an order of 1,000.
+    Check 3 doubts about the logs, listed at the end.
+
+    Finished sheets
+      Sheet  Needed  Finished  Booklets
+      leaf    1,000     1,100     1,100  <- scarcest
+
+    Passes of leaf
+      Pass   Entered  Setup waste  Run waste  Missing  Waiting  Passed on  Cut into
+      print    1,100            0          0        0        0      1,100
+
+    Interrupted passes, joined above
+      Sheet  Pass   Machine  From              To                  Fed  Setup waste
+      leaf   print  press    2027-01-04 08:00  2027-01-04 09:00    100            0
+      leaf   print  press    2027-01-04 10:30  2027-01-04 12:00  1,000            0
+
+    Doubts (these pieces are in no total)
+      job7.csv:4: press counted 0 up to this row, whose order among others of that time is unknown.
+      job7.csv:5: press counted 5 up to this row, whose order among others of that time is unknown.
+      job7.csv:6: press counted 95 after rows whose order is unknown.
+
+    """
+  logs = [(each("other.csv", "job6.csv"), other), ("job7.csv", ours)]
+  expect_result(leaf_ticket("print"), logs + each([], [("later.csv", ours)]), CommandResult {
+    stdout,
+  })
+}
