@@ -1,3 +1,4 @@
+import random
 import ./doubt { Reason }
 import ./helpers { log, ticket_text }
 import ./job { Job }
@@ -472,4 +473,38 @@ test "cutting a `found` off the end of its log doesn't give it to the pass befor
     """
   rebuilt = job_of([log(losses, each("a", "z")), log("09:00 cutter found 5")])
   expect rebuilt.accounts[0].route.piles.map(pile => pile.missing) == [0, 20, 0]
+}
+
+// Any rows at all, over four minutes, with so few readings that they often agree.
+fn any_log(edit rng: random.Rng) -> List<Text> {
+  events = ["setup", "run", "run", "stop", "empty", "found", "read", "read", "reset"]
+  works = ["", "", "7/cover/print", "7/cover/cut", "7/inner/print", "8/flyer/print"]
+  minutes = List.filled_by(1 + rng.below(5), _ => rng.below(4)).sorted()
+  minutes.map(minute => {
+    counter = rng.below(3) * 10 + minute * rng.below(2) * 20
+    "08:0{minute} press {events[rng.below(events.size)]} {counter} {works[rng.below(works.size)]}"
+  })
+}
+
+test "the logs' names, their order and extra copies of them change no account" (seed: u64) {
+  var rng = random.new(seed)
+  opening = "07:00 press run 0 7/cover/print; 07:30 press empty 9 7/cover/print"
+  closing = "09:00 press run 15 7/inner/print; 10:00 press stop 200"
+  texts = List.filled_by(2 + rng.below(3), _ => any_log(edit rng).join("; ")) + [opening, closing]
+  var given = texts + texts.filter(_ => rng.below(3) == 0)
+  rng.shuffle(edit given)
+
+  // Each log is named for its place in the list, so shuffling renames them.
+  named = [texts, given].map(list => List.filled_by(list.size, at => log(list[at], "{at}")))
+  expect job_of(named[1].reversed()).accounts == job_of(named[0]).accounts
+}
+
+test "a job change of unknown order casts no doubt on a later run, with or without a clearing" {
+  (base, start) = (each(0, 100), each(0, 600))
+  ending = each("stop 600", "read 590; 10:00 press stop 600", "stop 600; 10:00 press empty 600")
+  theirs =
+    "09:00 press run {base} 8/flyer/print; 10:00 press {ending}; 13:00 press read {start + 1100}"
+  ours = "08:00 press read 0; 10:00 press setup {start} 7/inner/print; 10:00 press run {start + 5}"
+    + "; 10:30 press run {start + 100} 7/inner/print; 12:00 press stop {start + 1100}"
+  expect job_of([log(theirs, each("a", "z")), log(ours)]).leaves() == 1000
 }
