@@ -22,6 +22,7 @@
 15. If every reading is multiplied by one number, and every pass counts as that number, only the counts in the doubts change, in the report or the plan.
 16. A time with no seconds means any moment of that minute, not its start.
 17. Paper that an `empty` shows to be lost at a named pass stays missing until it's `found`, whichever log has the row.
+18. The logs' names, their order on the command line, and extra copies of them change no total, no plan's numbers and no exit code.
 
 ## Other rules
 - Names of jobs, sheets, passes and machines match exactly, case included. A log's cells are trimmed, its headings may be in any case or order, and extra columns are ignored. A log in which two columns have the same heading is refused.
@@ -35,6 +36,7 @@
 - A short log, which has only one time for a machine, comes under the rules for readings and stops too. Its order is unknown if it has only readings and they can't go in by the counter. So it is if the logs differ only in readings, and one that could be the old counter's would follow a start at 0. Otherwise it goes between the log with earlier rows and the one with later rows.
 - A `found` that names no pass, in a log with no other events of that time, also stays where a short log's cut would put it, if the counter allows that.
 - Any other order is unknown. Each such row is a doubt, and so is the count after it. If one of them starts, stops or names work, nothing counts until the work is named again and started.
+- To work out those doubts' counts, the log with earlier rows goes first and the one with later rows last. Among equals, the old counter's rows go before a cleared one's, and lower readings before higher.
 - A row is a sheet's if it names that sheet, if it names nothing and the machine's last work was that sheet, or if the machine was working on that sheet up to it. One whose seconds are ignored for its machine counts as having none for its sheet too.
 - If following a minute as if it had no seconds would put one machine's counts, `empty` and `found` rows for a sheet out of order, that machine keeps its seconds. Other machines' counts come before its steps, except at passes after all of its own, and their `empty` and `found` rows come after.
 - The first pass draws on unlimited stock, so nothing ever waits there.

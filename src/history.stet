@@ -39,6 +39,14 @@ pub fn of_each_machine(take given: List<List<Row>>) -> List<List<Row>> {
 fn Part.machine(self) -> Str { @rows[0].machine }
 fn Part.time(self) -> Moment { @rows[0].time }
 
+// All that the rows say, apart from their machine and time.
+fn Part.contents(self) -> List<(Int, Str, Str, Str, Int)> {
+  @rows.map(row => match row.work {
+    some(work) => (row.counter, work.job[..], work.sheet[..], work.pass[..], Int(row.event))
+    none => (row.counter, "", "", "", Int(row.event))
+  })
+}
+
 // `log` is sorted by machine and time.
 fn parts_of(log: [Row]) -> List<Part> {
   claim are_parts_of(result, [log])
@@ -135,8 +143,10 @@ fn history_of(own: [Part]) -> List<Row> {
 
     invariant is_in_time_order(rows)
 
-    prove is_tie(parts)
-    merged = merge(parts, rows)
+    // A log's name then only decides which copy of a row a doubt points to.
+    sorted = parts.sorted_by(part => part.contents())
+    prove is_tie(sorted)
+    merged = merge(sorted, rows)
     prove every row in merged {
       row.time == parts[0].time() and row.machine == own[0].machine()
     }

@@ -40,7 +40,7 @@ fn merge(parts: [Part], before: [Row]) -> List<Row> {
     none => with_readings(parts, before) else stop_then_start(parts)
   }
 
-  ordered else in_unknown_order(parts)
+  ordered else in_unknown_order(parts, before.last()?.counter else 0)
 }
 
 // A log that has only this time fits between any others, so fitting doesn't show that it was cut
@@ -216,11 +216,13 @@ fn first_row(parts: [Part], is_wanted: fn(Row) -> Bool) -> read Row? {
   none
 }
 
-fn in_unknown_order(parts: [Part]) -> List<Row> {
+// No count next to these rows is credited, but a fall among them would cast doubt on later ones. So
+// they're laid out as the counter is likeliest to have gone, from its `last` reading before them.
+fn in_unknown_order(parts: [Part], last: Int) -> List<Row> {
   claim has_just_the_rows(result, parts) and result.all(row => not row.is_order_known)
 
   var rows = List<Row>()
-  guess = parts.sorted_by(part => (not part.has_earlier, part.has_later))
+  guess = parts.sorted_by(part => (not part.has_earlier, part.has_later, part.progress(last)))
   for done, part in guess {
     invariant has_just_the_rows(rows, guess[..done])
 
@@ -230,6 +232,17 @@ fn in_unknown_order(parts: [Part]) -> List<Row> {
   // A reset goes last, so that the old counter's readings aren't taken for numbers to get back to.
   rows.sort_by(row => row.event == :reset)
   rows.map(row => Row { ..row, is_order_known: false })
+}
+
+// Sorts the old counter's rows before a cleared one's, and then by reading, with a start last.
+fn Part.progress(self, last: Int) -> (Bool, Bool, Int, Bool) {
+  first = @rows[0]
+  reaches_new = @rows.any(row => looks_cleared(row, last))
+  (reaches_new, looks_cleared(first, last), first.counter, first.starts_work())
+}
+
+fn looks_cleared(row: Row, last: Int) -> Bool {
+  row.counter < last or (row.counter == 0 and row.starts_work())
 }
 
 fn Part.is_loose(self) -> Bool { not @has_earlier and not @has_later }
