@@ -995,3 +995,40 @@ test "only the counts around rows of unknown order are doubted, whatever the log
     stdout,
   })
 }
+
+test "halves of two sheets aren't joined across another job" with scenarios {
+  ticket = """
+    \{"job": "7", "booklets": 100, "sheets": [
+      \{"name": "leaf", "passes": [\{"name": "print", "counts_as": 2}]}]}
+    """
+  press = """
+    08:00 press run 0 7/leaf/print; 09:00 press stop 101; 09:10 press run 0 8/card/print
+    09:30 press run 101 7/leaf/print; 10:00 press stop 200
+    """
+  stdout = """
+    Job 7: 99 complete booklets for an order of 100, 1 short.
+    Check 2 doubts about the logs, listed at the end.
+
+    Finished sheets
+      Sheet  Needed  Finished  Booklets
+      leaf      100        99        99  <- scarcest
+
+    To fill the order
+      leaf: reprint at least 1 sheet.
+
+    Passes of leaf
+      Pass   Entered  Setup waste  Run waste  Missing  Waiting  Passed on  Cut into
+      print       99            0          0        0        0         99
+
+    Interrupted passes, joined above
+      Sheet  Pass   Machine  From              To                Fed  Setup waste
+      leaf   print  press    2027-01-04 08:00  2027-01-04 09:00   50            0
+      leaf   print  press    2027-01-04 09:30  2027-01-04 10:00   49            0
+
+    Doubts (these pieces are in no total)
+      press.csv:3: press counted 1 beyond a whole number of pieces at leaf / print.
+      press.csv:6: press counted 1 beyond a whole number of pieces at leaf / print.
+
+    """
+  expect_result(ticket, [("press.csv", log_text(press))], CommandResult { exit_code: 1, stdout })
+}
