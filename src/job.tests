@@ -112,6 +112,35 @@ test "parts of two different pieces don't make one" {
   expect job.doubts.map(doubt => doubt.reason) == [part, part]
 }
 
+// What may come between two runs, and whether it leaves a piece that's part way through alone.
+table Interlude  | rows: Str                                      | is_harmless: Bool {
+  reading        | "read 3"                                       | true
+  pause          | "stop 3"                                       | true
+  idle_setup     | "setup 3"                                      | true
+  idle_job       | "run 3 8/flyer/print"                          | true
+  reset_in_place | "reset 3"                                      | false
+  reset_and_back | "reset 0; reset 3"                             | false
+  other_job      | "run 0 8/flyer/print; stop 3"                  | false
+  other_sheet    | "run 0 7/cover/print; stop 3"                  | false
+  turned_by_hand | "stop 3; read 0; read 3"                       | false
+  there_and_back | "run 3 8/flyer/print; read 9; stop 9; reset 3" | false
+  fell_and_rose  | "run 3 8/flyer/print; read 1; stop 3"          | false
+}
+
+test "a piece is finished just if the counter has stood still since it was begun" {
+  between = [each(Interlude.all), each(Interlude.all)]
+  var rows = "08:00 a run 0 7/inner/print; 08:01 a read 3"
+  for minute, row in between.map(interlude => interlude.rows).join("; ").split(';').list() {
+    rows += "; 09:0{minute} a {row}"
+  }
+
+  job = counted_job("{rows}; 10:00 a run 3 7/inner/print; 11:00 a stop 100")
+  parts =
+    job.doubts.count(doubt => doubt.reason is :part_of_a_piece(work, 1) and work.sheet == "inner")
+  is_carried = between.all(interlude => interlude.is_harmless)
+  expect (job.finished()[1], parts) == if is_carried { (50, 0) } else { (49, 2) }
+}
+
 test "part of a wasted piece, or of another pass's, doesn't finish a good one" {
   first = each("setup 0 7/inner/print", "spoil 0 7/inner/print", "run 0 7/cover/print")
   job = counted_job("08:00 a {first}; 09:00 a run 1 7/inner/print; 10:00 a stop 200")
