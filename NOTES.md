@@ -1,7 +1,6 @@
 # Notes
 
 ## Open questions
-- What should become of a rise that `counts_as` doesn't divide, as when a press is read between a sheet's two sides? The ticket doesn't say. Dropping what's left over would break rule 8, and rounding each row down would let a pause cost a piece, against rule 7. So we carry it on to the machine's next count where that can finish the piece, and otherwise doubt it, as "Other rules" has it. Can a piece also be finished after other work or a reset? We take it that it can't.
 - In a minute where one of a sheet's rows has no seconds, the ticket has its paper followed as if none had, and each machine's rows keep their order. Those can clash: with no seconds, a `found` takes effect after a later `empty`, and an `empty` after a later count. We let the machine's own order win, since the other way would feed missing paper. Is that what's wanted?
 
 ## Rules that must always hold
@@ -53,7 +52,7 @@
 - Pieces whose count is doubted at a pass are still shown as waiting or missing there.
 - Counts for a sheet or a pass that isn't on the ticket are doubts. Doubts don't change the exit code.
 - A `counts_as` that's `null`, in quotes, written with a point or beyond 64 bits is refused.
-- Part of a piece is carried on if the machine's next count starts from the same reading, at the same pass, and is of the same kind: setup waste, good or run waste. That may be after a stop. The piece is fed in the count that finishes it, so a doubt about its paper includes the part that was carried.
+- Part of a piece is carried on if the counter's next move is a count at the same pass, and of the same kind: setup waste, good or run waste. That may be after a stop, but not after a reset, even to the same number. The piece is fed in the count that finishes it, so a doubt about its paper includes the part that was carried.
 - A part that isn't carried on is a doubt, even where a log ends in mid-run. It's listed at the last row whose rise `counts_as` didn't divide.
 - An allowance that's `null` or in quotes is refused, and so is a `setup` with a point or beyond 64 bits. A `percent` goes by its value, so 2.500 is 2.5.
 - A pass's waste so far is its exact share of run waste, not rounded to hundredths. It allows nothing for missing paper, or for a pass that hasn't run.

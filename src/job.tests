@@ -129,7 +129,7 @@ table Interlude  | rows: Str                                      | is_harmless:
 
 test "a piece is finished just if the counter has stood still since it was begun" {
   between = [each(Interlude.all), each(Interlude.all)]
-  var rows = "08:00 a run 0 7/inner/print; 08:01 a read 3"
+  var rows = "08:00 a run 0 7/inner/print; 08:01 a read 2; 08:02 a read 3"
   for minute, row in between.map(interlude => interlude.rows).join("; ").split(';').list() {
     rows += "; 09:0{minute} a {row}"
   }

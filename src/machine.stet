@@ -11,20 +11,20 @@ pub data Stretch {
   work: Work,
   outcome: Outcome,
   count: Count,
-  reading: Count,  // what the counter shows at the end
+  move: Int,  // goes up by one each time the counter changes or is reset
   start: Moment,
   end: Moment,
   place: Place,  // the row that ends it
   sitting: Int,  // goes up each time the machine restarts or changes its work
 }
 
-// Returns true if this takes up the same counting just where `earlier` left off, so that it can
-// finish a piece that was begun there.
+// Returns true if this takes up the same counting as the counter's very next move after `earlier`,
+// so that it can finish a piece that was begun there.
 pub fn Stretch.takes_up(self, earlier: Stretch) -> Bool {
   @machine == earlier.machine
     and @work == earlier.work
     and @outcome == earlier.outcome
-    and @reading - @count == earlier.reading
+    and @move == earlier.move + 1
 }
 
 // The pass and time at which an operator logged that paper ran out, or turned up.
@@ -148,7 +148,7 @@ pub fn activity(rows: [Row], job: Str) -> Activity {
   }
 
   suspicions = counter.suspicions(rows)
-  var found = Activity {}, state = State {}
+  var found = Activity {}, state = State {}, move = 0
   for at, row in rows {
     invariant state.follows(rows, at, job)
     invariant if found.doubts.is_empty() and state.is_on(job) { state.is_exact(rows, at) }
@@ -168,10 +168,13 @@ pub fn activity(rows: [Row], job: Str) -> Activity {
     invariant every stretch in found.stretches { stretch.work.job == job }
     invariant every done in rows[..at] { is_noted(found.empty_piles, done, job) }
 
+    // Nothing was fed before the first row, so that's compared with itself.
+    earlier = rows[max(at - 1, 0)]
+    if row.counter != earlier.counter or row.event == :reset { move += 1 }
+
     next = state.after(row, job)
     if state.is_on(job) or next.is_on(job) {
-      // Nothing was fed before the first row, so that's compared with itself.
-      match judge(rows[max(at - 1, 0)], row, suspicions[at], state, job) {
+      match judge(earlier, row, move, suspicions[at], state, job) {
         :counted(stretch) => found.stretches.push(stretch)
         :doubtful(reason) =>
           found.doubts.push(Doubt { place: row.place, machine: row.machine, reason })
@@ -240,7 +243,14 @@ pub fn add_rough_minutes(edit by_sheet: Map<Text, Set<Moment>>, rows: [Row], job
 type Verdict = counted(Stretch) | doubtful(Reason) | nothing
 
 // Says what the job gets from the time between two rows, which the machine spent in `state`.
-fn judge(earlier: Row, later: Row, suspicion: Suspicion?, state: State, job: Str) -> Verdict {
+fn judge(
+  earlier: Row,
+  later: Row,
+  move: Int,
+  suspicion: Suspicion?,
+  state: State,
+  job: Str,
+) -> Verdict {
   count = counted_between(earlier, later)
   if not later.is_order_known { return :doubtful(:order_unknown(count)) }
   if count > 0 and (state.is_lost or not earlier.is_order_known) {
@@ -267,7 +277,7 @@ fn judge(earlier: Row, later: Row, suspicion: Suspicion?, state: State, job: Str
     work,
     outcome,
     count,
-    reading: later.counter,
+    move,
     start: earlier.time,
     end: later.time,
     place: later.place,
