@@ -35,25 +35,62 @@ fn merge(parts: [Part], before: [Row]) -> List<Row> {
   }
 
   if parts.size == 1 { return parts[0].rows }
-  ordered = match splice(parts) {
-    some(spliced) => with_short_logs(parts, spliced, before)
-    none => with_readings(parts, before) else stop_then_start(parts)
+
+  // A log that has only this time fits between any others, so fitting doesn't show that it was cut
+  // from them. If it adds any rows, the rules for logs that run side by side come first.
+  longer = join(longest(parts, part => part.has_earlier), longest(parts, part => part.has_later))
+  short = parts.filter(part => not includes(longer, part.rows))
+  prove every whole: List<Row> {
+    if are_halves(parts, whole) {
+      every part in parts {
+        appear_at(
+          longer,
+          part.rows,
+          if part.has_earlier { 0 } else { longer.size - part.rows.size },
+        )
+      }
+    }
+  }
+
+  prove every whole: List<Row> {
+    if are_halves(parts, whole) { short.is_empty() }
+  }
+
+  spliced = splice(parts, short)
+  if short.is_empty() and spliced is some(rows) { return rows }
+  if stop_then_start(parts) is some(rows) { return rows }
+  ordered = match spliced {
+    some(rows) => with_short_logs(parts, short, longer, rows, before)
+    none => with_readings(parts, before)
   }
 
   ordered else in_unknown_order(parts, before.last()?.counter else 0)
 }
 
-// A log that has only this time fits between any others, so fitting doesn't show that it was cut
-// from them. The rules for logs that run side by side come first.
-fn with_short_logs(parts: [Part], spliced: [Row], before: [Row]) -> List<Row>? {
-  longer = join(longest(parts, part => part.has_earlier), longest(parts, part => part.has_later))
-  short = parts.filter(part => not includes(longer, part.rows))
-  if longer.is_empty() or short.is_empty() { return copy spliced }
+// Puts readings in by the counter where the `short` logs differ from the `longer` ones in nothing
+// else. Otherwise it keeps the `spliced` order, or returns none if that can't be trusted.
+fn with_short_logs(
+  parts: [Part],
+  short: [Part],
+  longer: [Row],
+  spliced: [Row],
+  before: [Row],
+) -> List<Row>? {
+  proved require has_just_the_rows(spliced, parts) and are_split(parts, short, longer)
+  claim if is_tie(parts) and result is some(rows) { has_just_the_rows(rows, parts) }
+  claim if result is some(rows) and parts.any(part => part.rows.any(row => row.event == :reset)) {
+    rows == spliced or parts.any(part => part.rows == rows)
+  }
 
   // The two halves of a log are one side, but only a single log can place readings around a reset.
-  whole = Part { rows: longer, has_earlier: true, has_later: true }
-  sides = if has_reset(longer) { copy parts } else { [whole] + short }
-  if (with_readings(sides, before) else stop_then_start(parts)) is some(rows) {
+  sides = if longer.is_empty() or has_reset(spliced) {
+    copy parts
+  } else {
+    [Part { rows: longer, has_earlier: true, has_later: true }] + short
+  }
+
+  prove if is_tie(parts) { is_tie(sides) }
+  if with_readings(sides, before) is some(rows) {
     // If the counter allows both orders, moving such a `found` could only give it another pass.
     return if only_rises(spliced) and parts.any(has_lone_found) { spliced } else { rows }
   }
@@ -77,9 +114,10 @@ fn Part.has_no_events_but(self, events: [Row]) -> Bool {
 }
 
 // Takes each log for an unbroken excerpt. One that has earlier rows shows how this time began, and
-// one that has later rows shows how it ended. There's room for one more between those, since
-// nothing would say which of two came first.
-fn splice(parts: [Part]) -> List<Row>? {
+// one that has later rows shows how it ended. There's room for one of the `short` logs between
+// those, since nothing would say which of two came first.
+fn splice(parts: [Part], short: [Part]) -> List<Row>? {
+  proved require every part in short { parts.has(part) }
   claim if result is some(rows) {
     parts.all(part => is_piece(part, rows))
       and has_just_the_rows(rows, parts)
@@ -92,12 +130,15 @@ fn splice(parts: [Part]) -> List<Row>? {
     }
   }
 
+  claim every stop: Row, start: Row {
+    if short.is_empty() and is_handover(parts, stop, start) and result is some(rows) {
+      is_cut_after(parts, start, stop) or has_stop_first(rows, stop, start)
+    }
+  }
+
   opening = longest(parts, part => part.has_earlier)
   closing = longest(parts, part => part.has_later)
-  middle = longest(parts, part => {
-    part.is_loose() and not includes(opening, part.rows) and not includes(closing, part.rows)
-  })
-
+  middle = longest(short, part => part.is_loose())
   first = join(opening, middle)
   rows = join(first, closing)
   prove every whole: List<Row> {
@@ -223,6 +264,8 @@ fn in_unknown_order(parts: [Part], last: Int) -> List<Row> {
 
   var rows = List<Row>()
   guess = parts.sorted_by(part => (not part.has_earlier, part.has_later, part.progress(last)))
+  prove every part in parts { guess.has(part) }
+  prove every part in guess { parts.has(part) }
   for done, part in guess {
     invariant has_just_the_rows(rows, guess[..done])
 
@@ -230,7 +273,9 @@ fn in_unknown_order(parts: [Part], last: Int) -> List<Row> {
   }
 
   // A reset goes last, so that the old counter's readings aren't taken for numbers to get back to.
+  prove has_just_the_rows(rows, parts)
   rows.sort_by(row => row.event == :reset)
+  prove has_just_the_rows(rows, parts)
   rows.map(row => Row { ..row, is_order_known: false })
 }
 

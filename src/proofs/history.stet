@@ -96,6 +96,17 @@ spec fn is_cut_after(parts: [Part], first: Row, second: Row) -> Bool {
     and parts.any(part => part.has_later and not part.has_earlier and has_copy(part.rows, second))
 }
 
+// Between them, `short` and `longer` have the rows of `parts`, and no others.
+spec fn are_split(parts: [Part], short: [Part], longer: [Row]) -> Bool {
+  (every part in short { parts.has(part) })
+    and (every row in longer {
+      any part in parts { part.rows.has(row) }
+    })
+    and every part in parts {
+      short.has(part) or every row in part.rows { has_copy(longer, row) }
+    }
+}
+
 spec fn is_shortest_join(rows: [Row], first: [Row], second: [Row]) -> Bool {
   first.is_prefix_of(rows)
     and appear_at(rows, second, rows.size - second.size)
