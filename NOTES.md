@@ -33,7 +33,7 @@
 - A `found` that names no pass keeps its place among its own log's events of that time, or else the order is unknown.
 - Where none of that gives an order, a stop goes before a start if, apart from copies, the rows are just one `stop` or `empty` and one `setup`, `run` or `spoil`. The start has to have the stop's reading or 0, and no log may have both with the start first.
 - A short log, which has only one time for a machine, comes under the rules for readings and stops too. Its order is unknown if it has only readings and they can't go in by the counter. So it is if the logs differ only in readings, and one that could be the old counter's would follow a start at 0. Otherwise it goes between the log with earlier rows and the one with later rows.
-- A `found` that names no pass, in a log with no other events of that time, also stays where a short log's cut would put it, if the counter allows that.
+- A short log is also left as cut where going by the counter would put a cleared counter's reading, which is below the last one before that time, ahead of the old counter's rows. So it is if the counter allows the cut's order, and a log has a `found` that names no pass and no other events of that time.
 - Any other order is unknown. Each such row is a doubt, and so is the count after it. If one of them starts, stops or names work, nothing counts until the work is named again and started.
 - To work out those doubts' counts, the log with earlier rows goes first and the one with later rows last. Among equals, the old counter's rows go before a cleared one's, and lower readings before higher.
 - A row is a sheet's if it names that sheet, if it names nothing and the machine's last work was that sheet, or if the machine was working on that sheet up to it. One whose seconds are ignored for its machine counts as having none for its sheet too.

@@ -466,6 +466,12 @@ test "a short log that comes under neither rule is taken as cut from the other" 
   expect (ended.leaves(), ended.doubts) == (500, [])
 }
 
+test "cutting a cleared counter's reading off the end of its log loses no run" {
+  run = "08:00 press run 100 7/inner/print; 09:00 press stop 500"
+  rebuilt = job_of([log(run, each("a", "z")), log("09:00 press read 0")])
+  expect (rebuilt.leaves(), rebuilt.doubts) == (400, [])
+}
+
 test "cutting a `found` off the end of its log doesn't give it to the pass before" {
   losses = """
     06:00 press run 0 7/cover/print; 07:00 press stop 25; 08:00 folder empty 0 7/cover/fold

@@ -64,7 +64,7 @@ fn merge(parts: [Part], before: [Row]) -> List<Row> {
     none => with_readings(parts, before)
   }
 
-  ordered else in_unknown_order(parts, before.last()?.counter else 0)
+  ordered else in_unknown_order(parts, last_reading(before))
 }
 
 // Puts readings in by the counter where the `short` logs differ from the `longer` ones in nothing
@@ -92,7 +92,11 @@ fn with_short_logs(
   prove if is_tie(parts) { is_tie(sides) }
   if with_readings(sides, before) is some(rows) {
     // If the counter allows both orders, moving such a `found` could only give it another pass.
-    return if only_rises(spliced) and parts.any(has_lone_found) { spliced } else { rows }
+    if only_rises(spliced) and parts.any(has_lone_found) { return copy spliced }
+
+    // A reading that's below the last one is a cleared counter's, so it can't go before the old's.
+    last = last_reading(before)
+    return if rows[0].counter < last <= spliced[0].counter { spliced } else { rows }
   }
 
   // A reading that the counter couldn't place is in an unknown order, if it has a log of its own
@@ -103,6 +107,8 @@ fn with_short_logs(
   is_suspect = may_precede_clearing(late.filter(is_reading), late, before)
   if is_suspect and parts.all(part => part.has_no_events_but(events)) { none } else { spliced }
 }
+
+fn last_reading(before: [Row]) -> Int { before.last()?.counter else 0 }
 
 fn has_lone_found(part: Part) -> Bool {
   part.rows.all(is_reading) and part.rows.any(depends_on_events)
