@@ -28,6 +28,12 @@ write_log fold 20
 "$PROGRAM" ticket.json fold.csv cut.csv print.csv > report
 test "$(head -n 2 report)" = 'Job 7: 6,666,660 complete booklets for an order of 1,000,000.'
 
+# The same logs, with seconds on two of the machines. The folder has none, so they change nothing.
+sed '2,$s/,/:40,/' print.csv > print_seconds.csv
+sed '2,$s/,/:20,/' cut.csv > cut_seconds.csv
+"$PROGRAM" ticket.json fold.csv cut_seconds.csv print_seconds.csv > mixed
+cmp report mixed
+
 # The same logs, from counters that move 4 for a piece. The press and the cutter are then read in
 # mid-piece every other minute. Each ends with half a piece, which is a doubt. So is the one piece
 # that the folder counts before the cutter has finished it.
