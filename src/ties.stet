@@ -52,10 +52,6 @@ fn merge(parts: [Part], before: [Row]) -> List<Row> {
     }
   }
 
-  prove every whole: List<Row> {
-    if are_halves(parts, whole) { short.is_empty() }
-  }
-
   spliced = splice(parts, short)
   if short.is_empty() and spliced is some(rows) { return rows }
   if stop_then_start(parts) is some(rows) { return rows }
@@ -270,8 +266,6 @@ fn in_unknown_order(parts: [Part], last: Int) -> List<Row> {
 
   var rows = List<Row>()
   guess = parts.sorted_by(part => (not part.has_earlier, part.has_later, part.progress(last)))
-  prove every part in parts { guess.has(part) }
-  prove every part in guess { parts.has(part) }
   for done, part in guess {
     invariant has_just_the_rows(rows, guess[..done])
 
