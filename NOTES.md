@@ -2,6 +2,7 @@
 
 ## Open questions
 - In a minute where one of a sheet's rows has no seconds, the ticket has its paper followed as if none had, and each machine's rows keep their order. Those can clash: with no seconds, a `found` takes effect after a later `empty`, and an `empty` after a later count. We let the machine's own order win, since the other way would feed missing paper. Is that what's wanted?
+- What becomes of a lone reading in the minute of another log's `reset`? The ticket only gives the case of a clearing for new work. We doubt the order here too, as we do for longer logs, since the reading may be from either side. A log that's cut so as to leave such a reading alone is then doubted.
 
 ## Rules that must always hold
 1. The pieces that entered a pass equal those passed on, spoiled or still waiting.
@@ -10,7 +11,7 @@
 4. A piece, reprinted or not, is finished only after it has been through every pass, in order. Waste is never finished.
 5. The scarcest sheet limits the booklets: we never promise one that lacks a sheet, or hold back one that's complete.
 6. The least reprint that we ask for covers the shortage, and one sheet fewer wouldn't.
-7. Interrupting a pass, giving the same log twice, or cutting logs up and overlapping them changes no total, and nor does the order of the logs. Where they don't show the order of their rows, we list a doubt and never guess, except that a stop goes before the start that follows on from it.
+7. Interrupting a pass, giving the same log twice, or cutting logs up and overlapping them changes no total, and nor does the order of the logs. Where they don't show the order of their rows, we list a doubt and never guess, except that a stop goes before the start that follows on from it, and a short log that no rule places is taken as cut from another.
 8. Every count for the job is in a total or in a doubt, and never in both.
 9. One wrong reading, between right ones with no reset, never adds to a machine's count, unless it's a 0 on a stopped machine or as new work starts.
 10. Missing pieces are never fed, and so never finished, unless a `found` row has brought them back.
