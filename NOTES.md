@@ -1,8 +1,6 @@
 # Notes
 
-## Open questions
-- In a minute where one of a sheet's rows has no seconds, the ticket has its paper followed as if none had, and each machine's rows keep their order. Those can clash: with no seconds, a `found` takes effect after a later `empty`, and an `empty` after a later count. We let the machine's own order win, since the other way would feed missing paper. Is that what's wanted?
-- What becomes of a lone reading in the minute of another log's `reset`? The ticket only gives the case of a clearing for new work. We doubt the order here too, as we do for longer logs, since the reading may be from either side. A log that's cut so as to leave such a reading alone is then doubted.
+There are no open questions.
 
 ## Rules that must always hold
 1. The pieces that entered a pass equal those passed on, spoiled or still waiting.
@@ -33,12 +31,12 @@
 - Logs that run side by side may differ in `found` rows, and in `read` rows that name no work. Those go in by the counter, ahead of other rows with the same reading. They can't if that time has a reset, or if new work starts at 0 and one of them could be the old counter's. At a machine's first time, any reading above 0 could be.
 - A `found` that names no pass keeps its place among its own log's events of that time, or else the order is unknown.
 - Where none of that gives an order, a stop goes before a start if, apart from copies, the rows are just one `stop` or `empty` and one `setup`, `run` or `spoil`. The start has to have the stop's reading or 0, and no log may have both with the start first.
-- A short log, which has only one time for a machine, comes under the rules for readings and stops too. Its order is unknown if it has only readings and they can't go in by the counter. So it is if the logs differ only in readings, and one that could be the old counter's would follow a start at 0. Otherwise it goes between the log with earlier rows and the one with later rows.
+- A short log, which has only one time for a machine, comes under the rules for readings and stops too. Its order is unknown if it has only readings and they can't go in by the counter, as in the minute of another log's `reset`, even if one log was only cut there. So it is if the logs differ only in readings, and one that could be the old counter's would follow a start at 0. Otherwise it goes between the log with earlier rows and the one with later rows.
 - A short log is also left as cut where going by the counter would put a cleared counter's reading, which is below the last one before that time, ahead of the old counter's rows. So it is if the counter allows the cut's order, and a log has a `found` that names no pass and no other events of that time.
 - Any other order is unknown. Each such row is a doubt, and so is the count after it. If one of them starts, stops or names work, nothing counts until the work is named again and started.
 - To work out those doubts' counts, the log with earlier rows goes first and the one with later rows last. Among equals, the old counter's rows go before a cleared one's, and lower readings before higher.
 - A row is a sheet's if it names that sheet, if it names nothing and the machine's last work was that sheet, or if the machine was working on that sheet up to it. One whose seconds are ignored for its machine counts as having none for its sheet too.
-- If following a minute as if it had no seconds would put one machine's counts, `empty` and `found` rows for a sheet out of order, that machine keeps its seconds. Other machines' counts come before its steps, except at passes after all of its own, and their `empty` and `found` rows come after.
+- If following a minute as if it had no seconds would put one machine's counts, `empty` and `found` rows for a sheet out of order, its own order wins and it keeps its seconds. Other machines' counts come before its steps, except at passes after all of its own, and their `empty` and `found` rows come after.
 - The first pass draws on unlimited stock, so nothing ever waits there.
 - A pass can use the pieces of a good run at the pass before, even if that run has yet to be read. A run that begins at the very time of a reading supplies it only if it ends then too.
 - When two machines count more than one pile held, the one that was read first gets the paper, unless a later pass has already used the other's. A tie goes by name.
