@@ -1032,3 +1032,203 @@ test "halves of two sheets aren't joined across another job" with scenarios {
     """
   expect_result(ticket, [("press.csv", log_text(press))], CommandResult { exit_code: 1, stdout })
 }
+
+test "a machine's own order wins over dropping its seconds" with scenarios {
+  press = log_text("08:00 press run 0 7/leaf/print; 09:00 press stop 1000")
+  folder = log_text("""
+    08:05 folder run 0 7/leaf/fold; 09:00:10 folder found 890; 09:00:40 folder empty 900
+    """)
+  stdout = """
+    Job 7: 900 complete booklets for an order of 1,000, 100 short.
+
+    Finished sheets
+      Sheet  Needed  Finished  Booklets
+      leaf    1,000       900       900  <- scarcest
+
+    To fill the order
+      leaf: reprint at least 100 sheets.
+
+    Where the paper went
+      Sheet  Pass  Cause                    Pieces  Booklets' worth
+      leaf   fold  missing before the pass     100              100
+
+    Passes of leaf
+      Pass   Entered  Setup waste  Run waste  Missing  Waiting  Passed on  Cut into
+      print    1,000            0          0        0        0      1,000
+      fold     1,000            0          0      100        0        900
+
+    """
+  logs = [("press.csv", press), ("folder.csv", folder)]
+  expect_result(leaf_ticket("print fold"), logs, CommandResult { exit_code: 1, stdout })
+}
+
+test "a lone reading in the minute of another log's reset is doubted" with scenarios {
+  a = log_text("08:00 press run 100 7/leaf/print; 08:50 press read 500")
+  b = log_text("09:00 press read 600")
+  c = log_text("09:00 press reset 0; 09:20 press read 200; 10:00 press stop 700")
+  stdout = """
+    Job 7: 900 complete booklets for an order of 1,000, 100 short.
+    Check 3 doubts about the logs, listed at the end.
+
+    Finished sheets
+      Sheet  Needed  Finished  Booklets
+      leaf    1,000       900       900  <- scarcest
+
+    To fill the order
+      leaf: reprint at least 100 sheets.
+
+    Passes of leaf
+      Pass   Entered  Setup waste  Run waste  Missing  Waiting  Passed on  Cut into
+      print      900            0          0        0        0        900
+
+    Doubts (these pieces are in no total)
+      b.csv:2: press counted 100 up to this row, whose order among others of that time is unknown.
+      c.csv:2: press counted 0 up to this row, whose order among others of that time is unknown.
+      c.csv:3: press counted 200 after rows whose order is unknown.
+
+    """
+  logs = [("a.csv", a), ("b.csv", b), ("c.csv", c)]
+  expect_result(leaf_ticket("print"), logs, CommandResult { exit_code: 1, stdout })
+}
+
+test "a row with no seconds may follow one of its minute that has them" with scenarios {
+  press = log_text("""
+    08:00 press run 0 7/leaf/print; 09:00:20 press read 995; 09:00 press stop 1000
+    """)
+  stdout = """
+    Job 7: 1,000 complete booklets for an order of 1,000.
+
+    Finished sheets
+      Sheet  Needed  Finished  Booklets
+      leaf    1,000     1,000     1,000  <- scarcest
+
+    Passes of leaf
+      Pass   Entered  Setup waste  Run waste  Missing  Waiting  Passed on  Cut into
+      print    1,000            0          0        0        0      1,000
+
+    """
+  logs = [("press.csv", press)]
+  expect_result(leaf_ticket("print"), logs, CommandResult { stdout })
+}
+
+test "a cleared counter's reading in a log of its own doesn't take back the run before it"
+    with scenarios {
+  a = log_text("08:00 press run 100 7/leaf/print; 09:00 press stop 1100")
+  b = log_text("09:00 press read 0")
+  stdout = """
+    Job 7: 1,000 complete booklets for an order of 1,000.
+
+    Finished sheets
+      Sheet  Needed  Finished  Booklets
+      leaf    1,000     1,000     1,000  <- scarcest
+
+    Passes of leaf
+      Pass   Entered  Setup waste  Run waste  Missing  Waiting  Passed on  Cut into
+      print    1,000            0          0        0        0      1,000
+
+    """
+  logs = [("a.csv", a), ("b.csv", b)]
+  expect_result(leaf_ticket("print"), logs, CommandResult { stdout })
+}
+
+test "a reading that's too low and one that's too high add nothing to a run" with scenarios {
+  press = log_text("""
+    08:00 press run 50900 7/leaf/print; 08:10 press read 51000; 08:20 press read 5120
+    08:30 press read 51500; 08:40 press read 51600; 08:50 press read 517000
+    09:00 press read 51800; 09:10 press stop 51900
+    """)
+  stdout = """
+    Job 7: 300 complete booklets for an order of 1,000, 700 short.
+    Check 4 doubts about the logs, listed at the end.
+
+    Finished sheets
+      Sheet  Needed  Finished  Booklets
+      leaf    1,000       300       300  <- scarcest
+
+    To fill the order
+      leaf: reprint at least 700 sheets.
+
+    Passes of leaf
+      Pass   Entered  Setup waste  Run waste  Missing  Waiting  Passed on  Cut into
+      print      300            0          0        0        0        300
+
+    Doubts (these pieces are in no total)
+      press.csv:4: press had its counter go back, so what it fed since its last reading is unknown.
+      press.csv:5: press counted 46,380 in getting back to a number that it fell from.
+      press.csv:7: press counted 465,400 up to this row, but then went back.
+      press.csv:8: press had its counter go back, so what it fed since its last reading is unknown.
+
+    """
+  logs = [("press.csv", press)]
+  expect_result(leaf_ticket("print"), logs, CommandResult { exit_code: 1, stdout })
+}
+
+test "an `empty` leaves paper for another machine that's still on the pass" with scenarios {
+  shop = log_text("""
+    08:00 press run 0 7/leaf/print; 08:10 folder run 0 7/leaf/fold; 08:30 folder read 200
+    09:00 press stop 1050; 09:05 spare run 70 7/leaf/fold; 10:00 folder empty 600
+    10:05 spare stop 490
+    """)
+  stdout = """
+    Job 7: 1,020 complete booklets for an order of 1,000.
+
+    Finished sheets
+      Sheet  Needed  Finished  Booklets
+      leaf    1,000     1,020     1,020  <- scarcest
+
+    Where the paper went
+      Sheet  Pass  Cause                    Pieces  Booklets' worth
+      leaf   fold  missing before the pass      30               30
+
+    Passes of leaf
+      Pass   Entered  Setup waste  Run waste  Missing  Waiting  Passed on  Cut into
+      print    1,050            0          0        0        0      1,050
+      fold     1,050            0          0       30        0      1,020
+
+    Interrupted passes, joined above
+      Sheet  Pass  Machine  From              To                Fed  Setup waste
+      leaf   fold  folder   2027-01-04 08:10  2027-01-04 10:00  600            0
+      leaf   fold  spare    2027-01-04 09:05  2027-01-04 10:05  420            0
+
+    """
+  logs = [("shop.csv", shop)]
+  expect_result(leaf_ticket("print fold"), logs, CommandResult { stdout })
+}
+
+test "a misspelled pass, an unannounced change and the run after its 0 are each doubted"
+    with scenarios {
+  press = log_text("""
+    06:00 press run 0 7/leaf/Print; 07:00 press run 50 6/card/print
+    08:00 press read 900 7/leaf/print; 08:10 press run 0 7/leaf/print; 09:00 press stop 1000
+    """)
+  stdout = """
+    Job 7: 0 complete booklets for an order of 1,000, 1,000 short.
+    Check 3 doubts about the logs, listed at the end.
+
+    Finished sheets
+      Sheet  Needed  Finished  Booklets
+      leaf    1,000         0         0  <- scarcest
+
+    To fill the order
+      leaf: print at least 1,000 sheets.
+
+    Passes of leaf
+      Pass   Entered  Setup waste  Run waste  Missing  Waiting  Passed on  Cut into
+      print        0            0          0        0        0          0
+
+    Doubts (these pieces are in no total)
+      press.csv:3: press counted 50 for leaf / Print, which isn't on the ticket.
+      press.csv:4: press counted 850, but began on one pass and ended on another.
+      press.csv:6: press counted 1,000 in getting back to a number that it fell from.
+
+    """
+  logs = [("press.csv", press)]
+  expect_result(leaf_ticket("print"), logs, CommandResult { exit_code: 1, stdout })
+}
+
+test "a log whose times go back is refused" with scenarios {
+  press = log_text("08:00 press run 0 7/leaf/print; 09:00 press read 500; 08:30 press stop 1000")
+  stderr = "sheets: press.csv: line 4: this is earlier than the row before it for press\n"
+  logs = [("press.csv", press)]
+  expect_result(leaf_ticket("print"), logs, CommandResult { exit_code: 2, stderr })
+}
