@@ -92,7 +92,9 @@ fn with_short_logs(
 
     // A reading that's below the last one is a cleared counter's, so it can't go before the old's.
     last = last_reading(before)
-    return if rows[0].counter < last <= spliced[0].counter { spliced } else { rows }
+    is_misplaced =
+      source_of(rows[0], last) == :cleared_counter and source_of(spliced[0], last) == :old_counter
+    return if is_misplaced { spliced } else { rows }
   }
 
   // A reading that the counter couldn't place is in an unknown order, if it has a log of its own
@@ -104,6 +106,22 @@ fn with_short_logs(
   if is_suspect and parts.all(part => part.has_no_events_but(events)) { none } else { spliced }
 }
 
+// Where a reading is from, if the counter was cleared at this time.
+type Source = old_counter | cleared_counter | either
+
+// The old counter can't be below its `last` reading, and may have reached any other. If that was 0,
+// another 0 fits both.
+fn source_of(row: Row, last: Int) -> Source {
+  if row.counter < last {
+    :cleared_counter
+  } else if row.counter > 0 {
+    :old_counter
+  } else {
+    :either
+  }
+}
+
+// At a machine's first time, its counter could have stood anywhere from 0 up.
 fn last_reading(before: [Row]) -> Int { before.last()?.counter else 0 }
 
 fn has_lone_found(part: Part) -> Bool {
@@ -199,17 +217,18 @@ fn with_readings(parts: [Part], before: [Row]) -> List<Row>? {
 }
 
 // Returns true if the first event in `rows` begins other work at 0, and one of the readings could
-// be the old counter's. At a machine's first time, that counter could have stood anywhere.
+// be the old counter's.
 fn may_precede_clearing(readings: [Row], rows: [Row], before: [Row]) -> Bool {
   start = rows.first_where(row => not is_reading(row)) else return false
   if not start.starts_work() or start.counter > 0 or start.work is none { return false }
-  last = before.last() else return readings.any(row => row.counter > 0)
-  if readings.all(row => row.counter < max(last.counter, 1)) { return false }
+  last = last_reading(before)
+  if not readings.any(row => source_of(row, last) == :old_counter) { return false }
+  if before.is_empty() { return true }
   if before.last_where(row => row.machine_work() is not none)?.work == start.work { return false }
 
   // A counter that was at 0 can only have risen since if the machine was working.
   change = before.last_where(row => row.event is not :read | :found | :reset)
-  last.counter > 0 or (change is some(row) and row.starts_work())
+  last > 0 or (change is some(row) and row.starts_work())
 }
 
 fn fullness(rows: [Row]) -> (Int, Int, Int) {
@@ -282,12 +301,17 @@ fn in_unknown_order(parts: [Part], last: Int) -> List<Row> {
 // Sorts the old counter's rows before a cleared one's, and then by reading, with a start last.
 fn Part.progress(self, last: Int) -> (Bool, Bool, Int, Bool) {
   first = @rows[0]
-  reaches_new = @rows.any(row => looks_cleared(row, last))
-  (reaches_new, looks_cleared(first, last), first.counter, first.starts_work())
+  reaches_cleared = @rows.any(row => is_laid_out_late(row, last))
+  (reaches_cleared, is_laid_out_late(first, last), first.counter, first.starts_work())
 }
 
-fn looks_cleared(row: Row, last: Int) -> Bool {
-  row.counter < last or (row.counter == 0 and row.starts_work())
+// A 0 that fits either counter goes with the cleared one if it starts work, as a clearing would.
+fn is_laid_out_late(row: Row, last: Int) -> Bool {
+  match source_of(row, last) {
+    :old_counter => false
+    :cleared_counter => true
+    :either => row.starts_work()
+  }
 }
 
 fn Part.is_loose(self) -> Bool { not @has_earlier and not @has_later }
