@@ -36,49 +36,31 @@ fn merge(parts: [Part], before: [Row]) -> List<Row> {
 
   if parts.size == 1 { return parts[0].rows }
 
-  // A log that has only this time fits between any others, so fitting doesn't show that it was cut
-  // from them. If it adds any rows, the rules for logs that run side by side come first.
-  longer = join(longest(parts, part => part.has_earlier), longest(parts, part => part.has_later))
-  short = parts.filter(part => not includes(longer, part.rows))
-  prove every whole: List<Row> {
-    if are_halves(parts, whole) {
-      every part in parts {
-        appear_at(
-          longer,
-          part.rows,
-          if part.has_earlier { 0 } else { longer.size - part.rows.size },
-        )
-      }
-    }
-  }
-
-  spliced = splice(parts, short)
-  if short.is_empty() and spliced is some(rows) { return rows }
+  // A short log fits between any others, so fitting doesn't show that it was cut from them. If it
+  // adds any rows, the rules for logs that run side by side come first.
+  excerpts = excerpts_of(parts)
+  spliced = splice(parts, excerpts)
+  if excerpts.short.is_empty() and spliced is some(rows) { return rows }
   if stop_then_start(parts) is some(rows) { return rows }
   ordered = match spliced {
-    some(rows) => with_short_logs(parts, short, longer, rows, before)
+    some(rows) => with_short_logs(parts, excerpts, rows, before)
     none => with_readings(parts, before)
   }
 
   ordered else in_unknown_order(parts, last_reading(before))
 }
 
-// Puts readings in by the counter where the `short` logs differ from the `longer` ones in nothing
+// Puts readings in by the counter where the short logs differ from the longer ones in nothing
 // else. Otherwise it keeps the `spliced` order, or returns none if that can't be trusted.
-fn with_short_logs(
-  parts: [Part],
-  short: [Part],
-  longer: [Row],
-  spliced: [Row],
-  before: [Row],
-) -> List<Row>? {
-  proved require has_just_the_rows(spliced, parts) and are_split(parts, short, longer)
+fn with_short_logs(parts: [Part], excerpts: Excerpts, spliced: [Row], before: [Row]) -> List<Row>? {
+  proved require has_just_the_rows(spliced, parts) and excerpts.are_split_from(parts)
   claim if is_tie(parts) and result is some(rows) { has_just_the_rows(rows, parts) }
   claim if result is some(rows) and parts.any(part => part.rows.any(row => row.event == :reset)) {
     rows == spliced or parts.any(part => part.rows == rows)
   }
 
   // The two halves of a log are one side, but only a single log can place readings around a reset.
+  Excerpts { longer, short, .. } = excerpts
   sides = if longer.is_empty() or has_reset(spliced) {
     copy parts
   } else {
@@ -99,7 +81,7 @@ fn with_short_logs(
 
   // A reading that the counter couldn't place is in an unknown order, if it has a log of its own
   // or the splice would credit it to new work.
-  events = events_of(longest(short, _ => true))
+  events = events_of(excerpts.middle())
   if events.is_empty() { return none }
   late = spliced[spliced.find_where(row => not is_reading(row)) else spliced.size..]
   is_suspect = may_precede_clearing(late.filter(is_reading), late, before)
@@ -133,15 +115,38 @@ fn Part.has_no_events_but(self, events: [Row]) -> Bool {
   own.is_empty() or are_the_same(own, events)
 }
 
-// Takes each log for an unbroken excerpt. One that has earlier rows shows how this time began, and
-// one that has later rows shows how it ended. There's room for one of the `short` logs between
-// those, since nothing would say which of two came first.
-fn splice(parts: [Part], short: [Part]) -> List<Row>? {
-  proved require every part in short { parts.has(part) }
+// A short log has only this time for the machine.
+fn Part.is_short(self) -> Bool { not @has_earlier and not @has_later }
+
+// What the logs show of one time, if each is an unbroken excerpt of the machine's rows.
+data Excerpts {
+  opening: [Row],     // how the time began, from the logs that have earlier rows
+  closing: [Row],     // how it ended, from those that have later rows
+  longer: List<Row>,  // those two, joined
+  short: List<Part>,  // the short logs, except those that only repeat some of `longer`
+}
+
+fn Excerpts.middle(self) -> [Row] { longest(@short, _ => true) }
+
+fn excerpts_of(parts: [Part]) -> Excerpts {
+  claim result.are_picked_from(parts)
+
+  opening = longest(parts, part => part.has_earlier)
+  closing = longest(parts, part => part.has_later)
+  longer = join(opening, closing)
+  short = parts.filter(part => part.is_short() and not includes(longer, part.rows))
+  Excerpts { opening, closing, longer, short }
+}
+
+// Returns the one log that all the parts could have been cut from. There's room for one short log
+// between the longer ones, since nothing would say which of two came first.
+fn splice(parts: [Part], excerpts: Excerpts) -> List<Row>? {
+  proved require excerpts.are_picked_from(parts)
   claim if result is some(rows) {
     parts.all(part => is_piece(part, rows))
       and has_just_the_rows(rows, parts)
       and is_left_unmarked(rows, parts)
+      and excerpts.are_split_from(parts)
   }
 
   claim every whole: List<Row> {
@@ -151,25 +156,32 @@ fn splice(parts: [Part], short: [Part]) -> List<Row>? {
   }
 
   claim every stop: Row, start: Row {
-    if short.is_empty() and is_handover(parts, stop, start) and result is some(rows) {
+    if excerpts.short.is_empty() and is_handover(parts, stop, start) and result is some(rows) {
       is_cut_after(parts, start, stop) or has_stop_first(rows, stop, start)
     }
   }
 
-  opening = longest(parts, part => part.has_earlier)
-  closing = longest(parts, part => part.has_later)
-  middle = longest(short, part => part.is_loose())
-  first = join(opening, middle)
-  rows = join(first, closing)
+  first = join(excerpts.opening, excerpts.middle())
+  rows = join(first, excerpts.closing)
   prove every whole: List<Row> {
     if has_no_repeats(whole) and are_halves(parts, whole) {
       whole.size == rows.size and appear_at(rows, whole, 0)
     }
   } by {
-    halves_rejoin(whole, first, closing, rows)
+    halves_rejoin(whole, first, excerpts.closing, rows)
   }
 
-  if parts.all(part => part.is_excerpt_of(rows)) { rows } else { none }
+  if not parts.all(part => part.is_excerpt_of(rows)) { return none }
+  proof longer_logs_are_joined(parts, excerpts, rows)
+  prove every stop: Row, start: Row {
+    if excerpts.short.is_empty() and is_handover(parts, stop, start) {
+      is_cut_after(parts, start, stop) or has_stop_first(rows, stop, start)
+    }
+  } by {
+    only_a_cut_puts_start_first(parts, excerpts.opening, excerpts.closing, rows, stop, start)
+  }
+
+  rows
 }
 
 fn Part.is_excerpt_of(self, whole: [Row]) -> Bool {
@@ -314,11 +326,8 @@ fn is_laid_out_late(row: Row, last: Int) -> Bool {
   }
 }
 
-fn Part.is_loose(self) -> Bool { not @has_earlier and not @has_later }
-
 fn longest(parts: [Part], is_wanted: fn(Part) -> Bool) -> [Row] {
-  claim result.is_empty() or parts.any(part => is_wanted(part) and part.rows == result)
-  claim every part in parts { not is_wanted(part) or part.rows.size <= result.size }
+  claim is_longest(result, parts, is_wanted)
 
   var rows: [Row] = []
   for part in parts {

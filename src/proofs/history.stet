@@ -96,15 +96,79 @@ spec fn is_cut_after(parts: [Part], first: Row, second: Row) -> Bool {
     and parts.any(part => part.has_later and not part.has_earlier and has_copy(part.rows, second))
 }
 
-// Between them, `short` and `longer` have the rows of `parts`, and no others.
-spec fn are_split(parts: [Part], short: [Part], longer: [Row]) -> Bool {
-  (every part in short { parts.has(part) })
-    and (every row in longer {
+// Each excerpt is the longest of its kind among `parts`.
+spec fn Excerpts.are_picked_from(self, parts: [Part]) -> Bool {
+  is_longest(@opening, parts, part => part.has_earlier)
+    and is_longest(@closing, parts, part => part.has_later)
+    and is_shortest_join(@longer, @opening, @closing)
+    and (every row in @longer { @opening.has(row) or @closing.has(row) })
+    and (every part in @short {
+      parts.has(part) and not part.has_earlier and not part.has_later
+    })
+    and every part in parts {
+      part.has_earlier
+        or part.has_later
+        or @short.has(part)
+        or any at in 0..@longer.size + 1 { appear_at(@longer, part.rows, at) }
+    }
+}
+
+spec fn is_longest(rows: [Row], parts: [Part], is_wanted: fn(Part) -> Bool) -> Bool {
+  (rows.is_empty() or parts.any(part => is_wanted(part) and part.rows == rows))
+    and every part in parts { not is_wanted(part) or part.rows.size <= rows.size }
+}
+
+// Between them, the short and the longer logs have the rows of `parts`, and no others.
+spec fn Excerpts.are_split_from(self, parts: [Part]) -> Bool {
+  (every part in @short { parts.has(part) })
+    and (every row in @longer {
       any part in parts { part.rows.has(row) }
     })
     and every part in parts {
-      short.has(part) or every row in part.rows { has_copy(longer, row) }
+      @short.has(part) or every row in part.rows { has_copy(@longer, row) }
     }
+}
+
+// If all the logs fit together, each that has earlier or later rows is within the longest such.
+proof fn longer_logs_are_joined(parts: [Part], excerpts: Excerpts, whole: [Row]) {
+  require excerpts.are_picked_from(parts) and every part in parts { is_piece(part, whole) }
+  claim excerpts.are_split_from(parts)
+
+  Excerpts { opening, closing, longer, .. } = excerpts
+  prove appear_at(whole, opening, 0) and appear_at(whole, closing, whole.size - closing.size)
+  prove every part in parts {
+    if part.has_earlier { appear_at(longer, part.rows, 0) }
+  }
+
+  prove every part in parts {
+    if part.has_later { appear_at(longer, part.rows, longer.size - part.rows.size) }
+  }
+}
+
+// No one log has the start first, so the start would have to be in one half and the stop in the
+// other.
+proof fn only_a_cut_puts_start_first(
+  parts: [Part],
+  opening: [Row],
+  closing: [Row],
+  whole: [Row],
+  stop: Row,
+  start: Row,
+) {
+  require is_handover(parts, stop, start) and every part in parts { is_piece(part, whole) }
+  require is_longest(opening, parts, part => part.has_earlier)
+  require is_longest(closing, parts, part => part.has_later)
+  require whole.size <= opening.size + closing.size
+  claim is_cut_after(parts, start, stop) or has_stop_first(whole, stop, start)
+
+  prove every part in parts { has_stop_first(part.rows, stop, start) }
+  prove appear_at(whole, opening, 0) and appear_at(whole, closing, whole.size - closing.size)
+  prove has_stop_first(opening, stop, start) and has_stop_first(closing, stop, start)
+  prove has_stop_first(whole, stop, start)
+    or (has_copy(opening, start)
+      and has_copy(closing, stop)
+      and opening.size < whole.size
+      and closing.size < whole.size)
 }
 
 spec fn is_shortest_join(rows: [Row], first: [Row], second: [Row]) -> Bool {
