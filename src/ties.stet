@@ -2,7 +2,8 @@
 // a reading on the wrong side of a reset would make its jump a run.
 part of history
 
-// `parts` are of one machine at one time, and `before` is its history until then.
+// `parts` are of one machine at one time, and `before` is its history until then. The first of the
+// numbered rules that gives an order wins.
 fn merge(parts: [Part], before: [Row]) -> List<Row> {
   claim if is_tie(parts) { has_just_the_rows(result, parts) }
 
@@ -36,56 +37,71 @@ fn merge(parts: [Part], before: [Row]) -> List<Row> {
 
   if parts.size == 1 { return parts[0].rows }
 
-  // A short log fits between any others, so fitting doesn't show that it was cut from them. If it
-  // adds any rows, the rules for logs that run side by side come first.
   excerpts = excerpts_of(parts)
   spliced = splice(parts, excerpts)
-  if excerpts.short.is_empty() and spliced is some(rows) { return rows }
-  if stop_then_start(parts) is some(rows) { return rows }
-  ordered = match spliced {
-    some(rows) => with_short_logs(parts, excerpts, rows, before)
-    none => with_readings(parts, before)
-  }
 
-  ordered else in_unknown_order(parts, last_reading(before))
+  // 1. The logs fit together as they were cut. A short log would fit between any others, so this
+  // shows nothing if one adds rows.
+  if excerpts.short.is_empty() and spliced is some(as_cut) { return as_cut }
+
+  // 2. A stop goes before the start that follows on from it.
+  if stop_then_start(parts) is some(rows) { return rows }
+
+  counted = with_readings(sides_of(parts, excerpts, spliced), before)
+  match (counted, spliced) {
+    // 3. A short log stays as cut where going by the counter would do harm.
+    (some(_), some(as_cut)) if could_move_found(parts, as_cut) => as_cut
+    (some(by_counter), some(as_cut)) if puts_cleared_first(by_counter, as_cut, before) => as_cut
+
+    // 4. Readings that only one log has go in by the counter.
+    (some(by_counter), _) => by_counter
+
+    // 5. A short log is taken as cut, unless that's a guess at where a reading goes.
+    (none, some(as_cut)) if not guesses_at_reading(parts, excerpts, as_cut, before) => as_cut
+
+    // 6. Nothing shows the order.
+    (none, _) => in_unknown_order(parts, last_reading(before))
+  }
 }
 
-// Puts readings in by the counter where the short logs differ from the longer ones in nothing
-// else. Otherwise it keeps the `spliced` order, or returns none if that can't be trusted.
-fn with_short_logs(parts: [Part], excerpts: Excerpts, spliced: [Row], before: [Row]) -> List<Row>? {
-  proved require has_just_the_rows(spliced, parts) and excerpts.are_split_from(parts)
-  claim if is_tie(parts) and result is some(rows) { has_just_the_rows(rows, parts) }
-  claim if result is some(rows) and parts.any(part => part.rows.any(row => row.event == :reset)) {
-    rows == spliced or parts.any(part => part.rows == rows)
+// The logs to compare as running side by side. The two halves of a log that was cut count as one,
+// except around a reset, where only a single log can show which side a reading is on.
+fn sides_of(parts: [Part], excerpts: Excerpts, spliced: List<Row>?) -> List<Part> {
+  proved require if spliced is some(rows) {
+    has_just_the_rows(rows, parts) and excerpts.are_split_from(parts)
   }
 
-  // The two halves of a log are one side, but only a single log can place readings around a reset.
-  Excerpts { longer, short, .. } = excerpts
-  sides = if longer.is_empty() or has_reset(spliced) {
-    copy parts
-  } else {
-    [Part { rows: longer, has_earlier: true, has_later: true }] + short
-  }
+  claim if parts.any(part => has_reset(part.rows)) { result == parts }
+  claim if is_tie(parts) { is_tie(result) and have_the_same_rows(result, parts) }
 
-  prove if is_tie(parts) { is_tie(sides) }
-  if with_readings(sides, before) is some(rows) {
-    // If the counter allows both orders, moving such a `found` could only give it another pass.
-    if only_rises(spliced) and parts.any(has_lone_found) { return copy spliced }
+  as_cut = spliced else return copy parts
+  if excerpts.longer.is_empty() or has_reset(as_cut) { return copy parts }
+  [Part { rows: excerpts.longer, has_earlier: true, has_later: true }] + excerpts.short
+}
 
-    // A reading that's below the last one is a cleared counter's, so it can't go before the old's.
-    last = last_reading(before)
-    is_misplaced =
-      source_of(rows[0], last) == :cleared_counter and source_of(spliced[0], last) == :old_counter
-    return if is_misplaced { spliced } else { rows }
-  }
+// Returns true if the counter allows the cut's order too, so that all it could do is give a `found`
+// that names no pass to another pass.
+fn could_move_found(parts: [Part], as_cut: [Row]) -> Bool {
+  only_rises(as_cut)
+    and parts.any(part => part.rows.all(is_reading) and part.rows.any(depends_on_events))
+}
 
-  // A reading that the counter couldn't place is in an unknown order, if it has a log of its own
-  // or the splice would credit it to new work.
+// Sorting by the counter puts a cleared counter's rows ahead of the old one's.
+fn puts_cleared_first(by_counter: [Row], as_cut: [Row], before: [Row]) -> Bool {
+  last = last_reading(before)
+  source_of(by_counter[0], last) == :cleared_counter and source_of(as_cut[0], last) == :old_counter
+}
+
+// For logs whose readings the counter couldn't place. Returns true if the short log has nothing but
+// readings, or if the logs differ only in readings and the cut would credit the old counter's to
+// new work.
+fn guesses_at_reading(parts: [Part], excerpts: Excerpts, as_cut: [Row], before: [Row]) -> Bool {
   events = events_of(excerpts.middle())
-  if events.is_empty() { return none }
-  late = spliced[spliced.find_where(row => not is_reading(row)) else spliced.size..]
-  is_suspect = may_precede_clearing(late.filter(is_reading), late, before)
-  if is_suspect and parts.all(part => part.has_no_events_but(events)) { none } else { spliced }
+  if events.is_empty() { return true }
+
+  from_first_event = as_cut[as_cut.find_where(row => not is_reading(row)) else as_cut.size..]
+  may_precede_clearing(from_first_event.filter(is_reading), from_first_event, before)
+    and parts.all(part => part.has_no_events_but(events))
 }
 
 // Where a reading is from, if the counter was cleared at this time.
@@ -105,10 +121,6 @@ fn source_of(row: Row, last: Int) -> Source {
 
 // At a machine's first time, its counter could have stood anywhere from 0 up.
 fn last_reading(before: [Row]) -> Int { before.last()?.counter else 0 }
-
-fn has_lone_found(part: Part) -> Bool {
-  part.rows.all(is_reading) and part.rows.any(depends_on_events)
-}
 
 fn Part.has_no_events_but(self, events: [Row]) -> Bool {
   own = events_of(@rows)
@@ -243,6 +255,10 @@ fn may_precede_clearing(readings: [Row], rows: [Row], before: [Row]) -> Bool {
   last > 0 or (change is some(row) and row.starts_work())
 }
 
+// Ranks the logs, to choose the one that the others' readings are put into. Only readings can be
+// put in, so above all it needs every event. Next come the `found` rows that can't be moved among
+// those. Then the more rows it has, the fewer are left to the counter, which can't place any at a
+// reset.
 fn fullness(rows: [Row]) -> (Int, Int, Int) {
   (events_of(rows).size, rows.count(depends_on_events), rows.size)
 }

@@ -44,6 +44,19 @@ spec fn has_just_the_rows(rows: [Row], parts: [Part]) -> Bool {
     }
 }
 
+spec fn have_the_same_rows(sides: [Part], parts: [Part]) -> Bool {
+  (every part in parts {
+    every row in part.rows {
+      any side in sides { has_copy(side.rows, row) }
+    }
+  })
+    and every side in sides {
+      every row in side.rows {
+        any part in parts { has_copy(part.rows, row) }
+      }
+    }
+}
+
 spec fn is_left_unmarked(rows: [Row], parts: [Part]) -> Bool {
   every row in rows {
     any part in parts { part.rows.has(row) }
