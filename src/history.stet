@@ -1,5 +1,5 @@
 // Merges the logs into a history for each machine. Logs may overlap, and come in any order.
-part ties, proofs/history
+part ties, splicing, readings, proofs/history
 
 import ./counter_log { Event, Row, Work }
 import ./precision
