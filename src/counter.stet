@@ -22,7 +22,7 @@ pub fn suspicions(rows: [Row]) -> List<Suspicion?> {
   }
 
   is_fresh = fresh_starts(rows)
-  var found = slips(rows, is_fresh), fresh_times = Set<Moment>()
+  var suspected = slips(rows, is_fresh), fresh_times = Set<Moment>()
   for at, row in rows {
     invariant every time: Moment {
       fresh_times.has(time)
@@ -31,15 +31,15 @@ pub fn suspicions(rows: [Row]) -> List<Suspicion?> {
 
     invariant every other in 0..rows.size {
       if logged.comes_back(rows, other) or logged.is_taken_back(rows, other) {
-        found[other] is not none
+        suspected[other] is not none
       }
     }
 
-    if fresh_times.has(row.time) { found[at] = :at_reset }
+    if fresh_times.has(row.time) { suspected[at] = :at_reset }
     if is_fresh[at] { fresh_times.add(row.time) }
   }
 
-  found
+  suspected
 }
 
 // Says whether the counter starts afresh at each row.
@@ -47,19 +47,19 @@ fn fresh_starts(rows: [Row]) -> List<Bool> {
   claim result.size == rows.size
   claim every at, is_fresh in result { is_fresh == logged.starts_afresh(rows, at) }
 
-  var found = List<Bool>(), is_stopped = true, work: Work? = none
+  var is_fresh = List<Bool>(), is_stopped = true, work: Work? = none
   for at, row in rows {
     invariant is_stopped == logged.is_stopped_before(rows, at)
     invariant work == logged.work_before(rows, at)
 
     // Clearing a stopped machine's counter is too common to be taken for a slip.
     earlier = rows[max(at - 1, 0)]
-    found.push(is_reset(earlier, row, work) or (is_stopped and falls_to_zero(earlier, row)))
+    is_fresh.push(is_reset(earlier, row, work) or (is_stopped and falls_to_zero(earlier, row)))
     if row.machine_work() is some(named) { work = named }
     if row.event is not :read | :found | :reset { is_stopped = row.event is :stop | :empty }
   }
 
-  found
+  is_fresh
 }
 
 // Clearing the counter as new work starts is as good as logging a reset. `own` is the work that the
@@ -85,7 +85,7 @@ fn slips(rows: [Row], is_fresh: [Bool]) -> List<Suspicion?> {
 
   claim if logged.never_falls(rows) { result.all(suspicion => suspicion is none) }
 
-  var found = List<Suspicion?>.filled(rows.size, none)
+  var suspected = List<Suspicion?>.filled(rows.size, none)
   var peaks = List<Int>()  // the numbers that the counter fell from, and hasn't got back to
   var last_rise: Size? = none
   for at in 1..rows.size {
@@ -102,11 +102,11 @@ fn slips(rows: [Row], is_fresh: [Bool]) -> List<Suspicion?> {
     }
 
     invariant every done in 0..at {
-      if logged.comes_back(rows, done) { found[done] is not none }
+      if logged.comes_back(rows, done) { suspected[done] is not none }
     }
 
     invariant if logged.never_falls(rows) {
-      peaks.is_empty() and found.all(suspicion => suspicion is none)
+      peaks.is_empty() and suspected.all(suspicion => suspicion is none)
     }
 
     (earlier, later) = (rows[at - 1], rows[at])
@@ -116,10 +116,10 @@ fn slips(rows: [Row], is_fresh: [Bool]) -> List<Suspicion?> {
       continue
     }
 
-    if remove_reached(edit peaks, later.counter) { found[at] = :comes_back }
+    if remove_reached(edit peaks, later.counter) { suspected[at] = :comes_back }
     if later.counter < earlier.counter {
       if last_rise is some(rise) and rows[rise - 1].counter <= later.counter {
-        if not may_follow_reset(rows, at) { found[rise] = :taken_back }
+        if not may_follow_reset(rows, at) { suspected[rise] = :taken_back }
       }
 
       peaks.push(earlier.counter)
@@ -130,7 +130,7 @@ fn slips(rows: [Row], is_fresh: [Bool]) -> List<Suspicion?> {
     }
   }
 
-  found
+  suspected
 }
 
 // Returns true if row `at` is only guessed to come before a reset of the same time.

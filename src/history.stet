@@ -100,19 +100,19 @@ fn histories(parts: [Part]) -> List<List<Row>> {
   machines = parts.chunks_by(part => part.machine())
   proof chunks_keep_items(parts, part => part.machine())
   proof machines_are_apart(parts)
-  var found = List<List<Row>>()
+  var merged = List<List<Row>>()
   for done, own in machines {
-    invariant found.size == done
-    invariant every at, rows in found {
+    invariant merged.size == done
+    invariant every at, rows in merged {
       is_history(rows)
         and has_just_the_rows(rows, machines[at])
         and rows[0].machine == machines[at][0].machine()
     }
 
-    found.push(history_of(own))
+    merged.push(history_of(own))
   }
 
-  found
+  merged
 }
 
 fn history_of(own: [Part]) -> List<Row> {

@@ -166,12 +166,12 @@ fn activity_of(take machines: List<List<Row>>, job: Name) -> Activity {
   for done, rows in take machines {
     invariant is_activity_of(all, (old machines)[..done], job)
 
-    found = machine.activity(rows, job)
-    all.stretches += found.stretches
-    all.empty_piles += found.empty_piles
-    all.found_piles += found.found_piles
-    all.doubts += found.doubts
-    all.left_running += found.left_running
+    own = machine.activity(rows, job)
+    all.stretches += own.stretches
+    all.empty_piles += own.empty_piles
+    all.found_piles += own.found_piles
+    all.doubts += own.doubts
+    all.left_running += own.left_running
   }
 
   all
@@ -211,13 +211,13 @@ fn intake(sheet: Sheet, stretches: [Stretch], job: Name, times: Timing) -> Intak
   claim every doubt in result.doubts { is_under_a_piece(sheet, doubt) }
   claim if are_all_even(sheet, stretches) { result.doubts.is_empty() }
 
-  var found = Intake {}, left_over: Count = 0
+  var taken = Intake {}, left_over: Count = 0
   var last_uneven: Size = 0  // the last stretch that didn't count a whole number of pieces
   for at, stretch in stretches {
     invariant left_over == 0 or (stretches.get(at) is some(next) and is_for(sheet, next.work))
-    invariant found.count(sheet) + left_over == counted_for(sheet, stretches[..at])
-    invariant found.draws_on(sheet, stretches[..at], job, stretches.get(at), left_over)
-    invariant if are_all_even(sheet, stretches) { left_over == 0 and found.doubts.is_empty() }
+    invariant taken.count(sheet) + left_over == counted_for(sheet, stretches[..at])
+    invariant taken.draws_on(sheet, stretches[..at], job, stretches.get(at), left_over)
+    invariant if are_all_even(sheet, stretches) { left_over == 0 and taken.doubts.is_empty() }
 
     pass = find_pass(sheet, stretch.work) else continue
     Stretch { outcome, count, .. } = stretch
@@ -226,18 +226,18 @@ fn intake(sheet: Sheet, stretches: [Stretch], job: Name, times: Timing) -> Intak
     counts_as = sheet.passes[pass].counts_as
     pieces = (left_over + count) / counts_as
     left_over = (left_over + count) % counts_as
-    found.feeds.push(Feed { pass, outcome, unmatched: pieces, start, end })
-    found.stretches.push(Stretch { ..stretch, count: pieces })
+    taken.feeds.push(Feed { pass, outcome, unmatched: pieces, start, end })
+    taken.stretches.push(Stretch { ..stretch, count: pieces })
 
     if count % counts_as > 0 { last_uneven = at }
     if left_over > 0 and not (stretches.get(at + 1) is some(next) and next.takes_up(stretch)) {
       reason = Reason.part_of_a_piece(stretch.work, left_over)
-      found.doubts.push(doubt_about(stretches[last_uneven], reason))
+      taken.doubts.push(doubt_about(stretches[last_uneven], reason))
       left_over = 0
     }
   }
 
-  found
+  taken
 }
 
 // Also returns a doubt for each count that made no whole piece, or had no paper.
@@ -264,15 +264,15 @@ fn account_for(
 
   ran_out = notes_on(sheet, activity.empty_piles, :empty, times)
   turned_up = notes_on(sheet, activity.found_piles, :found, times)
-  found = tracing.follow(sheet.passes.map(pass => pass.cuts_into), feeds, ran_out, turned_up)
+  traced = tracing.follow(sheet.passes.map(pass => pass.cuts_into), feeds, ran_out, turned_up)
   var doubts = List<Doubt>()
   for at, edit stretch in stretches {
-    invariant doubts.sum(doubt => doubt.count()) == count_of(sheet, found.feeds[..at])
+    invariant doubts.sum(doubt => doubt.count()) == count_of(sheet, traced.feeds[..at])
     invariant if doubts.size == 0 {
-      every feed in found.feeds[..at] { feed.unmatched == 0 }
+      every feed in traced.feeds[..at] { feed.unmatched == 0 }
     }
 
-    Feed { pass, unmatched, .. } = found.feeds[at]
+    Feed { pass, unmatched, .. } = traced.feeds[at]
     stretch.count -= unmatched
     if unmatched > 0 {
       count = unmatched * sheet.passes[pass].counts_as
@@ -280,11 +280,11 @@ fn account_for(
     }
   }
 
-  spec unfed = found.feeds
+  spec unfed = traced.feeds
   by_pass = sheet.passes.map(pass => stretches.filter(stretch => stretch.work.pass == pass.name))
   account = Account {
     sheet,
-    route: found.route,
+    route: traced.route,
     sittings: by_pass.map(own => sittings.join(own)),
     is_running: sheet.passes.map(pass => activity.left_running.has(Work {
       job,

@@ -48,14 +48,14 @@ pub data Excess {
 }
 
 pub fn over_allowance(accounts: [Account]) -> List<Excess> {
-  var found = List<Excess>()
+  var excesses = List<Excess>()
   for account in accounts {
     for at in 0..account.route.piles.size {
-      if excess_at(account, at) is some(excess) { found.push(excess) }
+      if excess_at(account, at) is some(excess) { excesses.push(excess) }
     }
   }
 
-  found.sorted_by(excess => -excess.booklets)
+  excesses.sorted_by(excess => -excess.booklets)
 }
 
 fn excess_at(account: Account, at: Size) -> Excess? {

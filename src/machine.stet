@@ -148,25 +148,25 @@ pub fn activity(rows: [Row], job: Str) -> Activity {
   }
 
   suspicions = counter.suspicions(rows)
-  var found = Activity {}, state = State {}, move = 0
+  var seen = Activity {}, state = State {}, move = 0
   for at, row in rows {
     invariant state.follows(rows, at, job)
-    invariant if found.doubts.is_empty() and state.is_on(job) { state.is_exact(rows, at) }
-    invariant if logged.is_well_kept(rows) { state.is_exact(rows, at) and found.doubts.is_empty() }
-    invariant logged.total_on_job(rows, at, job) <= found.accounted_for()
-    invariant found.accounted_for() <= logged.total(rows, at)
+    invariant if seen.doubts.is_empty() and state.is_on(job) { state.is_exact(rows, at) }
+    invariant if logged.is_well_kept(rows) { state.is_exact(rows, at) and seen.doubts.is_empty() }
+    invariant logged.total_on_job(rows, at, job) <= seen.accounted_for()
+    invariant seen.accounted_for() <= logged.total(rows, at)
     invariant every work: Work, outcome: Outcome {
-      credited(found.stretches, work, outcome) <= logged.sound_total_for(rows, at, work, outcome)
+      credited(seen.stretches, work, outcome) <= logged.sound_total_for(rows, at, work, outcome)
     }
 
     invariant every work: Work, outcome: Outcome {
-      if found.doubts.is_empty() and work.job == job {
-        credited(found.stretches, work, outcome) == logged.total_for(rows, at, work, outcome)
+      if seen.doubts.is_empty() and work.job == job {
+        credited(seen.stretches, work, outcome) == logged.total_for(rows, at, work, outcome)
       }
     }
 
-    invariant every stretch in found.stretches { stretch.work.job == job }
-    invariant every done in rows[..at] { is_noted(found.empty_piles, done, job) }
+    invariant every stretch in seen.stretches { stretch.work.job == job }
+    invariant every done in rows[..at] { is_noted(seen.empty_piles, done, job) }
 
     // Nothing was fed before the first row, so that's compared with itself.
     earlier = rows[max(at - 1, 0)]
@@ -175,29 +175,29 @@ pub fn activity(rows: [Row], job: Str) -> Activity {
     next = state.after(row, job)
     if state.is_on(job) or next.is_on(job) {
       match judge(earlier, row, move, suspicions[at], state, job) {
-        :counted(stretch) => found.stretches.push(stretch)
+        :counted(stretch) => seen.stretches.push(stretch)
         :doubtful(reason) =>
-          found.doubts.push(Doubt { place: row.place, machine: row.machine, reason })
+          seen.doubts.push(Doubt { place: row.place, machine: row.machine, reason })
         :nothing => {}
       }
     }
 
     if empty_pile(row, next) is some(work) and work.job == job {
-      found.empty_piles.push(PileNote { machine: row.machine, work, time: row.time })
+      seen.empty_piles.push(PileNote { machine: row.machine, work, time: row.time })
     }
 
     if found_pile(rows, at, state) is some(work) and work.job == job {
-      found.found_piles.push(PileNote { machine: row.machine, work, time: row.time })
+      seen.found_piles.push(PileNote { machine: row.machine, work, time: row.time })
     }
 
     state = next
   }
 
   if state.outcome is some(:good | :run_waste) and state.work is some(work) and work.job == job {
-    found.left_running.push(work)
+    seen.left_running.push(work)
   }
 
-  found
+  seen
 }
 
 // The pass that ran out at this row, which left the machine in `state`. That's the machine's own if

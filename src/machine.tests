@@ -13,68 +13,68 @@ fn Activity.counts(self) -> Text {
 fn Activity.reasons(self) -> List<Reason> { @doubts.map(doubt => doubt.reason) }
 
 test "setup waste, good runs and spoilage are told apart" {
-  found = after_start("""
+  seen = after_start("""
     09:00 m setup 200 7/cover/back; 09:10 m read 210; 09:20 m run 230
     09:30 m spoil 300; 09:40 m run 305; 10:00 m stop 400
     """)
-  expect found.counts()
+  expect seen.counts()
     == "front good 100, back setup_waste 10, back setup_waste 20, "
       + "back good 70, back run_waste 5, back good 95"
-  expect found.reasons() == []
+  expect seen.reasons() == []
 }
 
 test "another job's pieces and doubts stay with that job" {
-  found = after_start("""
+  seen = after_start("""
     09:00 m run 150 8/cover/front; 09:30 m read 900
     10:00 m run 20 7/cover/front; 11:00 m stop 50
     """)
-  expect found.counts() == "front good 50, front good 30"
-  expect found.reasons() == []
+  expect seen.counts() == "front good 50, front good 30"
+  expect seen.reasons() == []
 }
 
 test "a stopped machine resumes its pass, even with its counter cleared" {
-  found = after_start("09:00 m stop 150; 10:00 m run 0; 11:00 m stop 30")
-  expect found.counts() == "front good 50, front good 30"
-  expect found.reasons() == []
+  seen = after_start("09:00 m stop 150; 10:00 m run 0; 11:00 m stop 30")
+  expect seen.counts() == "front good 50, front good 30"
+  expect seen.reasons() == []
 }
 
 test "a reset counts nothing, whichever way the counter jumps" {
   base = each(0, 150, 90_000)
-  found = after_start("09:00 m read 150; 09:00 m reset {base}; 10:00 m stop {base + 30}")
-  expect found.counts() == "front good 50, front good 30"
-  expect found.reasons() == []
+  seen = after_start("09:00 m read 150; 09:00 m reset {base}; 10:00 m stop {base + 30}")
+  expect seen.counts() == "front good 50, front good 30"
+  expect seen.reasons() == []
 }
 
 test "a reset with no reading before it leaves a gap" {
-  found = after_start("09:00 m reset 5000; 10:00 m stop 5030")
-  expect found.counts() == "front good 30"
-  expect found.reasons() == [:reset_unread]
+  seen = after_start("09:00 m reset 5000; 10:00 m stop 5030")
+  expect seen.counts() == "front good 30"
+  expect seen.reasons() == [:reset_unread]
 }
 
 test "a counter that goes back was reset, though the log doesn't say so" {
-  found = after_start("09:00 m read 20; 10:00 m stop 50")
-  expect found.counts() == "front good 30"
-  expect found.reasons() == [:counter_fell]
+  seen = after_start("09:00 m read 20; 10:00 m stop 50")
+  expect seen.counts() == "front good 30"
+  expect seen.reasons() == [:counter_fell]
 }
 
 test "a reading that's logged just after its reset isn't a run from zero" {
-  found = after_start("09:00 m reset 0; 09:00 m read 150; 10:00 m stop 30")
-  expect found.counts() == ""
-  expect found.reasons() == [:reset_unread, :jump_at_reset(150), :counter_fell]
+  seen = after_start("09:00 m reset 0; 09:00 m read 150; 10:00 m stop 30")
+  expect seen.counts() == ""
+  expect seen.reasons() == [:reset_unread, :jump_at_reset(150), :counter_fell]
 }
 
 test "a reset that's pasted into a log twice isn't a run from zero" {
   minute = "09:00 m read 150; 09:00 m reset 0; 09:00 m run 0"
-  found = after_start("{minute}; {minute}; 10:00 m stop 30")
-  expect found.counts() == "front good 50, front good 30"
-  expect found.reasons() == [:jump_at_reset(150)]
+  seen = after_start("{minute}; {minute}; 10:00 m stop 30")
+  expect seen.counts() == "front good 50, front good 30"
+  expect seen.reasons() == [:jump_at_reset(150)]
 }
 
 test "nor is a stopped machine's counter that's cleared with no reset row" {
   minute = "09:00 m stop 150; 09:00 m run 0"
-  found = after_start("{minute}; {minute}; 10:00 m stop 30")
-  expect found.counts() == "front good 50, front good 30"
-  expect found.reasons() == [:jump_at_reset(150)]
+  seen = after_start("{minute}; {minute}; 10:00 m stop 30")
+  expect seen.counts() == "front good 50, front good 30"
+  expect seen.reasons() == [:jump_at_reset(150)]
 }
 
 test "pieces that no pass can claim are doubted" {
@@ -82,15 +82,15 @@ test "pieces that no pass can claim are doubted" {
   expect activity(log("07:00 m read 5; 08:00 m run 9 7/cover/front"), "7").reasons()
     == [:counted_while_stopped(4)]
 
-  found = after_start("09:00 m read 150 8/cover/front; 10:00 m stop 900")
-  expect found.counts() == ""
-  expect found.reasons() == [:unannounced_change(50)]
+  seen = after_start("09:00 m read 150 8/cover/front; 10:00 m stop 900")
+  expect seen.counts() == ""
+  expect seen.reasons() == [:unannounced_change(50)]
 }
 
 test "an empty pile ends the run, and every row may name the work" {
-  found = after_start("09:00 m read 150 7/cover/front; 10:00 m empty 170; 11:00 m read 171")
-  expect found.counts() == "front good 50, front good 20"
-  expect found.empty_piles == [
+  seen = after_start("09:00 m read 150 7/cover/front; 10:00 m empty 170; 11:00 m read 171")
+  expect seen.counts() == "front good 50, front good 20"
+  expect seen.empty_piles == [
     PileNote {
       machine: "m",
       work: Work { job: "7", sheet: "cover", pass: "front" },
@@ -113,8 +113,8 @@ test "in every other way it's a plain reading" {
   rest = each("09:00 m read 150", "09:00 m stop 150", "09:00 m setup 150 8/flyer/front")
   reading = each(0, 150, 170)
   plain = after_start("{rest}; 09:30 m read {reading}; 10:00 m stop 200")
-  found = after_start("{rest}; 09:30 m found {reading} {work}; 10:00 m stop 200")
-  expect Activity { ..found, found_piles: [] } == plain
+  seen = after_start("{rest}; 09:30 m found {reading} {work}; 10:00 m stop 200")
+  expect Activity { ..seen, found_piles: [] } == plain
 }
 
 table Task | work: Str {

@@ -18,7 +18,7 @@ pub data Note { pass: Size, time: Moment }
 pub data Trace { route: Route, feeds: List<Feed> }
 
 // The first two hold a position in the list of feeds.
-type Step = begins(Size) | ends(Size) | runs_out(Note) | turns_up(Note)
+type Action = begins(Size) | ends(Size) | runs_out(Note) | turns_up(Note)
 
 pub spec fn counted(feeds: [Feed], pass: Int, outcome: Outcome) -> Int {
   feeds.sum(feed => if feed.pass == pass and feed.outcome == outcome { feed.unmatched } else { 0 })
@@ -126,36 +126,36 @@ pub fn follow(cuts: [Positive], feeds: [Feed], ran_out: [Note], turned_up: [Note
 
   // For each pass, the feeds that have begun and not ended, with the soonest to end first.
   var under_way = List.filled(cuts.size, List<Size>())
-  steps = timeline(feeds, ran_out, turned_up)
-  for done, step in steps {
+  actions = timeline(feeds, ran_out, turned_up)
+  for done, action in actions {
     invariant replay.accounts_for(cuts, feeds)
     invariant every pass, active in under_way {
-      every at in active { is_under_way(steps, done, at) and feeds[at].pass == pass }
+      every at in active { is_under_way(actions, done, at) and feeds[at].pass == pass }
     }
 
     invariant every pass, pile in replay.route.piles {
-      pile.missing == 0 or is_out(steps, done, pass)
+      pile.missing == 0 or is_out(actions, done, pass)
     }
 
-    // The claim about missing pieces holds from each `empty` on, since no later step undoes it.
+    // The claim about missing pieces holds from each `empty` on, since no later action undoes it.
     invariant every empty in ran_out {
-      if has_run_out(steps, done, empty) { replay.keeps_missing(empty, cuts, feeds, turned_up) }
+      if has_run_out(actions, done, empty) { replay.keeps_missing(empty, cuts, feeds, turned_up) }
     }
 
     invariant every at, feed in feeds {
-      replay.feeds[at].unmatched == feed.unmatched or has_begun(steps, done, at)
+      replay.feeds[at].unmatched == feed.unmatched or has_begun(actions, done, at)
     }
 
     invariant every at, feed in feeds {
-      if has_ended(steps, done, at) and (feed.pass == 0 or is_supplied) {
+      if has_ended(actions, done, at) and (feed.pass == 0 or is_supplied) {
         replay.feeds[at].unmatched == 0
       }
     }
 
     spec before = replay
-    match step {
+    match action {
       :begins(at) => {
-        proof begins_before_it_ends(steps, feeds, done, at)
+        proof begins_before_it_ends(actions, feeds, done, at)
         edit active = under_way[feeds[at].pass]
         active.insert(active.partition_point(other => feeds[other].end <= feeds[at].end), at)
       }
@@ -167,19 +167,21 @@ pub fn follow(cuts: [Positive], feeds: [Feed], ran_out: [Note], turned_up: [Note
         prove if pass > 0 and is_supplied {
           replay.feeds[at].unmatched <= replay.route.piles[pass].waiting
         } by {
-          is_back_in_time(steps, feeds, ran_out, turned_up, done, at)
-          paper_is_waiting(replay, cuts, feeds, steps, done, at)
+          is_back_in_time(actions, feeds, ran_out, turned_up, done, at)
+          paper_is_waiting(replay, cuts, feeds, actions, done, at)
         }
 
         _ = replay.feed_one(at, wanted)
         prove every other, feed in before.feeds {
-          replay.feeds[other].unmatched == feed.unmatched or will_end(steps, done, other)
+          replay.feeds[other].unmatched == feed.unmatched or will_end(actions, done, other)
         }
 
         prove every empty in ran_out {
-          if has_run_out(steps, done, empty) { replay.keeps_missing(empty, cuts, feeds, turned_up) }
+          if has_run_out(actions, done, empty) {
+            replay.keeps_missing(empty, cuts, feeds, turned_up)
+          }
         } by {
-          feeding_keeps_missing(before, replay, cuts, feeds, turned_up, steps, done, empty)
+          feeding_keeps_missing(before, replay, cuts, feeds, turned_up, actions, done, empty)
         }
       }
       :runs_out(empty) => {
@@ -190,11 +192,11 @@ pub fn follow(cuts: [Positive], feeds: [Feed], ran_out: [Note], turned_up: [Note
         prove every at in under_way[pass] { feeds[at].start < empty.time < feeds[at].end }
         replay.route.mark_missing(pass, max(replay.route.piles[pass].waiting - unread, 0))
         prove if is_last_word(empty, feeds, turned_up) { under_way[pass].is_empty() }
-        proof unfed_is_missing(replay, cuts, feeds, turned_up, steps, done, empty)
+        proof unfed_is_missing(replay, cuts, feeds, turned_up, actions, done, empty)
       }
       :turns_up(found) => {
         prove every empty in ran_out {
-          if has_run_out(steps, done, empty) and empty.pass == found.pass {
+          if has_run_out(actions, done, empty) and empty.pass == found.pass {
             not is_last_word(empty, feeds, turned_up)
           }
         }
@@ -209,23 +211,26 @@ pub fn follow(cuts: [Positive], feeds: [Feed], ran_out: [Note], turned_up: [Note
 
 // At one time, feeds end in the order of their passes, then piles run out, then paper turns up, and
 // then feeds begin. So a run that has only just begun supplies nothing.
-fn timeline(feeds: [Feed], ran_out: [Note], turned_up: [Note]) -> List<Step> {
+fn timeline(feeds: [Feed], ran_out: [Note], turned_up: [Note]) -> List<Action> {
   claim is_timeline(result, feeds) and has_just_the_notes(result, feeds, ran_out, turned_up)
 
-  var steps = List<((Moment, Int, Size), Step)>()
+  var actions = List<((Moment, Int, Size), Action)>()
   for at, feed in feeds {
-    steps.push(((feed.end, 0, feed.pass), :ends(at)))
-    if feed.start < feed.end { steps.push(((feed.start, 3, feed.pass), :begins(at))) }
+    actions.push(((feed.end, 0, feed.pass), :ends(at)))
+    if feed.start < feed.end { actions.push(((feed.start, 3, feed.pass), :begins(at))) }
   }
 
-  for note in ran_out { steps.push(((note.time, 1, note.pass), :runs_out(note))) }
-  for note in turned_up { steps.push(((note.time, 2, note.pass), :turns_up(note))) }
+  for note in ran_out { actions.push(((note.time, 1, note.pass), :runs_out(note))) }
+  for note in turned_up { actions.push(((note.time, 2, note.pass), :turns_up(note))) }
 
-  steps.sort_by(((order, _)) => order)
-  prove every at in 0..feeds.size { steps.any(entry => entry.1 is :ends(other) and other == at) }
-  prove are_keyed(steps, feeds, ran_out, turned_up)
-  prove every empty in ran_out { steps.any(entry => entry.1 == :runs_out(empty)) }
-  steps.map(((_, step)) => step)
+  actions.sort_by(((order, _)) => order)
+  prove every at in 0..feeds.size {
+    actions.any(entry => entry.1 is :ends(other) and other == at)
+  }
+
+  prove are_keyed(actions, feeds, ran_out, turned_up)
+  prove every empty in ran_out { actions.any(entry => entry.1 == :runs_out(empty)) }
+  actions.map(((_, action)) => action)
 }
 
 // Advances the good runs that are under way at earlier passes, just far enough to have the wanted

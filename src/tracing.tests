@@ -19,10 +19,10 @@ fn Trace.left_at(self, pass: Size) -> (Count, Count) {
 }
 
 test "later passes may use paper from a run that hasn't been read yet" {
-  found = follow_sheet([run(0, 100, 8, 12), run(1, 60, 9, 11), run(2, 75, 9, 10)])
-  expect found.unmatched() == [0, 0, 0]
-  expect found.waiting() == [0, 40, 45]
-  expect found.route.finished == 75
+  traced = follow_sheet([run(0, 100, 8, 12), run(1, 60, 9, 11), run(2, 75, 9, 10)])
+  expect traced.unmatched() == [0, 0, 0]
+  expect traced.waiting() == [0, 40, 45]
+  expect traced.route.finished == 75
 }
 
 test "a setup that hasn't been read yet supplies nothing" {
@@ -32,17 +32,17 @@ test "a setup that hasn't been read yet supplies nothing" {
 test "an earlier miscount doesn't finish a later reprint" {
   first: List<Feed> = [run(0, 100, 8, 9), run(1, 100, 9, 10), run(2, 220, 10, 11)]
   reprint: List<Feed> = [run(0, 10, 11, 12), run(1, 10, 11, 13)]
-  found = follow_sheet(first + reprint)
-  expect found.unmatched() == [0, 0, 20, 0, 0]
-  expect found.waiting() == [0, 0, 20]
-  expect found.route.finished == 200
+  traced = follow_sheet(first + reprint)
+  expect traced.unmatched() == [0, 0, 20, 0, 0]
+  expect traced.waiting() == [0, 0, 20]
+  expect traced.route.finished == 200
   expect follow_sheet(first + reprint + [run(2, 20, 13, 14)]).route.finished == 220
 }
 
 test "a cutter that was on all day doesn't let the folder go before the press" {
-  found = follow_sheet([run(0, 100, 10, 11), run(1, 100, 7, 17), run(2, 200, 8, 9)])
-  expect found.unmatched() == [0, 0, 200]
-  expect found.route.finished == 0
+  traced = follow_sheet([run(0, 100, 10, 11), run(1, 100, 7, 17), run(2, 200, 8, 9)])
+  expect traced.unmatched() == [0, 0, 200]
+  expect traced.route.finished == 0
 }
 
 test "passes that are logged at one time are taken in the ticket's order" {
@@ -50,14 +50,14 @@ test "passes that are logged at one time are taken in the ticket's order" {
 }
 
 test "of two cutters, the one that's read sooner has the paper first" {
-  found = follow_sheet([
+  traced = follow_sheet([
     run(0, 50, 6, 7),
     run(1, 50, 7, 20),
     run(1, 50, 8, 11),
     run(2, 100, 9, 10),
     run(0, 50, 14, 15),
   ])
-  expect found.unmatched() == [0, 0, 0, 0, 0]
+  expect traced.unmatched() == [0, 0, 0, 0, 0]
 }
 
 test "when a pile runs out, what no machine fed is missing, and a later reprint isn't" {
@@ -69,8 +69,8 @@ test "when a pile runs out, what no machine fed is missing, and a later reprint 
 test "all that's missing at one pass turns up, after any `empty` of that time" {
   feeds: List<Feed> = [run(0, 30, 5, 6), run(1, 10, 6, 7)]
   ran_out: List<Note> = [Note { pass: 1, time: hour(8) }, Note { pass: 2, time: hour(8) }]
-  found = follow_sheet(feeds, ran_out, [Note { pass: 1, time: hour(each(8, 9)) }])
-  expect (found.left_at(1), found.left_at(2)) == ((20, 0), (0, 20))
+  traced = follow_sheet(feeds, ran_out, [Note { pass: 1, time: hour(each(8, 9)) }])
+  expect (traced.left_at(1), traced.left_at(2)) == ((20, 0), (0, 20))
   expect follow_sheet(feeds, ran_out, [Note { pass: 1, time: hour(7) }]).left_at(1) == (0, 20)
 }
 
@@ -82,8 +82,8 @@ test "missing pieces can't be fed until they're found" {
   more = feeds + [run(1, 8, 10, 11)]
   unfound = follow_sheet(more, ran_out)
   expect (unfound.left_at(1), unfound.unmatched()) == ((0, 30), [0, 0, 0, 6])
-  found = follow_sheet(more, ran_out, [Note { pass: 1, time: hour(10) }])
-  expect (found.left_at(1), found.unmatched()) == ((24, 0), [0, 0, 0, 0])
+  recovered = follow_sheet(more, ran_out, [Note { pass: 1, time: hour(10) }])
+  expect (recovered.left_at(1), recovered.unmatched()) == ((24, 0), [0, 0, 0, 0])
 }
 
 test "pieces that are coming off the pass before aren't taken for missing ones" {
@@ -95,9 +95,9 @@ test "found pieces aren't doubted because another machine was waiting for a repr
   lost_and_found: List<Feed> = [run(0, 100, 6, 7), run(1, 90, 7, 8), run(1, 10, 9, 10)]
   reprint: List<Feed> = [run(0, 50, 11, 12), run(1, 50, 7, 13)]
   ran_out = [Note { pass: 1, time: hour(8) }]
-  found = follow_sheet(lost_and_found + reprint, ran_out, [Note { pass: 1, time: hour(9) }])
-  expect found.unmatched() == [0, 0, 0, 0, 0]
-  expect found.left_at(1) == (0, 0)
+  traced = follow_sheet(lost_and_found + reprint, ran_out, [Note { pass: 1, time: hour(9) }])
+  expect traced.unmatched() == [0, 0, 0, 0, 0]
+  expect traced.left_at(1) == (0, 0)
 }
 
 test "an empty pile changes nothing if its paper turns up at once" (

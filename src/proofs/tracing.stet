@@ -17,52 +17,53 @@ spec fn Trace.has_advanced(self, before: Trace) -> Bool {
     }
 }
 
-spec fn has_ended(steps: [Step], done: Int, at: Int) -> Bool {
-  any position, step in steps { position < done and step is :ends(feed) and feed == at }
+spec fn has_ended(actions: [Action], done: Int, at: Int) -> Bool {
+  any position, action in actions { position < done and action is :ends(feed) and feed == at }
 }
 
-spec fn has_begun(steps: [Step], done: Int, at: Int) -> Bool {
-  any position, step in steps {
-    position < done and step is :begins(feed) | :ends(feed) and feed == at
+spec fn has_begun(actions: [Action], done: Int, at: Int) -> Bool {
+  any position, action in actions {
+    position < done and action is :begins(feed) | :ends(feed) and feed == at
   }
 }
 
-spec fn will_end(steps: [Step], done: Int, at: Int) -> Bool {
-  any position, step in steps { position >= done and step is :ends(feed) and feed == at }
+spec fn will_end(actions: [Action], done: Int, at: Int) -> Bool {
+  any position, action in actions { position >= done and action is :ends(feed) and feed == at }
 }
 
-spec fn is_under_way(steps: [Step], done: Int, at: Int) -> Bool {
-  will_end(steps, done, at)
-    and any position, step in steps { position < done and step is :begins(feed) and feed == at }
-}
-
-spec fn has_run_out(steps: [Step], done: Int, empty: Note) -> Bool {
-  any position, step in steps {
-    position < done and step is :runs_out(note) and note == empty
+spec fn is_under_way(actions: [Action], done: Int, at: Int) -> Bool {
+  will_end(actions, done, at) and any position, action in actions {
+    position < done and action is :begins(feed) and feed == at
   }
 }
 
-spec fn has_turned_up(steps: [Step], done: Int, found: Note) -> Bool {
-  any position, step in steps {
-    position < done and step is :turns_up(note) and note == found
+spec fn has_run_out(actions: [Action], done: Int, empty: Note) -> Bool {
+  any position, action in actions {
+    position < done and action is :runs_out(note) and note == empty
+  }
+}
+
+spec fn has_turned_up(actions: [Action], done: Int, found: Note) -> Bool {
+  any position, action in actions {
+    position < done and action is :turns_up(note) and note == found
   }
 }
 
 // The pass has run out, and its paper hasn't turned up since.
-spec fn is_out(steps: [Step], done: Int, pass: Int) -> Bool {
-  any position, step in steps {
+spec fn is_out(actions: [Action], done: Int, pass: Int) -> Bool {
+  any position, action in actions {
     position < done
-      and step is :runs_out(empty)
+      and action is :runs_out(empty)
       and empty.pass == pass
-      and every later, other in steps {
+      and every later, other in actions {
         not (position < later < done and other is :turns_up(found) and found.pass == pass)
       }
   }
 }
 
-// What the timeline sorts this step by.
-spec fn key_of(step: Step, feeds: [Feed]) -> (Moment, Int, Int)? {
-  match step {
+// What the timeline sorts this action by.
+spec fn key_of(action: Action, feeds: [Feed]) -> (Moment, Int, Int)? {
+  match action {
     :ends(at) => ((try feeds.get(at)).end, 0, feeds[at].pass)
     :runs_out(note) => (note.time, 1, note.pass)
     :turns_up(note) => (note.time, 2, note.pass)
@@ -70,8 +71,8 @@ spec fn key_of(step: Step, feeds: [Feed]) -> (Moment, Int, Int)? {
   }
 }
 
-spec fn is_given(step: Step, feeds: [Feed], ran_out: [Note], turned_up: [Note]) -> Bool {
-  match step {
+spec fn is_given(action: Action, feeds: [Feed], ran_out: [Note], turned_up: [Note]) -> Bool {
+  match action {
     :begins(at) => at < feeds.size and feeds[at].start < feeds[at].end
     :ends(at) => at < feeds.size
     :runs_out(note) => ran_out.has(note)
@@ -80,7 +81,7 @@ spec fn is_given(step: Step, feeds: [Feed], ran_out: [Note], turned_up: [Note]) 
 }
 
 spec fn are_keyed(
-  entries: [((Moment, Int, Size), Step)],
+  entries: [((Moment, Int, Size), Action)],
   feeds: [Feed],
   ran_out: [Note],
   turned_up: [Note],
@@ -90,48 +91,50 @@ spec fn are_keyed(
   }
 }
 
-spec fn may_precede(first: Step, second: Step, feeds: [Feed]) -> Bool {
+spec fn may_precede(first: Action, second: Action, feeds: [Feed]) -> Bool {
   key_of(first, feeds) is some(a)
     and key_of(second, feeds) is some(b)
     and (a.0 < b.0 or (a.0 == b.0 and (a.1 < b.1 or (a.1 == b.1 and a.2 <= b.2))))
 }
 
-spec fn is_timeline(steps: [Step], feeds: [Feed]) -> Bool {
-  (every at in 0..feeds.size { has_ended(steps, steps.size, at) })
-    and every second in 0..steps.size {
-      every first in 0..second { may_precede(steps[first], steps[second], feeds) }
+spec fn is_timeline(actions: [Action], feeds: [Feed]) -> Bool {
+  (every at in 0..feeds.size { has_ended(actions, actions.size, at) })
+    and every second in 0..actions.size {
+      every first in 0..second { may_precede(actions[first], actions[second], feeds) }
     }
 }
 
 spec fn has_just_the_notes(
-  steps: [Step],
+  actions: [Action],
   feeds: [Feed],
   ran_out: [Note],
   turned_up: [Note],
 ) -> Bool {
-  (every step in steps { is_given(step, feeds, ran_out, turned_up) })
-    and (every empty in ran_out { has_run_out(steps, steps.size, empty) })
-    and every found in turned_up { has_turned_up(steps, steps.size, found) }
+  (every action in actions { is_given(action, feeds, ran_out, turned_up) })
+    and (every empty in ran_out { has_run_out(actions, actions.size, empty) })
+    and every found in turned_up { has_turned_up(actions, actions.size, found) }
 }
 
 proof fn paper_is_waiting(
   replay: Trace,
   cuts: [Positive],
   feeds: [Feed],
-  steps: [Step],
+  actions: [Action],
   done: Int,
   at: Int,
 ) {
-  require replay.accounts_for(cuts, feeds) and is_timeline(steps, feeds) and has_paper(cuts, feeds)
-  require 0 <= done < steps.size and steps[done] is :ends(ending) and ending == at
+  require replay.accounts_for(cuts, feeds)
+    and is_timeline(actions, feeds)
+    and has_paper(cuts, feeds)
+  require 0 <= done < actions.size and actions[done] is :ends(ending) and ending == at
   require 0 <= at < feeds.size and 0 < feeds[at].pass < cuts.size
   require replay.route.piles[feeds[at].pass].missing == 0
   require every other, feed in feeds {
-    replay.feeds[other].unmatched == feed.unmatched or has_begun(steps, done, other)
+    replay.feeds[other].unmatched == feed.unmatched or has_begun(actions, done, other)
   }
 
   require every other in 0..feeds.size {
-    if has_ended(steps, done, other) { replay.feeds[other].unmatched == 0 }
+    if has_ended(actions, done, other) { replay.feeds[other].unmatched == 0 }
   }
 
   claim replay.feeds[at].unmatched <= replay.route.piles[feeds[at].pass].waiting
@@ -139,7 +142,7 @@ proof fn paper_is_waiting(
   pass = feeds[at].pass
   time = feeds[at].end
   prove every other, feed in feeds {
-    if feed.pass == pass - 1 and feed.end <= time { has_ended(steps, done, other) }
+    if feed.pass == pass - 1 and feed.end <= time { has_ended(actions, done, other) }
   }
 
   ended_feeds_have_passed_on(replay.feeds, feeds, pass - 1, time)
@@ -213,15 +216,15 @@ proof fn unfed_is_missing(
   cuts: [Positive],
   feeds: [Feed],
   turned_up: [Note],
-  steps: [Step],
+  actions: [Action],
   done: Int,
   empty: Note,
 ) {
-  require replay.accounts_for(cuts, feeds) and is_timeline(steps, feeds)
-  require 0 <= done < steps.size and steps[done] == :runs_out(empty) and empty.pass < cuts.size
+  require replay.accounts_for(cuts, feeds) and is_timeline(actions, feeds)
+  require 0 <= done < actions.size and actions[done] == :runs_out(empty) and empty.pass < cuts.size
   require not is_last_word(empty, feeds, turned_up) or replay.route.piles[empty.pass].waiting == 0
   require every at, feed in feeds {
-    replay.feeds[at].unmatched == feed.unmatched or has_begun(steps, done, at)
+    replay.feeds[at].unmatched == feed.unmatched or has_begun(actions, done, at)
   }
 
   claim replay.keeps_missing(empty, cuts, feeds, turned_up)
@@ -236,18 +239,18 @@ proof fn feeding_keeps_missing(
   cuts: [Positive],
   feeds: [Feed],
   turned_up: [Note],
-  steps: [Step],
+  actions: [Action],
   done: Int,
   empty: Note,
 ) {
   require before.accounts_for(cuts, feeds)
     and after.has_advanced(before)
-    and is_timeline(steps, feeds)
+    and is_timeline(actions, feeds)
   require every at, feed in before.feeds {
-    after.feeds[at].unmatched == feed.unmatched or will_end(steps, done, at)
+    after.feeds[at].unmatched == feed.unmatched or will_end(actions, done, at)
   }
 
-  require has_run_out(steps, done, empty) and before.keeps_missing(empty, cuts, feeds, turned_up)
+  require has_run_out(actions, done, empty) and before.keeps_missing(empty, cuts, feeds, turned_up)
   claim after.keeps_missing(empty, cuts, feeds, turned_up)
 
   if is_last_word(empty, feeds, turned_up) {
@@ -255,22 +258,22 @@ proof fn feeding_keeps_missing(
   }
 }
 
-proof fn begins_before_it_ends(steps: [Step], feeds: [Feed], done: Int, at: Size) {
-  require is_timeline(steps, feeds) and 0 <= done < steps.size and steps[done] == :begins(at)
+proof fn begins_before_it_ends(actions: [Action], feeds: [Feed], done: Int, at: Size) {
+  require is_timeline(actions, feeds) and 0 <= done < actions.size and actions[done] == :begins(at)
   require at < feeds.size and feeds[at].start < feeds[at].end
-  claim is_under_way(steps, done + 1, at)
+  claim is_under_way(actions, done + 1, at)
 }
 
 proof fn is_back_in_time(
-  steps: [Step],
+  actions: [Action],
   feeds: [Feed],
   ran_out: [Note],
   turned_up: [Note],
   done: Int,
   at: Size,
 ) {
-  require is_timeline(steps, feeds) and has_just_the_notes(steps, feeds, ran_out, turned_up)
+  require is_timeline(actions, feeds) and has_just_the_notes(actions, feeds, ran_out, turned_up)
   require is_found_in_time(feeds, ran_out, turned_up)
-  require 0 <= done < steps.size and steps[done] == :ends(at) and at < feeds.size
-  claim not is_out(steps, done, feeds[at].pass)
+  require 0 <= done < actions.size and actions[done] == :ends(at) and at < feeds.size
+  claim not is_out(actions, done, feeds[at].pass)
 }
