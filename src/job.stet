@@ -5,13 +5,15 @@ import ./counter_log { Row, Work }
 import ./doubt { Doubt, Reason }
 import ./history
 import ./logged
-import ./machine { Activity, PileNote, Stretch }
+import ./machine { Activity, Stretch }
 import ./pile { Count, Outcome }
+import ./pile_note { PileNote }
 import ./route { Route }
+import ./sequence { Slot }
 import ./sittings { Sitting }
 import ./ticket { Name, Sheet, Ticket, pieces_per_sheet }
-import ./timing { Kind, Step, Timing }
-import ./tracing { Feed, Note }
+import ./timing { Timing }
+import ./tracing { Feed }
 
 // What became of one of the ticket's sheets. `sittings` has a list for each pass, and
 // `is_running` says of each whether the logs leave a machine in a `run` or `spoil` there.
@@ -136,26 +138,15 @@ fn rough_minutes(machines: [List<Row>], job: Name) -> Map<Text, Set<Moment>> {
 fn timing_of(sheet: Sheet, activity: Activity, rough: Map<Text, Set<Moment>>) -> Timing {
   minutes = rough.get(sheet.name) else return Timing(Set(), [])
   counts = activity.stretches.filter_map(stretch => {
-    some(count_step(stretch, try find_pass(sheet, stretch.work)))
+    some((stretch.machine[..], end_slot(stretch, try find_pass(sheet, stretch.work))))
   })
 
-  empties = note_steps(sheet, activity.empty_piles, :empty)
-  Timing(minutes, counts + empties + note_steps(sheet, activity.found_piles, :found))
+  notes = notes_on(sheet, activity.notes)
+  Timing(minutes, counts + notes.map(note => (note.machine[..], pile_note.slot_of(note))))
 }
 
-fn count_step(stretch: Stretch, pass: Size) -> Step {
-  Step { machine: stretch.machine, time: stretch.end, kind: :count, pass }
-}
-
-fn note_steps(sheet: Sheet, notes: [PileNote], kind: Kind) -> List<Step> {
-  notes.filter_map(note => {
-    some(Step {
-      machine: note.machine,
-      time: note.time,
-      kind,
-      pass: try find_pass(sheet, note.work),
-    })
-  })
+fn end_slot(stretch: Stretch, pass: Size) -> Slot {
+  Slot { time: stretch.end, phase: :count_ends, pass }
 }
 
 // Takes the rows, so that each machine's are freed as soon as they've been read.
@@ -168,8 +159,7 @@ fn activity_of(take machines: List<List<Row>>, job: Name) -> Activity {
 
     own = machine.activity(rows, job)
     all.stretches += own.stretches
-    all.empty_piles += own.empty_piles
-    all.found_piles += own.found_piles
+    all.notes += own.notes
     all.doubts += own.doubts
     all.left_running += own.left_running
   }
@@ -221,7 +211,7 @@ fn intake(sheet: Sheet, stretches: [Stretch], job: Name, times: Timing) -> Intak
 
     pass = find_pass(sheet, stretch.work) else continue
     Stretch { outcome, count, .. } = stretch
-    end = times.time_of(count_step(stretch, pass))
+    end = times.time_of(stretch.machine, end_slot(stretch, pass))
     start = times.start_of(stretch.start, end)
     counts_as = sheet.passes[pass].counts_as
     pieces = (left_over + count) / counts_as
@@ -262,9 +252,12 @@ fn account_for(
   var Intake { stretches, feeds, doubts: left_over } = intake(sheet, activity.stretches, job, times)
   if largest_total(sheet, stretches) is none { fail TooManyPieces { sheet: sheet.name } }
 
-  ran_out = notes_on(sheet, activity.empty_piles, :empty, times)
-  turned_up = notes_on(sheet, activity.found_piles, :found, times)
-  traced = tracing.follow(sheet.passes.map(pass => pass.cuts_into), feeds, ran_out, turned_up)
+  var notes = notes_on(sheet, activity.notes)
+  for edit note in notes {
+    note.time = times.time_of(note.machine, pile_note.slot_of(note))
+  }
+
+  traced = tracing.follow(sheet.passes.map(pass => pass.cuts_into), feeds, notes)
   var doubts = List<Doubt>()
   for at, edit stretch in stretches {
     invariant doubts.sum(doubt => doubt.count()) == count_of(sheet, traced.feeds[..at])
@@ -297,8 +290,11 @@ fn account_for(
   (account, doubts + left_over)
 }
 
-fn notes_on(sheet: Sheet, notes: [PileNote], kind: Kind, times: Timing) -> List<Note> {
-  note_steps(sheet, notes, kind).map(step => Note { pass: step.pass, time: times.time_of(step) })
+fn notes_on(sheet: Sheet, notes: [PileNote<Work>]) -> List<PileNote<Size>> {
+  notes.filter_map(note => {
+    PileNote { machine, kind, pass, time } = note
+    some(PileNote { machine, kind, pass: try find_pass(sheet, pass), time })
+  })
 }
 
 fn find_pass(sheet: Sheet, work: Work) -> Size? {

@@ -4,6 +4,7 @@ import ./counter_log { Place, Row, Work }
 import ./doubt { Doubt, Reason }
 import ./logged
 import ./pile { Count, Outcome }
+import ./pile_note { Kind, PileNote }
 
 // What a machine counted between one row of its log and the next.
 pub data Stretch {
@@ -27,13 +28,9 @@ pub fn Stretch.takes_up(self, earlier: Stretch) -> Bool {
     and @move == earlier.move + 1
 }
 
-// The pass and time at which an operator logged that paper ran out, or turned up.
-pub data PileNote { machine: Text, work: Work, time: Moment }
-
 pub data Activity {
   stretches: List<Stretch> = [],
-  empty_piles: List<PileNote> = [],
-  found_piles: List<PileNote> = [],
+  notes: List<PileNote<Work>> = [],
   doubts: List<Doubt> = [],
   left_running: List<Work> = [],  // the passes where a machine's log ends in a `run` or `spoil`
 }
@@ -93,9 +90,9 @@ pub spec fn Activity.accounted_for(self) -> Int {
   @stretches.sum(stretch => stretch.count) + @doubts.sum(doubt => doubt.count())
 }
 
-spec fn is_noted(empty_piles: [PileNote], row: Row, job: Str) -> Bool {
+spec fn is_noted(notes: [PileNote<Work>], row: Row, job: Str) -> Bool {
   if row.event == :empty and row.work is some(work) and work.job == job {
-    empty_piles.any(note => note.work == work and note.time == row.time)
+    notes.any(note => note.kind == :empty and note.pass == work and note.time == row.time)
   } else {
     true
   }
@@ -135,7 +132,7 @@ pub fn activity(rows: [Row], job: Str) -> Activity {
   claim every stretch in result.stretches { stretch.work.job == job }
 
   // Whatever is known of their order, no `empty` that names one of the job's passes is dropped.
-  claim every row in rows { is_noted(result.empty_piles, row, job) }
+  claim every row in rows { is_noted(result.notes, row, job) }
 
   // The machine is left running only where its log says so, and is then unless there's a doubt.
   claim every work: Work {
@@ -166,7 +163,7 @@ pub fn activity(rows: [Row], job: Str) -> Activity {
     }
 
     invariant every stretch in seen.stretches { stretch.work.job == job }
-    invariant every done in rows[..at] { is_noted(seen.empty_piles, done, job) }
+    invariant every done in rows[..at] { is_noted(seen.notes, done, job) }
 
     // Nothing was fed before the first row, so that's compared with itself.
     earlier = rows[max(at - 1, 0)]
@@ -182,13 +179,7 @@ pub fn activity(rows: [Row], job: Str) -> Activity {
       }
     }
 
-    if empty_pile(row, next) is some(work) and work.job == job {
-      seen.empty_piles.push(PileNote { machine: row.machine, work, time: row.time })
-    }
-
-    if found_pile(rows, at, state) is some(work) and work.job == job {
-      seen.found_piles.push(PileNote { machine: row.machine, work, time: row.time })
-    }
+    if note_at(rows, at, next) is some(note) and note.pass.job == job { seen.notes.push(note) }
 
     state = next
   }
@@ -200,26 +191,29 @@ pub fn activity(rows: [Row], job: Str) -> Activity {
   seen
 }
 
-// The pass that ran out at this row, which left the machine in `state`. That's the machine's own if
-// the row names none, unless rows of unknown order leave its own to a guess.
-fn empty_pile(row: Row, state: State) -> Work? {
-  if row.event != :empty { return none }
-  if row.work is not none { return row.work }
-  if state.is_lost { none } else { state.work }
-}
-
-// The pass whose missing paper turned up at row `at`. That's the machine's own if the row names
-// none, unless rows of unknown order leave its own to a guess.
-fn found_pile(rows: [Row], at: Size, state: State) -> Work? {
+// The note that row `at` makes, which left the machine in `state`. One that names no pass is for
+// the machine's own, unless rows of unknown order leave that to a guess.
+fn note_at(rows: [Row], at: Size, state: State) -> PileNote<Work>? {
   row = rows[at]
-  if row.event != :found { return none }
-  if row.work is not none { return row.work }
-  for later in rows[at..] {
-    if later.is_order_known or later.time != row.time { break }
-    if may_change_state(later) { return none }
+  kind: Kind = match row.event {
+    :empty => :empty
+    :found => :found
+    else => return none
   }
 
-  if state.is_lost { none } else { state.work }
+  if row.work is none and (state.is_lost or may_follow_change(rows, at)) { return none }
+  pass = try (row.work else state.work)
+  PileNote { machine: row.machine, kind, pass, time: row.time }
+}
+
+// Returns true if row `at` is only guessed to come before a change in what the machine is doing.
+fn may_follow_change(rows: [Row], at: Size) -> Bool {
+  for later in rows[at..] {
+    if later.is_order_known or later.time != rows[at].time { break }
+    if may_change_state(later) { return true }
+  }
+
+  false
 }
 
 // Adds the time of each row that has no seconds to its sheets' minutes. A row is for the work that

@@ -90,16 +90,13 @@ test "pieces that no pass can claim are doubted" {
 test "an empty pile ends the run, and every row may name the work" {
   seen = after_start("09:00 m read 150 7/cover/front; 10:00 m empty 170; 11:00 m read 171")
   expect seen.counts() == "front good 50, front good 20"
-  expect seen.empty_piles == [
-    PileNote {
-      machine: "m",
-      work: Work { job: "7", sheet: "cover", pass: "front" },
-      time: at("10:00"),
-    },
-  ]
+  pass = Work { job: "7", sheet: "cover", pass: "front" }
+  expect seen.notes == [PileNote { machine: "m", kind: :empty, pass, time: at("10:00") }]
 }
 
-fn Activity.found_at(self) -> List<Text> { @found_piles.map(note => note.work.pass) }
+fn Activity.found_at(self) -> List<Text> {
+  @notes.filter(note => note.kind == :found).map(note => note.pass.pass)
+}
 
 test "a `found` row is for the pass that it names, or else the machine's own" {
   expect after_start("09:00 m found 150 7/cover/back").found_at() == ["back"]
@@ -114,7 +111,7 @@ test "in every other way it's a plain reading" {
   reading = each(0, 150, 170)
   plain = after_start("{rest}; 09:30 m read {reading}; 10:00 m stop 200")
   seen = after_start("{rest}; 09:30 m found {reading} {work}; 10:00 m stop 200")
-  expect Activity { ..seen, found_piles: [] } == plain
+  expect Activity { ..seen, notes: seen.notes.filter(note => note.kind != :found) } == plain
 }
 
 table Task | work: Str {

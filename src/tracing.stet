@@ -6,19 +6,18 @@
 part proofs/tracing
 
 import ./pile { Count, Outcome, Positive }
+import ./pile_note { PileNote }
 import ./route { Route }
+import ./sequence { Slot }
 
 // Pieces that a machine counted into a pass. `unmatched` is those that have no paper yet.
 pub data Feed { pass: Size, outcome: Outcome, unmatched: Count, start: Moment, end: Moment }
-
-// When a pass's paper ran out, or turned up.
-pub data Note { pass: Size, time: Moment }
 
 // `feeds` are in the order that they were given.
 pub data Trace { route: Route, feeds: List<Feed> }
 
 // The first two hold a position in the list of feeds.
-type Action = begins(Size) | ends(Size) | runs_out(Note) | turns_up(Note)
+type Action = begins(Size) | ends(Size) | noted(read PileNote<Size>)
 
 pub spec fn counted(feeds: [Feed], pass: Int, outcome: Outcome) -> Int {
   feeds.sum(feed => if feed.pass == pass and feed.outcome == outcome { feed.unmatched } else { 0 })
@@ -53,12 +52,15 @@ pub spec fn has_paper(cuts: [Positive], feeds: [Feed]) -> Bool {
 }
 
 // No count ends after its pass has run out, unless the paper has turned up in between.
-pub spec fn is_found_in_time(feeds: [Feed], ran_out: [Note], turned_up: [Note]) -> Bool {
+pub spec fn is_found_in_time(feeds: [Feed], notes: [PileNote<Size>]) -> Bool {
   every feed in feeds {
-    every empty in ran_out {
-      feed.pass != empty.pass or feed.end <= empty.time or any found in turned_up {
-        found.pass == empty.pass and empty.time <= found.time < feed.end
-      }
+    every empty in notes {
+      empty.kind != :empty
+        or feed.pass != empty.pass
+        or feed.end <= empty.time
+        or any found in notes {
+          found.kind == :found and found.pass == empty.pass and empty.time <= found.time < feed.end
+        }
     }
   }
 }
@@ -80,16 +82,18 @@ pub spec fn passed_on_by(feeds: [Feed], pass: Int, time: Moment) -> Int {
 }
 
 // The pass's paper doesn't turn up after this `empty`, and none of its counts is under way then.
-pub spec fn is_last_word(empty: Note, feeds: [Feed], turned_up: [Note]) -> Bool {
-  (every found in turned_up { found.pass != empty.pass or found.time < empty.time })
+pub spec fn is_last_word(empty: PileNote<Size>, feeds: [Feed], notes: [PileNote<Size>]) -> Bool {
+  (every found in notes {
+    found.kind != :found or found.pass != empty.pass or found.time < empty.time
+  })
     and every feed in feeds {
       feed.pass != empty.pass or not (feed.start < empty.time < feed.end)
     }
 }
 
 // What had come off the pass before by the time of `empty`, less what its own pass had fed by then.
-pub spec fn unfed_by(empty: Note, cuts: [Positive], feeds: [Feed], left: [Feed]) -> Int {
-  Note { pass, time } = empty
+pub spec fn unfed_by(empty: PileNote<Size>, cuts: [Positive], feeds: [Feed], left: [Feed]) -> Int {
+  PileNote { pass, time, .. } = empty
   passed_on = passed_on_by(feeds, pass - 1, time) - passed_on_by(left, pass - 1, time)
   passed_on * (cuts.get(pass - 1) else 0)
     - (begun_by(feeds, pass, time) - begun_by(left, pass, time))
@@ -97,36 +101,38 @@ pub spec fn unfed_by(empty: Note, cuts: [Positive], feeds: [Feed], left: [Feed])
 
 pub spec fn Trace.keeps_missing(
   self,
-  empty: Note,
+  empty: PileNote<Size>,
   cuts: [Positive],
   feeds: [Feed],
-  turned_up: [Note],
+  notes: [PileNote<Size>],
 ) -> Bool {
-  if 0 < empty.pass < @route.piles.size and is_last_word(empty, feeds, turned_up) {
+  if 0 < empty.pass < @route.piles.size and is_last_word(empty, feeds, notes) {
     @route.piles[empty.pass].missing >= unfed_by(empty, cuts, feeds, @feeds)
   } else {
     true
   }
 }
 
-pub fn follow(cuts: [Positive], feeds: [Feed], ran_out: [Note], turned_up: [Note]) -> Trace {
+pub fn follow(cuts: [Positive], feeds: [Feed], notes: [PileNote<Size>]) -> Trace {
   require cuts.size > 0
   claim result.accounts_for(cuts, feeds)
 
   // No count is left unmatched for want of paper that was there.
-  spec is_supplied = has_paper(cuts, feeds) and is_found_in_time(feeds, ran_out, turned_up)
+  spec is_supplied = has_paper(cuts, feeds) and is_found_in_time(feeds, notes)
   claim every feed in result.feeds {
     if feed.pass == 0 or is_supplied { feed.unmatched == 0 }
   }
 
   // What a pass hadn't fed when it ran out is still missing at the end, and so was never fed.
-  claim every empty in ran_out { result.keeps_missing(empty, cuts, feeds, turned_up) }
+  claim every note in notes {
+    if note.kind == :empty { result.keeps_missing(note, cuts, feeds, notes) }
+  }
 
   var replay = Trace { route: Route(cuts), feeds }
 
   // For each pass, the feeds that have begun and not ended, with the soonest to end first.
   var under_way = List.filled(cuts.size, List<Size>())
-  actions = timeline(feeds, ran_out, turned_up)
+  actions = timeline(feeds, notes)
   for done, action in actions {
     invariant replay.accounts_for(cuts, feeds)
     invariant every pass, active in under_way {
@@ -138,8 +144,8 @@ pub fn follow(cuts: [Positive], feeds: [Feed], ran_out: [Note], turned_up: [Note
     }
 
     // The claim about missing pieces holds from each `empty` on, since no later action undoes it.
-    invariant every empty in ran_out {
-      if has_run_out(actions, done, empty) { replay.keeps_missing(empty, cuts, feeds, turned_up) }
+    invariant every empty in notes {
+      if has_run_out(actions, done, empty) { replay.keeps_missing(empty, cuts, feeds, notes) }
     }
 
     invariant every at, feed in feeds {
@@ -167,7 +173,7 @@ pub fn follow(cuts: [Positive], feeds: [Feed], ran_out: [Note], turned_up: [Note
         prove if pass > 0 and is_supplied {
           replay.feeds[at].unmatched <= replay.route.piles[pass].waiting
         } by {
-          is_back_in_time(actions, feeds, ran_out, turned_up, done, at)
+          is_back_in_time(actions, feeds, notes, done, at)
           paper_is_waiting(replay, cuts, feeds, actions, done, at)
         }
 
@@ -176,28 +182,26 @@ pub fn follow(cuts: [Positive], feeds: [Feed], ran_out: [Note], turned_up: [Note
           replay.feeds[other].unmatched == feed.unmatched or will_end(actions, done, other)
         }
 
-        prove every empty in ran_out {
-          if has_run_out(actions, done, empty) {
-            replay.keeps_missing(empty, cuts, feeds, turned_up)
-          }
+        prove every empty in notes {
+          if has_run_out(actions, done, empty) { replay.keeps_missing(empty, cuts, feeds, notes) }
         } by {
-          feeding_keeps_missing(before, replay, cuts, feeds, turned_up, actions, done, empty)
+          feeding_keeps_missing(before, replay, cuts, feeds, notes, actions, done, empty)
         }
       }
-      :runs_out(empty) => {
+      :noted(empty) if empty.kind == :empty => {
         pass = empty.pass
 
         // Another machine that's still on this pass may have fed what looks to be waiting.
         unread = under_way[pass].sum(at => replay.feeds[at].unmatched)
         prove every at in under_way[pass] { feeds[at].start < empty.time < feeds[at].end }
         replay.route.mark_missing(pass, max(replay.route.piles[pass].waiting - unread, 0))
-        prove if is_last_word(empty, feeds, turned_up) { under_way[pass].is_empty() }
-        proof unfed_is_missing(replay, cuts, feeds, turned_up, actions, done, empty)
+        prove if is_last_word(empty, feeds, notes) { under_way[pass].is_empty() }
+        proof unfed_is_missing(replay, cuts, feeds, notes, actions, done, empty)
       }
-      :turns_up(found) => {
-        prove every empty in ran_out {
+      :noted(found) => {
+        prove every empty in notes {
           if has_run_out(actions, done, empty) and empty.pass == found.pass {
-            not is_last_word(empty, feeds, turned_up)
+            not is_last_word(empty, feeds, notes)
           }
         }
 
@@ -209,28 +213,32 @@ pub fn follow(cuts: [Positive], feeds: [Feed], ran_out: [Note], turned_up: [Note
   replay
 }
 
-// At one time, feeds end in the order of their passes, then piles run out, then paper turns up, and
-// then feeds begin. So a run that has only just begun supplies nothing.
-fn timeline(feeds: [Feed], ran_out: [Note], turned_up: [Note]) -> List<Action> {
-  claim is_timeline(result, feeds) and has_just_the_notes(result, feeds, ran_out, turned_up)
+// Puts all that happened in the order that sequence.stet gives.
+fn timeline(feeds: [Feed], notes: [PileNote<Size>]) -> List<Action> {
+  claim is_timeline(result, feeds) and has_just_the_notes(result, feeds, notes)
 
-  var actions = List<((Moment, Int, Size), Action)>()
+  var entries = List<(Slot, Action)>()
   for at, feed in feeds {
-    actions.push(((feed.end, 0, feed.pass), :ends(at)))
-    if feed.start < feed.end { actions.push(((feed.start, 3, feed.pass), :begins(at))) }
+    Feed { pass, start, end, .. } = feed
+    entries.push((Slot { time: end, phase: :count_ends, pass }, :ends(at)))
+    if start < end {
+      entries.push((Slot { time: start, phase: :count_begins, pass }, :begins(at)))
+    }
   }
 
-  for note in ran_out { actions.push(((note.time, 1, note.pass), :runs_out(note))) }
-  for note in turned_up { actions.push(((note.time, 2, note.pass), :turns_up(note))) }
+  for note in notes { entries.push((pile_note.slot_of(note), :noted(note))) }
 
-  actions.sort_by(((order, _)) => order)
+  entries.sort_by(((slot, _)) => slot.order())
   prove every at in 0..feeds.size {
-    actions.any(entry => entry.1 is :ends(other) and other == at)
+    entries.any(entry => entry.1 is :ends(other) and other == at)
   }
 
-  prove are_keyed(actions, feeds, ran_out, turned_up)
-  prove every empty in ran_out { actions.any(entry => entry.1 == :runs_out(empty)) }
-  actions.map(((_, action)) => action)
+  prove are_keyed(entries, feeds, notes)
+  prove every note in notes {
+    entries.any(entry => entry.1 is :noted(other) and other == note)
+  }
+
+  entries.map(((_, action)) => action)
 }
 
 // Advances the good runs that are under way at earlier passes, just far enough to have the wanted

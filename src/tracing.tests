@@ -1,4 +1,5 @@
 import ./helpers { at }
+import ./pile_note { Kind }
 
 fn hour(number: Int) -> Moment { at("00:00") + 1h * number }
 
@@ -6,9 +7,13 @@ fn run(pass: Size, count: Count, start: Int, end: Int, outcome: Outcome = :good)
   Feed { pass, outcome, unmatched: count, start: hour(start), end: hour(end) }
 }
 
+fn note(kind: Kind, pass: Size, time: Int) -> PileNote<Size> {
+  PileNote { machine: "m", kind, pass, time: hour(time) }
+}
+
 // Follows a sheet that's printed, cut in two and folded.
-fn follow_sheet(feeds: [Feed], ran_out: [Note] = [], turned_up: [Note] = []) -> Trace {
-  follow([1, 2, 1], feeds, ran_out, turned_up)
+fn follow_sheet(feeds: [Feed], noted: [PileNote<Size>] = []) -> Trace {
+  follow([1, 2, 1], feeds, noted)
 }
 
 fn Trace.unmatched(self) -> List<Count> { @feeds.map(feed => feed.unmatched) }
@@ -62,40 +67,40 @@ test "of two cutters, the one that's read sooner has the paper first" {
 
 test "when a pile runs out, what no machine fed is missing, and a later reprint isn't" {
   feeds = [run(0, 100, 6, 7), run(1, 40, 8, 9), run(1, 45, 8, 12), run(0, 20, 10, 11)]
-  pile = follow_sheet(feeds, [Note { pass: 1, time: hour(9) }]).route.piles[1]
+  pile = follow_sheet(feeds, [note(:empty, 1, 9)]).route.piles[1]
   expect (pile.passed_on, pile.missing, pile.waiting) == (85, 15, 20)
 }
 
 test "all that's missing at one pass turns up, after any `empty` of that time" {
   feeds: List<Feed> = [run(0, 30, 5, 6), run(1, 10, 6, 7)]
-  ran_out: List<Note> = [Note { pass: 1, time: hour(8) }, Note { pass: 2, time: hour(8) }]
-  traced = follow_sheet(feeds, ran_out, [Note { pass: 1, time: hour(each(8, 9)) }])
+  ran_out: List<PileNote<Size>> = [note(:empty, 1, 8), note(:empty, 2, 8)]
+  traced = follow_sheet(feeds, ran_out + [note(:found, 1, each(8, 9))])
   expect (traced.left_at(1), traced.left_at(2)) == ((20, 0), (0, 20))
-  expect follow_sheet(feeds, ran_out, [Note { pass: 1, time: hour(7) }]).left_at(1) == (0, 20)
+  expect follow_sheet(feeds, ran_out + [note(:found, 1, 7)]).left_at(1) == (0, 20)
 }
 
 test "missing pieces can't be fed until they're found" {
   feeds: List<Feed> = [run(0, 30, 6, 7), run(0, 10, 8, 9), run(1, 8, 9, 10)]
-  ran_out = [Note { pass: 1, time: hour(8) }]
+  ran_out: List<PileNote<Size>> = [note(:empty, 1, 8)]
   expect follow_sheet(feeds, ran_out).left_at(1) == (2, 30)
 
   more = feeds + [run(1, 8, 10, 11)]
   unfound = follow_sheet(more, ran_out)
   expect (unfound.left_at(1), unfound.unmatched()) == ((0, 30), [0, 0, 0, 6])
-  recovered = follow_sheet(more, ran_out, [Note { pass: 1, time: hour(10) }])
+  recovered = follow_sheet(more, ran_out + [note(:found, 1, 10)])
   expect (recovered.left_at(1), recovered.unmatched()) == ((24, 0), [0, 0, 0, 0])
 }
 
 test "pieces that are coming off the pass before aren't taken for missing ones" {
   feeds = [run(0, 30, 6, 7), run(0, 10, 8, 12), run(1, 8, 9, 10)]
-  expect follow_sheet(feeds, [Note { pass: 1, time: hour(8) }]).left_at(1) == (2, 30)
+  expect follow_sheet(feeds, [note(:empty, 1, 8)]).left_at(1) == (2, 30)
 }
 
 test "found pieces aren't doubted because another machine was waiting for a reprint" {
   lost_and_found: List<Feed> = [run(0, 100, 6, 7), run(1, 90, 7, 8), run(1, 10, 9, 10)]
   reprint: List<Feed> = [run(0, 50, 11, 12), run(1, 50, 7, 13)]
-  ran_out = [Note { pass: 1, time: hour(8) }]
-  traced = follow_sheet(lost_and_found + reprint, ran_out, [Note { pass: 1, time: hour(9) }])
+  ran_out: List<PileNote<Size>> = [note(:empty, 1, 8)]
+  traced = follow_sheet(lost_and_found + reprint, ran_out + [note(:found, 1, 9)])
   expect traced.unmatched() == [0, 0, 0, 0, 0]
   expect traced.left_at(1) == (0, 0)
 }
@@ -105,7 +110,8 @@ test "an empty pile changes nothing if its paper turns up at once" (
   empties: List<(PassNumber, Hours)>,
 ) {
   feeds = any_feeds.map(feed => feed.from_hour(0))
-  expect follow_sheet(feeds, notes(empties, 0), notes(empties, 0)) == follow_sheet(feeds)
+  expect follow_sheet(feeds, notes(:empty, empties, 0) + notes(:found, empties, 0))
+    == follow_sheet(feeds)
 }
 
 type PassNumber = Int where 0 <= it <= 2
@@ -144,12 +150,13 @@ test "nor does it if the piles ran out, whatever turns up before the pass that i
     feed => feed.pass != missed or feed.outcome != :good
   )
 
-  ran_out: List<Note> = [Note { pass: 1, time: hour(12) }, Note { pass: 2, time: hour(12) }]
-  turned_up = notes(earlier_finds, 6) + notes(later_finds, 12).filter(note => note.pass <= missed)
-  expect follow_sheet(before + after, ran_out, turned_up).route.finished
+  ran_out: List<PileNote<Size>> = [note(:empty, 1, 12), note(:empty, 2, 12)]
+  turned_up = notes(:found, earlier_finds, 6)
+    + notes(:found, later_finds, 12).filter(found => found.pass <= missed)
+  expect follow_sheet(before + after, ran_out + turned_up).route.finished
     == follow_sheet(before).route.finished
 }
 
-fn notes(drawn: [(PassNumber, Hours)], first_hour: Int) -> List<Note> {
-  drawn.map(((pass, time)) => Note { pass, time: hour(first_hour + time) })
+fn notes(kind: Kind, drawn: [(PassNumber, Hours)], first_hour: Int) -> List<PileNote<Size>> {
+  drawn.map(((pass, time)) => note(kind, pass, first_hour + time))
 }

@@ -37,26 +37,28 @@ spec fn is_under_way(actions: [Action], done: Int, at: Int) -> Bool {
   }
 }
 
-spec fn has_run_out(actions: [Action], done: Int, empty: Note) -> Bool {
+spec fn is_noted(actions: [Action], done: Int, note: PileNote<Size>) -> Bool {
   any position, action in actions {
-    position < done and action is :runs_out(note) and note == empty
+    position < done and action is :noted(other) and other == note
   }
 }
 
-spec fn has_turned_up(actions: [Action], done: Int, found: Note) -> Bool {
-  any position, action in actions {
-    position < done and action is :turns_up(note) and note == found
-  }
+spec fn has_run_out(actions: [Action], done: Int, note: PileNote<Size>) -> Bool {
+  note.kind == :empty and is_noted(actions, done, note)
 }
 
 // The pass has run out, and its paper hasn't turned up since.
 spec fn is_out(actions: [Action], done: Int, pass: Int) -> Bool {
   any position, action in actions {
     position < done
-      and action is :runs_out(empty)
+      and action is :noted(empty)
+      and empty.kind == :empty
       and empty.pass == pass
       and every later, other in actions {
-        not (position < later < done and other is :turns_up(found) and found.pass == pass)
+        not (position < later < done
+          and other is :noted(found)
+          and found.kind == :found
+          and found.pass == pass)
       }
   }
 }
@@ -65,29 +67,22 @@ spec fn is_out(actions: [Action], done: Int, pass: Int) -> Bool {
 spec fn key_of(action: Action, feeds: [Feed]) -> (Moment, Int, Int)? {
   match action {
     :ends(at) => ((try feeds.get(at)).end, 0, feeds[at].pass)
-    :runs_out(note) => (note.time, 1, note.pass)
-    :turns_up(note) => (note.time, 2, note.pass)
+    :noted(note) => (note.time, if note.kind == :empty { 1 } else { 2 }, note.pass)
     :begins(at) => ((try feeds.get(at)).start, 3, feeds[at].pass)
   }
 }
 
-spec fn is_given(action: Action, feeds: [Feed], ran_out: [Note], turned_up: [Note]) -> Bool {
+spec fn is_given(action: Action, feeds: [Feed], notes: [PileNote<Size>]) -> Bool {
   match action {
     :begins(at) => at < feeds.size and feeds[at].start < feeds[at].end
     :ends(at) => at < feeds.size
-    :runs_out(note) => ran_out.has(note)
-    :turns_up(note) => turned_up.has(note)
+    :noted(note) => notes.has(note)
   }
 }
 
-spec fn are_keyed(
-  entries: [((Moment, Int, Size), Action)],
-  feeds: [Feed],
-  ran_out: [Note],
-  turned_up: [Note],
-) -> Bool {
+spec fn are_keyed(entries: [(Slot, Action)], feeds: [Feed], notes: [PileNote<Size>]) -> Bool {
   every entry in entries {
-    key_of(entry.1, feeds) == entry.0 and is_given(entry.1, feeds, ran_out, turned_up)
+    key_of(entry.1, feeds) == entry.0.order() and is_given(entry.1, feeds, notes)
   }
 }
 
@@ -104,15 +99,9 @@ spec fn is_timeline(actions: [Action], feeds: [Feed]) -> Bool {
     }
 }
 
-spec fn has_just_the_notes(
-  actions: [Action],
-  feeds: [Feed],
-  ran_out: [Note],
-  turned_up: [Note],
-) -> Bool {
-  (every action in actions { is_given(action, feeds, ran_out, turned_up) })
-    and (every empty in ran_out { has_run_out(actions, actions.size, empty) })
-    and every found in turned_up { has_turned_up(actions, actions.size, found) }
+spec fn has_just_the_notes(actions: [Action], feeds: [Feed], notes: [PileNote<Size>]) -> Bool {
+  (every action in actions { is_given(action, feeds, notes) })
+    and every note in notes { is_noted(actions, actions.size, note) }
 }
 
 proof fn paper_is_waiting(
@@ -215,19 +204,23 @@ proof fn unfed_is_missing(
   replay: Trace,
   cuts: [Positive],
   feeds: [Feed],
-  turned_up: [Note],
+  notes: [PileNote<Size>],
   actions: [Action],
   done: Int,
-  empty: Note,
+  empty: PileNote<Size>,
 ) {
   require replay.accounts_for(cuts, feeds) and is_timeline(actions, feeds)
-  require 0 <= done < actions.size and actions[done] == :runs_out(empty) and empty.pass < cuts.size
-  require not is_last_word(empty, feeds, turned_up) or replay.route.piles[empty.pass].waiting == 0
+  require 0 <= done < actions.size
+    and actions[done] is :noted(note)
+    and note == empty
+    and empty.kind == :empty
+    and empty.pass < cuts.size
+  require not is_last_word(empty, feeds, notes) or replay.route.piles[empty.pass].waiting == 0
   require every at, feed in feeds {
     replay.feeds[at].unmatched == feed.unmatched or has_begun(actions, done, at)
   }
 
-  claim replay.keeps_missing(empty, cuts, feeds, turned_up)
+  claim replay.keeps_missing(empty, cuts, feeds, notes)
 
   only_begun_feeds_have_fed(replay.feeds, feeds, empty.pass, empty.time)
   some_is_no_more_than_all(replay.feeds, feeds, empty.pass - 1, empty.time)
@@ -238,10 +231,10 @@ proof fn feeding_keeps_missing(
   after: Trace,
   cuts: [Positive],
   feeds: [Feed],
-  turned_up: [Note],
+  notes: [PileNote<Size>],
   actions: [Action],
   done: Int,
-  empty: Note,
+  empty: PileNote<Size>,
 ) {
   require before.accounts_for(cuts, feeds)
     and after.has_advanced(before)
@@ -250,10 +243,10 @@ proof fn feeding_keeps_missing(
     after.feeds[at].unmatched == feed.unmatched or will_end(actions, done, at)
   }
 
-  require has_run_out(actions, done, empty) and before.keeps_missing(empty, cuts, feeds, turned_up)
-  claim after.keeps_missing(empty, cuts, feeds, turned_up)
+  require has_run_out(actions, done, empty) and before.keeps_missing(empty, cuts, feeds, notes)
+  claim after.keeps_missing(empty, cuts, feeds, notes)
 
-  if is_last_word(empty, feeds, turned_up) {
+  if is_last_word(empty, feeds, notes) {
     past_is_settled(before.feeds, after.feeds, empty.pass, empty.time)
   }
 }
@@ -267,13 +260,12 @@ proof fn begins_before_it_ends(actions: [Action], feeds: [Feed], done: Int, at: 
 proof fn is_back_in_time(
   actions: [Action],
   feeds: [Feed],
-  ran_out: [Note],
-  turned_up: [Note],
+  notes: [PileNote<Size>],
   done: Int,
   at: Size,
 ) {
-  require is_timeline(actions, feeds) and has_just_the_notes(actions, feeds, ran_out, turned_up)
-  require is_found_in_time(feeds, ran_out, turned_up)
+  require is_timeline(actions, feeds) and has_just_the_notes(actions, feeds, notes)
+  require is_found_in_time(feeds, notes)
   require 0 <= done < actions.size and actions[done] == :ends(at) and at < feeds.size
   claim not is_out(actions, done, feeds[at].pass)
 }
