@@ -2,7 +2,7 @@
 import csv
 import zone
 import ./pile { Count }
-import ./ticket { Name }
+import ./ticket { Name, Sheet }
 
 pub type Event =
   | setup  // What's fed from now on is setup waste.
@@ -15,6 +15,13 @@ pub type Event =
   | reset  // The counter has been set to this row's reading.
 
 pub data Work { job: Name, sheet: Name, pass: Name }
+
+// The position of this work among the sheet's passes, if it's one of them.
+pub fn Work.pass_of(self, sheet: Sheet) -> Size? {
+  if @sheet != sheet.name { return none }
+  sheet.passes.find_where(pass => pass.name == @pass)
+}
+
 pub data Place { file: Text, line: Int }
 
 Place is Shown {

@@ -2,15 +2,16 @@
 part proofs/job
 
 import ./counter_log { Row, Work }
-import ./doubt { Doubt, Reason }
+import ./doubt { Doubt }
 import ./history
+import ./intake { Batch, counted_for, is_for }
 import ./logged
 import ./machine { Activity, Stretch }
-import ./pile { Count, Outcome }
+import ./pile { Outcome }
 import ./pile_note { PileNote }
 import ./route { Route }
 import ./sequence { Slot }
-import ./sittings { Sitting }
+import ./sittings { Sitting, Supplied }
 import ./ticket { Name, Sheet, Ticket, pieces_per_sheet }
 import ./timing { Timing }
 import ./tracing { Feed }
@@ -138,7 +139,7 @@ fn rough_minutes(machines: [List<Row>], job: Name) -> Map<Text, Set<Moment>> {
 fn timing_of(sheet: Sheet, activity: Activity, rough: Map<Text, Set<Moment>>) -> Timing {
   minutes = rough.get(sheet.name) else return Timing(Set(), [])
   counts = activity.stretches.filter_map(stretch => {
-    some((stretch.machine[..], end_slot(stretch, try find_pass(sheet, stretch.work))))
+    some((stretch.machine[..], end_slot(stretch, try stretch.work.pass_of(sheet))))
   })
 
   notes = notes_on(sheet, activity.notes)
@@ -169,65 +170,20 @@ fn activity_of(take machines: List<List<Row>>, job: Name) -> Activity {
 
 fn not_on_ticket(ticket: Ticket, stretches: [Stretch]) -> List<Doubt> {
   claim result.sum(doubt => doubt.count())
-    == stretches.sum(stretch => stretch.count) - counted_on(ticket.sheets, stretches)
+    == stretches.sum(stretch => stretch.rise) - counted_on(ticket.sheets, stretches)
 
   var doubts = List<Doubt>()
   for done, stretch in stretches {
     invariant doubts.sum(doubt => doubt.count())
-      == stretches[..done].sum(stretch => stretch.count)
+      == stretches[..done].sum(stretch => stretch.rise)
         - counted_on(ticket.sheets, stretches[..done])
 
-    if ticket.sheets.all(sheet => find_pass(sheet, stretch.work) is none) {
-      doubts.push(doubt_about(stretch, :not_on_ticket(stretch.work, stretch.count)))
+    if ticket.sheets.all(sheet => stretch.work.pass_of(sheet) is none) {
+      doubts.push(stretch.doubted(:not_on_ticket(stretch.work, stretch.rise)))
     }
   }
 
   doubts
-}
-
-// What the machines fed to a sheet's passes. Here the stretches count pieces, and each has a feed.
-data Intake { stretches: List<Stretch> = [], feeds: List<Feed> = [], doubts: List<Doubt> = [] }
-
-// Turns the counts for a sheet into whole pieces. A counter may be read part way through a piece,
-// so what's left over goes to the stretch that takes it up, or else is doubted.
-fn intake(sheet: Sheet, stretches: [Stretch], job: Name, times: Timing) -> Intake {
-  proved require sheet.has_distinct_names()
-  proved require every stretch in stretches { stretch.work.job == job }
-  claim result.feeds.size == result.stretches.size
-  claim result.count(sheet) == counted_for(sheet, stretches)
-  claim result.draws_on(sheet, stretches, job, none, 0)
-
-  // No whole piece is doubted, and nothing is if the counters only ever showed whole pieces.
-  claim every doubt in result.doubts { is_under_a_piece(sheet, doubt) }
-  claim if are_all_even(sheet, stretches) { result.doubts.is_empty() }
-
-  var taken = Intake {}, left_over: Count = 0
-  var last_uneven: Size = 0  // the last stretch that didn't count a whole number of pieces
-  for at, stretch in stretches {
-    invariant left_over == 0 or (stretches.get(at) is some(next) and is_for(sheet, next.work))
-    invariant taken.count(sheet) + left_over == counted_for(sheet, stretches[..at])
-    invariant taken.draws_on(sheet, stretches[..at], job, stretches.get(at), left_over)
-    invariant if are_all_even(sheet, stretches) { left_over == 0 and taken.doubts.is_empty() }
-
-    pass = find_pass(sheet, stretch.work) else continue
-    Stretch { outcome, count, .. } = stretch
-    end = times.time_of(stretch.machine, end_slot(stretch, pass))
-    start = times.start_of(stretch.start, end)
-    counts_as = sheet.passes[pass].counts_as
-    pieces = (left_over + count) / counts_as
-    left_over = (left_over + count) % counts_as
-    taken.feeds.push(Feed { pass, outcome, unmatched: pieces, start, end })
-    taken.stretches.push(Stretch { ..stretch, count: pieces })
-
-    if count % counts_as > 0 { last_uneven = at }
-    if left_over > 0 and not (stretches.get(at + 1) is some(next) and next.takes_up(stretch)) {
-      reason = Reason.part_of_a_piece(stretch.work, left_over)
-      taken.doubts.push(doubt_about(stretches[last_uneven], reason))
-      left_over = 0
-    }
-  }
-
-  taken
 }
 
 // Also returns a doubt for each count that made no whole piece, or had no paper.
@@ -249,36 +205,23 @@ fn account_for(
       == counted_for(sheet, activity.stretches)
   }
 
-  var Intake { stretches, feeds, doubts: left_over } = intake(sheet, activity.stretches, job, times)
-  if largest_total(sheet, stretches) is none { fail TooManyPieces { sheet: sheet.name } }
+  taken = intake.divide(sheet, activity.stretches, job)
+  if largest_total(sheet, taken.batches) is none { fail TooManyPieces { sheet: sheet.name } }
 
   var notes = notes_on(sheet, activity.notes)
   for edit note in notes {
     note.time = times.time_of(note.machine, pile_note.slot_of(note))
   }
 
+  feeds = taken.batches.map(batch => feed_of(batch, times))
+  proof feeds_count_the_batches(sheet, feeds, taken.batches)
   traced = tracing.follow(sheet.passes.map(pass => pass.cuts_into), feeds, notes)
-  var doubts = List<Doubt>()
-  for at, edit stretch in stretches {
-    invariant doubts.sum(doubt => doubt.count()) == count_of(sheet, traced.feeds[..at])
-    invariant if doubts.size == 0 {
-      every feed in traced.feeds[..at] { feed.unmatched == 0 }
-    }
-
-    Feed { pass, unmatched, .. } = traced.feeds[at]
-    stretch.count -= unmatched
-    if unmatched > 0 {
-      count = unmatched * sheet.passes[pass].counts_as
-      doubts.push(doubt_about(stretch, :no_paper(stretch.work, count)))
-    }
-  }
-
+  unsupplied = lacking_paper(sheet, taken.batches, traced.feeds)
   spec unfed = traced.feeds
-  by_pass = sheet.passes.map(pass => stretches.filter(stretch => stretch.work.pass == pass.name))
   account = Account {
     sheet,
+    sittings: sittings_of(sheet, taken.batches, traced.feeds),
     route: traced.route,
-    sittings: by_pass.map(own => sittings.join(own)),
     is_running: sheet.passes.map(pass => activity.left_running.has(Work {
       job,
       sheet: sheet.name,
@@ -287,28 +230,65 @@ fn account_for(
   }
 
   proof fed_is_counted(account, feeds, unfed, sheet.passes.size)
-  (account, doubts + left_over)
+  (account, unsupplied + taken.doubts)
+}
+
+fn feed_of(batch: Batch, times: Timing) -> Feed {
+  Batch { stretch, pass, pieces } = batch
+  end = times.time_of(stretch.machine, end_slot(stretch, pass))
+  Feed {
+    pass,
+    outcome: stretch.outcome,
+    unmatched: pieces,
+    start: times.start_of(stretch.start, end),
+    end,
+  }
+}
+
+// `left` has what the replay left of each batch.
+fn lacking_paper(sheet: Sheet, batches: [Batch], left: [Feed]) -> List<Doubt> {
+  claim result.sum(doubt => doubt.count()) == count_of(sheet, left)
+  claim if result.is_empty() {
+    every feed in left { feed.unmatched == 0 }
+  }
+
+  var doubts = List<Doubt>()
+  for at, feed in left {
+    invariant doubts.sum(doubt => doubt.count()) == count_of(sheet, left[..at])
+    invariant if doubts.is_empty() {
+      every done in left[..at] { done.unmatched == 0 }
+    }
+
+    if feed.unmatched == 0 { continue }
+    stretch = batches[at].stretch
+    count = feed.unmatched * sheet.passes[feed.pass].counts_as
+    doubts.push(stretch.doubted(:no_paper(stretch.work, count)))
+  }
+
+  doubts
+}
+
+// A sitting leaves out the pieces that had no paper, as its pass does.
+fn sittings_of(sheet: Sheet, batches: [Batch], left: [Feed]) -> List<List<Sitting>> {
+  var by_pass = List.filled(sheet.passes.size, List<Supplied>())
+  for at, batch in batches {
+    pieces = batch.pieces - left[at].unmatched
+    by_pass[batch.pass].push(Supplied { stretch: batch.stretch, pieces })
+  }
+
+  by_pass.map(own => sittings.join(own))
 }
 
 fn notes_on(sheet: Sheet, notes: [PileNote<Work>]) -> List<PileNote<Size>> {
   notes.filter_map(note => {
     PileNote { machine, kind, pass, time } = note
-    some(PileNote { machine, kind, pass: try find_pass(sheet, pass), time })
+    some(PileNote { machine, kind, pass: try pass.pass_of(sheet), time })
   })
 }
 
-fn find_pass(sheet: Sheet, work: Work) -> Size? {
-  if work.sheet != sheet.name { return none }
-  sheet.passes.find_where(pass => pass.name == work.pass)
-}
-
 // A bound on every total that can come of these pieces, or none if it's too large for an Int.
-fn largest_total(sheet: Sheet, stretches: [Stretch]) -> Int? {
+fn largest_total(sheet: Sheet, batches: [Batch]) -> Int? {
   var total = 0
-  for stretch in stretches { total = try total.checked_add(stretch.count) }
+  for batch in batches { total = try total.checked_add(batch.pieces) }
   total.checked_mul(try pieces_per_sheet(sheet))
-}
-
-fn doubt_about(stretch: Stretch, take reason: Reason) -> Doubt {
-  Doubt { place: stretch.place, machine: stretch.machine, reason }
 }

@@ -1,3 +1,4 @@
+import ./doubt { Reason }
 import ./helpers { counting, job_from, log, ticket_text }
 
 fn Job.finished(self) -> List<Int> { @accounts.map(account => account.route.finished) }

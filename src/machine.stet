@@ -11,8 +11,8 @@ pub data Stretch {
   machine: Text,
   work: Work,
   outcome: Outcome,
-  count: Count,
-  move: Int,  // goes up by one each time the counter changes or is reset
+  rise: Count,  // as the counter shows it, whatever a piece counts as
+  move: Int,    // goes up by one each time the counter changes or is reset
   start: Moment,
   end: Moment,
   place: Place,  // the row that ends it
@@ -26,6 +26,10 @@ pub fn Stretch.takes_up(self, earlier: Stretch) -> Bool {
     and @work == earlier.work
     and @outcome == earlier.outcome
     and @move == earlier.move + 1
+}
+
+pub fn Stretch.doubted(self, take reason: Reason) -> Doubt {
+  Doubt { place: @place, machine: @machine, reason }
 }
 
 pub data Activity {
@@ -80,14 +84,14 @@ fn counted_between(earlier: Row, later: Row) -> Count {
 
 pub spec fn credited(stretches: [Stretch], work: Work, outcome: Outcome) -> Int {
   stretches.sum(stretch => if stretch.work == work and stretch.outcome == outcome {
-    stretch.count
+    stretch.rise
   } else {
     0
   })
 }
 
 pub spec fn Activity.accounted_for(self) -> Int {
-  @stretches.sum(stretch => stretch.count) + @doubts.sum(doubt => doubt.count())
+  @stretches.sum(stretch => stretch.rise) + @doubts.sum(doubt => doubt.count())
 }
 
 spec fn is_noted(notes: [PileNote<Work>], row: Row, job: Str) -> Bool {
@@ -270,7 +274,7 @@ fn judge(
     machine: later.machine,
     work,
     outcome,
-    count,
+    rise: count,
     move,
     start: earlier.time,
     end: later.time,

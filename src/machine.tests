@@ -7,7 +7,7 @@ fn after_start(rows: Str) -> Activity {
 }
 
 fn Activity.counts(self) -> Text {
-  @stretches.map(stretch => "{stretch.work.pass} {stretch.outcome.name} {stretch.count}").join(", ")
+  @stretches.map(stretch => "{stretch.work.pass} {stretch.outcome.name} {stretch.rise}").join(", ")
 }
 
 fn Activity.reasons(self) -> List<Reason> { @doubts.map(doubt => doubt.reason) }

@@ -30,44 +30,22 @@ spec fn count_of(sheet: Sheet, feeds: [Feed]) -> Int {
   feeds.sum(feed => feed.unmatched * counts_as_at(sheet, feed.pass))
 }
 
-spec fn Intake.count(self, sheet: Sheet) -> Int {
-  count_of(sheet, @feeds) + @doubts.sum(doubt => doubt.count())
-}
-
-// Each pass's feeds, with what's `carried` on to the `next` stretch, are no more than its stretches
-// counted, and are all of that if there's no doubt.
-spec fn Intake.draws_on(
-  self,
-  sheet: Sheet,
-  stretches: [Stretch],
-  job: Name,
-  next: Stretch?,
-  carried: Int,
-) -> Bool {
-  every at, pass in sheet.passes {
-    work = Work { job, sheet: sheet.name, pass: pass.name }
-    every outcome: Outcome {
-      is_next = next is some(stretch) and stretch.work == work and stretch.outcome == outcome
-      count = tracing.counted(@feeds, at, outcome) * pass.counts_as
-        + if is_next { carried } else { 0 }
-      credited = machine.credited(stretches, work, outcome)
-      count <= credited and (@doubts.size > 0 or count == credited)
-    }
+proof fn feeds_count_the_batches(sheet: Sheet, feeds: [Feed], batches: [Batch]) {
+  require feeds.size == batches.size and every at, batch in batches {
+    feeds[at].pass == batch.pass
+      and feeds[at].outcome == batch.stretch.outcome
+      and feeds[at].unmatched == batch.pieces
   }
-}
 
-spec fn is_under_a_piece(sheet: Sheet, doubt: Doubt) -> Bool {
-  doubt.reason is :part_of_a_piece(work, count)
-    and sheet.passes.any(pass => pass.name == work.pass and 0 < count < pass.counts_as)
-}
+  claim count_of(sheet, feeds) == intake.count_of(sheet, batches)
+  claim every pass: Int, outcome: Outcome {
+    tracing.counted(feeds, pass, outcome) == intake.pieces_at(batches, pass, outcome)
+  }
 
-spec fn are_all_even(sheet: Sheet, stretches: [Stretch]) -> Bool {
-  every stretch in stretches {
-    every pass in sheet.passes {
-      stretch.work.sheet != sheet.name
-        or stretch.work.pass != pass.name
-        or stretch.count % pass.counts_as == 0
-    }
+  decreases feeds.size
+
+  if feeds.size > 0 {
+    feeds_count_the_batches(sheet, feeds[..feeds.size - 1], batches[..feeds.size - 1])
   }
 }
 
@@ -111,17 +89,9 @@ proof fn one_more_pass(sheet: Sheet, feeds: [Feed], pass: Int) {
   if feeds.size > 0 { one_more_pass(sheet, feeds[..feeds.size - 1], pass) }
 }
 
-spec fn is_for(sheet: Sheet, work: Work) -> Bool {
-  work.sheet == sheet.name and sheet.passes.any(pass => pass.name == work.pass)
-}
-
-spec fn counted_for(sheet: Sheet, stretches: [Stretch]) -> Int {
-  stretches.sum(stretch => if is_for(sheet, stretch.work) { stretch.count } else { 0 })
-}
-
 spec fn counted_on(sheets: [Sheet], stretches: [Stretch]) -> Int {
   stretches.sum(stretch => if sheets.any(sheet => is_for(sheet, stretch.work)) {
-    stretch.count
+    stretch.rise
   } else {
     0
   })
