@@ -2,6 +2,7 @@
 // logged as a reset may be one, or a reading beside it may be a slip, as in 51000, 5120, 51500.
 import ./counter_log { Row, Work }
 import ./logged
+import ./state { State }
 
 pub type Suspicion =
   | at_reset    // The reading has the time of a reset, and may really have been taken before it.
@@ -47,16 +48,15 @@ fn fresh_starts(rows: [Row]) -> List<Bool> {
   claim result.size == rows.size
   claim every at, is_fresh in result { is_fresh == logged.starts_afresh(rows, at) }
 
-  var is_fresh = List<Bool>(), is_stopped = true, work: Work? = none
+  var is_fresh = List<Bool>(), now = State {}
   for at, row in rows {
-    invariant is_stopped == logged.is_stopped_before(rows, at)
-    invariant work == logged.work_before(rows, at)
+    invariant now.follows(rows, at)
 
     // Clearing a stopped machine's counter is too common to be taken for a slip.
     earlier = rows[max(at - 1, 0)]
-    is_fresh.push(is_reset(earlier, row, work) or (is_stopped and falls_to_zero(earlier, row)))
-    if row.machine_work() is some(named) { work = named }
-    if row.event is not :read | :found | :reset { is_stopped = row.event is :stop | :empty }
+    is_cleared = now.mode == :stopped and falls_to_zero(earlier, row)
+    is_fresh.push(is_cleared or is_reset(earlier, row, now.work))
+    now = now.after(row)
   }
 
   is_fresh

@@ -42,10 +42,17 @@ pub data Row {
 }
 
 pub fn Row.starts_work(self) -> Bool { @event is :setup | :run | :spoil }
+pub fn Row.stops_work(self) -> Bool { @event is :stop | :empty }
+pub fn Row.starts_or_stops(self) -> Bool { @starts_work() or @stops_work() }
 
 // The work that the row says its machine is on. A `found` row only names the paper that turned up.
-pub fn Row.machine_work(self) -> Work? {
+pub fn Row.machine_work(self) -> read Work? {
   if @event == :found { none } else { @work }
+}
+
+// The work that the row is for: what it names, or else its machine's `own`.
+pub fn Row.work_or(self, own: read Work?) -> read Work? {
+  if @work is some(named) { named } else { own }
 }
 
 pub data InvalidLog { message: Text }

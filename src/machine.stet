@@ -5,6 +5,7 @@ import ./doubt { Doubt, Reason }
 import ./logged
 import ./pile { Count, Outcome }
 import ./pile_note { Kind, PileNote }
+import ./state { State, may_change }
 
 // What a machine counted between one row of its log and the next.
 pub data Stretch {
@@ -39,38 +40,6 @@ pub data Activity {
   left_running: List<Work> = [],  // the passes where a machine's log ends in a `run` or `spoil`
 }
 
-// A stopped machine has no outcome, but keeps its work so that it can resume. A machine is lost if
-// rows in an unknown order changed what it was doing, and no row has named its work since.
-data State { work: Work? = none, outcome: Outcome? = none, is_lost: Bool = false, sitting: Int = 0 }
-
-fn State.after(self, row: Row, job: Str) -> State {
-  is_lost = if row.is_order_known {
-    @is_lost and row.machine_work() is none
-  } else {
-    @is_lost or may_change_state(row)
-  }
-
-  // A lost machine that may be on the job is taken to be, so that the job hears of its counts.
-  work = if is_lost and @is_on(job) { @work } else { row.machine_work() else @work }
-  outcome: Outcome? = match row.event {
-    _ if is_lost => none
-    :setup => :setup_waste
-    :run => :good
-    :spoil => :run_waste
-    :stop | :empty => none
-    :read | :found | :reset => if work == @work { @outcome } else { none }
-  }
-
-  carries_on = @outcome is not none and work == @work
-  State { work, outcome, is_lost, sitting: if carries_on { @sitting } else { @sitting + 1 } }
-}
-
-fn may_change_state(row: Row) -> Bool {
-  row.machine_work() is not none or row.event is not :read | :found | :reset
-}
-
-fn State.is_on(self, job: Str) -> Bool { @work is some(work) and work.job == job }
-
 // What the counter counted between two neighboring rows.
 fn counted_between(earlier: Row, later: Row) -> Count {
   claim if later.event == :reset or later.counter < earlier.counter {
@@ -100,17 +69,6 @@ spec fn is_noted(notes: [PileNote<Work>], row: Row, job: Str) -> Bool {
   } else {
     true
   }
-}
-
-// Holds if `state` agrees with the rows before `at`, as far as it claims to know.
-spec fn State.follows(self, rows: [Row], at: Int, job: Str) -> Bool {
-  (@is_lost or @work == logged.work_before(rows, at))
-    and (@outcome is none or (not @is_lost and @outcome == logged.outcome_before(rows, at)))
-    and (not logged.is_on_job(rows, at, job) or (@work is some(work) and work.job == job))
-}
-
-spec fn State.is_exact(self, rows: [Row], at: Int) -> Bool {
-  not @is_lost and @outcome == logged.outcome_before(rows, at)
 }
 
 // `rows` are one machine's, in time order.
@@ -149,10 +107,11 @@ pub fn activity(rows: [Row], job: Str) -> Activity {
   }
 
   suspicions = counter.suspicions(rows)
-  var seen = Activity {}, state = State {}, move = 0
+  var seen = Activity {}, state = State {}, job_work: read Work? = none, move = 0
   for at, row in rows {
-    invariant state.follows(rows, at, job)
-    invariant if seen.doubts.is_empty() and state.is_on(job) { state.is_exact(rows, at) }
+    invariant state.follows(rows, at)
+    invariant if logged.is_on_job(rows, at, job) { job_work is not none }
+    invariant if seen.doubts.is_empty() and job_work is not none { state.is_exact(rows, at) }
     invariant if logged.is_well_kept(rows) { state.is_exact(rows, at) and seen.doubts.is_empty() }
     invariant logged.total_on_job(rows, at, job) <= seen.accounted_for()
     invariant seen.accounted_for() <= logged.total(rows, at)
@@ -173,8 +132,9 @@ pub fn activity(rows: [Row], job: Str) -> Activity {
     earlier = rows[max(at - 1, 0)]
     if row.counter != earlier.counter or row.event == :reset { move += 1 }
 
-    next = state.after(row, job)
-    if state.is_on(job) or next.is_on(job) {
+    next = state.after(row)
+    next_job_work = next.work_for(job, job_work)
+    if job_work is not none or next_job_work is not none {
       match judge(earlier, row, move, suspicions[at], state, job) {
         :counted(stretch) => seen.stretches.push(stretch)
         :doubtful(reason) =>
@@ -186,9 +146,10 @@ pub fn activity(rows: [Row], job: Str) -> Activity {
     if note_at(rows, at, next) is some(note) and note.pass.job == job { seen.notes.push(note) }
 
     state = next
+    job_work = next_job_work
   }
 
-  if state.outcome is some(:good | :run_waste) and state.work is some(work) and work.job == job {
+  if state.mode is :feeding(:good | :run_waste) and state.work is some(work) and work.job == job {
     seen.left_running.push(work)
   }
 
@@ -205,8 +166,8 @@ fn note_at(rows: [Row], at: Size, state: State) -> PileNote<Work>? {
     else => return none
   }
 
-  if row.work is none and (state.is_lost or may_follow_change(rows, at)) { return none }
-  pass = try (row.work else state.work)
+  if row.work is none and (state.is_work_guessed or may_follow_change(rows, at)) { return none }
+  pass = try row.work_or(state.work)
   PileNote { machine: row.machine, kind, pass, time: row.time }
 }
 
@@ -214,7 +175,7 @@ fn note_at(rows: [Row], at: Size, state: State) -> PileNote<Work>? {
 fn may_follow_change(rows: [Row], at: Size) -> Bool {
   for later in rows[at..] {
     if later.is_order_known or later.time != rows[at].time { break }
-    if may_change_state(later) { return true }
+    if may_change(later) { return true }
   }
 
   false
@@ -223,18 +184,19 @@ fn may_follow_change(rows: [Row], at: Size) -> Bool {
 // Adds the time of each row that has no seconds to its sheets' minutes. A row is for the work that
 // it names or else its machine's own, and it's also a reading of any work that was under way.
 pub fn add_rough_minutes(edit by_sheet: Map<Text, Set<Moment>>, rows: [Row], job: Str) {
-  var state = State {}
+  var state = State {}, job_work: read Work? = none
   for row in rows {
     if not row.has_seconds {
-      under_way = if state.outcome is none { none } else { state.work }
-      for either in [row.work else state.work, under_way] {
+      under_way = if state.mode is :feeding(_) { job_work } else { none }
+      for either in [row.work_or(job_work), under_way] {
         if either is some(work) and work.job == job {
           by_sheet.get_or_insert(work.sheet, Set()).add(row.time)
         }
       }
     }
 
-    state = state.after(row, job)
+    state = state.after(row)
+    job_work = state.work_for(job, job_work)
   }
 }
 
@@ -251,11 +213,11 @@ fn judge(
 ) -> Verdict {
   count = counted_between(earlier, later)
   if not later.is_order_known { return :doubtful(:order_unknown(count)) }
-  if count > 0 and (state.is_lost or not earlier.is_order_known) {
+  if count > 0 and (state.is_work_guessed or not earlier.is_order_known) {
     return :doubtful(:after_unknown_order(count))
   }
 
-  (some(work), some(outcome)) = (state.work, state.outcome) else {
+  (some(work), :feeding(outcome)) = (state.work, state.mode) else {
     return if count > 0 { :doubtful(:counted_while_stopped(count)) } else { :nothing }
   }
 

@@ -71,7 +71,7 @@ fn may_precede_clearing(readings: [Row], rows: [Row], before: [Row]) -> Bool {
   if before.last_where(row => row.machine_work() is not none)?.work == start.work { return false }
 
   // A counter that was at 0 can only have risen since if the machine was working.
-  change = before.last_where(row => row.event is not :read | :found | :reset)
+  change = before.last_where(row => row.starts_or_stops())
   last > 0 or (change is some(row) and row.starts_work())
 }
 

@@ -112,7 +112,7 @@ fn stop_then_start(parts: [Part]) -> List<Row>? {
     rows.size == 2 and is_handover(parts, rows[0], rows[1]) and is_left_unmarked(rows, parts)
   }
 
-  stop = try first_row(parts, row => row.event is :stop | :empty)
+  stop = try first_row(parts, row => row.stops_work())
   start = try first_row(parts, row => row.starts_work())
   if start.counter != stop.counter and start.counter != 0 { return none }
   for part in parts {
