@@ -1,13 +1,9 @@
 // Finds the rises of a counter that a reset or one wrong reading would explain. A fall that isn't
 // logged as a reset may be one, or a reading beside it may be a slip, as in 51000, 5120, 51500.
 import ./counter_log { Row, Work }
+import ./doubt { Suspicion }
 import ./logged
 import ./state { State }
-
-pub type Suspicion =
-  | at_reset    // The reading has the time of a reset, and may really have been taken before it.
-  | comes_back  // The counter gets back to a number that it fell from.
-  | taken_back  // The counter's next move undoes some of this rise, and no more.
 
 // Says what's suspect about the rise to each row. `rows` are one machine's, in order.
 pub fn suspicions(rows: [Row]) -> List<Suspicion?> {

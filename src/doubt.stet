@@ -8,9 +8,7 @@ pub data Doubt { place: Place, machine: Text, reason: Reason }
 pub type Reason =
   | counter_fell
   | reset_unread
-  | jump_at_reset(Count)
-  | came_back(Count)
-  | taken_back(Count)
+  | suspect_rise(Suspicion, Count)
   | order_unknown(Count)
   | after_unknown_order(Count)
   | counted_while_stopped(Count)
@@ -19,13 +17,22 @@ pub type Reason =
   | no_paper(Work, Count)
   | part_of_a_piece(Work, Count)
 
+// Why a reset or one wrong reading could have made a rise. A reading that has the time of a reset
+// may really have been taken before it. A rise is taken back if the next move undoes no more than
+// it.
+pub table Suspicion | wording: Str {
+  at_reset          | "at the very time of a reset"
+  comes_back        | "in getting back to a number that it fell from"
+  taken_back        | "up to this row, but then went back"
+}
+
 // What a counter showed, and this doubt keeps out of the totals.
 pub spec fn Doubt.count(self) -> Int {
   claim result >= 0
 
   match @reason {
     :counter_fell | :reset_unread => 0
-    :jump_at_reset(count) | :came_back(count) | :taken_back(count) => count
+    :suspect_rise(_, count) => count
     :order_unknown(count) | :after_unknown_order(count) => count
     :counted_while_stopped(count) | :unannounced_change(count) => count
     :not_on_ticket(_, count) | :no_paper(_, count) | :part_of_a_piece(_, count) => count
@@ -36,10 +43,7 @@ fn Reason.message(self) -> Text {
   match self {
     :counter_fell => "had its counter go back, so what it fed since its last reading is unknown"
     :reset_unread => "was reset while working, so what it fed since its last reading is unknown"
-    :jump_at_reset(count) => "counted {count.with_commas()} at the very time of a reset"
-    :came_back(count) =>
-      "counted {count.with_commas()} in getting back to a number that it fell from"
-    :taken_back(count) => "counted {count.with_commas()} up to this row, but then went back"
+    :suspect_rise(suspicion, count) => "counted {count.with_commas()} {suspicion.wording}"
     :order_unknown(count) => "counted {count.with_commas()} up to this row, whose order among others of that time is unknown"
     :after_unknown_order(count) => "counted {count.with_commas()} after rows whose order is unknown"
     :counted_while_stopped(count) => "counted {count.with_commas()} outside any setup or run"

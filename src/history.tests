@@ -118,7 +118,7 @@ test "a reading from just before a counter was cleared isn't a run from zero" {
     log("08:00 press run 51000 7/inner/print; 11:00 press stop 51500; 12:00 press run 0", "a"),
     log("11:30 press read 51500; 12:00 press read 51500", "b"),
   ])
-  expect (rebuilt.leaves(), rebuilt.reasons()) == (500, [:jump_at_reset(51_500)])
+  expect (rebuilt.leaves(), rebuilt.reasons()) == (500, [:suspect_rise(:at_reset, 51_500)])
 }
 
 // One log has a reading of 900 in the minute that another starts work at 0.
@@ -141,7 +141,7 @@ test "one that may be from before new work cleared the counter is doubted as at 
 test "one that's too low for the old counter goes after the clearing, and costs no whole run" {
   rebuilt =
     start_beside_reading("08:00 press stop 5000 8/flyer/print", "09:00 press run 0 7/inner/print")
-  expect (rebuilt.leaves(), rebuilt.reasons()) == (200, [:jump_at_reset(900)])
+  expect (rebuilt.leaves(), rebuilt.reasons()) == (200, [:suspect_rise(:at_reset, 900)])
 }
 
 test "a reading goes after a start at 0 if the machine had no other work in hand" {
@@ -173,7 +173,7 @@ test "a jump isn't credited because the rows that take it back are in an unknown
   theirs = "09:00 press run 51500 8/flyer/print; 10:00 press stop 52000"
   rebuilt = job_of([log(ours, each("a", "z")), log(theirs)])
   expect rebuilt.leaves() == 100
-  expect rebuilt.reasons().has(:taken_back(461_000))
+  expect rebuilt.reasons().has(:suspect_rise(:taken_back, 461_000))
 }
 
 test "nor is the rise after a reading that falls from such rows" {
@@ -183,7 +183,7 @@ test "nor is the rise after a reading that falls from such rows" {
   readings = "08:30 press read 50950; 09:00 press read 51000 7/inner/print; 12:00 press read 51500"
   rebuilt = job_of([log(events, each("a", "z")), log(readings)])
   expect rebuilt.leaves() == 50
-  expect rebuilt.reasons().has(:came_back(46_380))
+  expect rebuilt.reasons().has(:suspect_rise(:comes_back, 46_380))
 }
 
 test "a reading that may be from before a reset casts no doubt on the new counter's runs" {

@@ -1,7 +1,7 @@
 // Turns one machine's counter readings and job changes into what it did for a job.
-import ./counter { Suspicion }
+import ./counter
 import ./counter_log { Place, Row, Work }
-import ./doubt { Doubt, Reason }
+import ./doubt { Doubt, Reason, Suspicion }
 import ./logged
 import ./pile { Count, Outcome }
 import ./pile_note { Kind, PileNote }
@@ -225,12 +225,7 @@ fn judge(
   if work.job != job { return :nothing }
   if counter_doubt(earlier, later, work) is some(reason) { return :doubtful(reason) }
   if count == 0 { return :nothing }
-  match suspicion {
-    some(:at_reset) => return :doubtful(:jump_at_reset(count))
-    some(:comes_back) => return :doubtful(:came_back(count))
-    some(:taken_back) => return :doubtful(:taken_back(count))
-    none => {}
-  }
+  if suspicion is some(why) { return :doubtful(:suspect_rise(why, count)) }
 
   :counted(Stretch {
     machine: later.machine,

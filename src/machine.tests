@@ -60,21 +60,21 @@ test "a counter that goes back was reset, though the log doesn't say so" {
 test "a reading that's logged just after its reset isn't a run from zero" {
   seen = after_start("09:00 m reset 0; 09:00 m read 150; 10:00 m stop 30")
   expect seen.counts() == ""
-  expect seen.reasons() == [:reset_unread, :jump_at_reset(150), :counter_fell]
+  expect seen.reasons() == [:reset_unread, :suspect_rise(:at_reset, 150), :counter_fell]
 }
 
 test "a reset that's pasted into a log twice isn't a run from zero" {
   minute = "09:00 m read 150; 09:00 m reset 0; 09:00 m run 0"
   seen = after_start("{minute}; {minute}; 10:00 m stop 30")
   expect seen.counts() == "front good 50, front good 30"
-  expect seen.reasons() == [:jump_at_reset(150)]
+  expect seen.reasons() == [:suspect_rise(:at_reset, 150)]
 }
 
 test "nor is a stopped machine's counter that's cleared with no reset row" {
   minute = "09:00 m stop 150; 09:00 m run 0"
   seen = after_start("{minute}; {minute}; 10:00 m stop 30")
   expect seen.counts() == "front good 50, front good 30"
-  expect seen.reasons() == [:jump_at_reset(150)]
+  expect seen.reasons() == [:suspect_rise(:at_reset, 150)]
 }
 
 test "pieces that no pass can claim are doubted" {
