@@ -10,7 +10,6 @@ import ./machine { Activity, Stretch }
 import ./pile { Outcome }
 import ./pile_note { PileNote }
 import ./route { Route }
-import ./sequence { Slot }
 import ./sittings { Sitting, Supplied }
 import ./ticket { Name, Sheet, Ticket, pieces_per_sheet }
 import ./timing { Timing }
@@ -101,7 +100,7 @@ fn from_histories(ticket: Ticket, take machines: List<List<Row>>) -> Job {
   claim if succeeds { result.accounts_for(old machines) }
   claim if succeeds { result.credits_rightly(old machines) }
 
-  rough = rough_minutes(machines, ticket.job)
+  rough = timing.rough_by_sheet(machines, ticket.job)
   all = activity_of(machines, ticket.job)
   var accounts = List<Account>(), doubts = all.doubts + not_on_ticket(ticket, all.stretches)
   for done, sheet in ticket.sheets {
@@ -115,7 +114,7 @@ fn from_histories(ticket: Ticket, take machines: List<List<Row>>) -> Job {
         - counted_on(ticket.sheets, all.stretches)
         + counted_on(ticket.sheets[..done], all.stretches)
 
-    (account, unmatched) = account_for(sheet, all, ticket.job, timing_of(sheet, all, rough))
+    (account, unmatched) = account_for(sheet, all, ticket.job, rough)
     proof one_more_sheet(ticket.sheets, done, all.stretches)
     accounts.push(account)
     doubts += unmatched
@@ -123,31 +122,6 @@ fn from_histories(ticket: Ticket, take machines: List<List<Row>>) -> Job {
 
   doubts.sort_by(doubt => (doubt.place.file[..], doubt.place.line))
   Job { ticket, accounts, doubts }
-}
-
-// For each sheet, the minutes in which it has a row with no seconds. They only matter if some row
-// has seconds.
-fn rough_minutes(machines: [List<Row>], job: Name) -> Map<Text, Set<Moment>> {
-  var by_sheet = Map<Text, Set<Moment>>()
-  if machines.any(rows => rows.any(row => row.has_seconds)) {
-    for rows in machines { machine.add_rough_minutes(edit by_sheet, rows, job) }
-  }
-
-  by_sheet
-}
-
-fn timing_of(sheet: Sheet, activity: Activity, rough: Map<Text, Set<Moment>>) -> Timing {
-  minutes = rough.get(sheet.name) else return Timing(Set(), [])
-  counts = activity.stretches.filter_map(stretch => {
-    some((stretch.machine[..], end_slot(stretch, try stretch.work.pass_of(sheet))))
-  })
-
-  notes = notes_on(sheet, activity.notes)
-  Timing(minutes, counts + notes.map(note => (note.machine[..], pile_note.slot_of(note))))
-}
-
-fn end_slot(stretch: Stretch, pass: Size) -> Slot {
-  Slot { time: stretch.end, phase: :count_ends, pass }
 }
 
 // Takes the rows, so that each machine's are freed as soon as they've been read.
@@ -191,7 +165,7 @@ fn account_for(
   sheet: Sheet,
   activity: Activity,
   job: Name,
-  times: Timing,
+  rough: Map<Text, Set<Moment>>,
 ) -> (Account, List<Doubt>) {
   proved require sheet.has_distinct_names()
   proved require every stretch in activity.stretches { stretch.work.job == job }
@@ -208,14 +182,11 @@ fn account_for(
   taken = intake.divide(sheet, activity.stretches, job)
   if largest_total(sheet, taken.batches) is none { fail TooManyPieces { sheet: sheet.name } }
 
-  var notes = notes_on(sheet, activity.notes)
-  for edit note in notes {
-    note.time = times.time_of(note.machine, pile_note.slot_of(note))
-  }
-
-  feeds = taken.batches.map(batch => feed_of(batch, times))
+  notes = notes_on(sheet, activity.notes)
+  times = Timing(rough.get(sheet.name) else Set(), taken.batches, notes)
+  feeds = taken.batches.map(batch => times.feed_of(batch))
   proof feeds_count_the_batches(sheet, feeds, taken.batches)
-  traced = tracing.follow(sheet.passes.map(pass => pass.cuts_into), feeds, notes)
+  traced = tracing.follow(sheet.passes.map(pass => pass.cuts_into), feeds, times.moved(notes))
   unsupplied = lacking_paper(sheet, taken.batches, traced.feeds)
   spec unfed = traced.feeds
   account = Account {
@@ -231,18 +202,6 @@ fn account_for(
 
   proof fed_is_counted(account, feeds, unfed, sheet.passes.size)
   (account, unsupplied + taken.doubts)
-}
-
-fn feed_of(batch: Batch, times: Timing) -> Feed {
-  Batch { stretch, pass, pieces } = batch
-  end = times.time_of(stretch.machine, end_slot(stretch, pass))
-  Feed {
-    pass,
-    outcome: stretch.outcome,
-    unmatched: pieces,
-    start: times.start_of(stretch.start, end),
-    end,
-  }
 }
 
 // `left` has what the replay left of each batch.

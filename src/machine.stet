@@ -181,25 +181,6 @@ fn may_follow_change(rows: [Row], at: Size) -> Bool {
   false
 }
 
-// Adds the time of each row that has no seconds to its sheets' minutes. A row is for the work that
-// it names or else its machine's own, and it's also a reading of any work that was under way.
-pub fn add_rough_minutes(edit by_sheet: Map<Text, Set<Moment>>, rows: [Row], job: Str) {
-  var state = State {}, job_work: read Work? = none
-  for row in rows {
-    if not row.has_seconds {
-      under_way = if state.mode is :feeding(_) { job_work } else { none }
-      for either in [row.work_or(job_work), under_way] {
-        if either is some(work) and work.job == job {
-          by_sheet.get_or_insert(work.sheet, Set()).add(row.time)
-        }
-      }
-    }
-
-    state = state.after(row)
-    job_work = state.work_for(job, job_work)
-  }
-}
-
 type Verdict = counted(Stretch) | doubtful(Reason) | nothing
 
 // Says what the job gets from the time between two rows, which the machine spent in `state`.

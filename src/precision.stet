@@ -1,5 +1,6 @@
 // A time with no seconds may be any moment of its minute, so other rows' seconds can't say which
 // side of it they're on. Those rows lose their seconds, and are merged like any others of one time.
+// This only orders one machine's rows. timing.stet has the rule for paper that moves between them.
 import ./counter_log { Row }
 
 // Some row of the same machine is in this one's minute, and has no seconds.
@@ -32,7 +33,7 @@ pub fn even_out(take logs: List<List<Row>>) -> List<List<Row>> {
 
   if not logs.any(log => log.any(row => row.has_seconds)) { return logs }
 
-  rough = rough_minutes(logs)
+  rough = rough_by_machine(logs)
   for edit log in logs { drop_seconds(edit log, rough) }
 
   logs
@@ -58,7 +59,7 @@ fn drop_seconds(edit log: [Row], minutes: Set<(Text, Moment)>) {
 }
 
 // The machine and time of each row that has no seconds.
-fn rough_minutes(logs: [List<Row>]) -> Set<(Text, Moment)> {
+fn rough_by_machine(logs: [List<Row>]) -> Set<(Text, Moment)> {
   claim every row: Row {
     result.has((row.machine, minute_of(row.time))) == shares_rough_minute(logs, row)
   }

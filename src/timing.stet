@@ -1,8 +1,43 @@
 // Says when a sheet's paper is taken to have moved. A time with no seconds may be any moment of its
 // minute, so all that happened to the sheet in such a rough minute is given one time, the minute's
 // end. tracing.stet then takes it in the order that it would with no seconds.
+import ./counter_log { Row, Work }
+import ./intake { Batch }
+import ./pile_note { PileNote }
 import ./precision { minute_of }
 import ./sequence { Slot }
+import ./state { State }
+import ./tracing { Feed }
+
+// For each of the job's sheets, the minutes in which it has a row with no seconds. They only matter
+// if some row has seconds.
+pub fn rough_by_sheet(machines: [List<Row>], job: Str) -> Map<Text, Set<Moment>> {
+  var by_sheet = Map<Text, Set<Moment>>()
+  if machines.any(rows => rows.any(row => row.has_seconds)) {
+    for rows in machines { add_rough_minutes(edit by_sheet, rows, job) }
+  }
+
+  by_sheet
+}
+
+// A row is for the work that it names or else its machine's own, and it's also a reading of any
+// work that was under way.
+fn add_rough_minutes(edit by_sheet: Map<Text, Set<Moment>>, rows: [Row], job: Str) {
+  var state = State {}, job_work: read Work? = none
+  for row in rows {
+    if not row.has_seconds {
+      under_way = if state.mode is :feeding(_) { job_work } else { none }
+      for either in [row.work_or(job_work), under_way] {
+        if either is some(work) and work.job == job {
+          by_sheet.get_or_insert(work.sheet, Set()).add(row.time)
+        }
+      }
+    }
+
+    state = state.after(row)
+    job_work = state.work_for(job, job_work)
+  }
+}
 
 // `keeps_seconds` has each machine whose own slots in a rough minute would be put out of order, and
 // `last_pass` has the last pass that those machines have a slot at.
@@ -12,8 +47,12 @@ pub type Timing {
   last_pass: Map<Moment, Size> = Map(),
 }
 
-// `slots` has the machine and slot of each count's end, and of each note.
-pub fn Timing.new(take rough: Set<Moment>, take slots: List<(Str, Slot)>) -> Timing {
+// `rough` is the sheet's rough minutes, and the batches and notes are all that happened to it.
+pub fn Timing.new(take rough: Set<Moment>, batches: [Batch], notes: [PileNote<Size>]) -> Timing {
+  if rough.is_empty() { return Timing { rough } }
+
+  var slots = batches.map(batch => (batch.stretch.machine[..], end_slot(batch)))
+  slots += notes.map(note => (note.machine[..], pile_note.slot_of(note)))
   slots.retain(((_, slot)) => rough.has(minute_of(slot.time)))
   slots.sort_by(((machine, slot)) => (machine, slot.order()))
   var timing = Timing { rough }
@@ -47,7 +86,25 @@ fn needs_seconds(own: [(Str, Slot)]) -> Bool {
   false
 }
 
-pub fn Timing.time_of(self, machine: Str, slot: Slot) -> Moment {
+pub fn Timing.feed_of(self, batch: Batch) -> Feed {
+  Batch { stretch, pass, pieces } = batch
+  end = @time_of(stretch.machine, end_slot(batch))
+  start = @start_of(stretch.start, end)
+  Feed { pass, outcome: stretch.outcome, unmatched: pieces, start, end }
+}
+
+// Gives each note the time at which it takes effect.
+pub fn Timing.moved(self, take notes: List<PileNote<Size>>) -> List<PileNote<Size>> {
+  for edit note in notes { note.time = @time_of(note.machine, pile_note.slot_of(note)) }
+
+  notes
+}
+
+fn end_slot(batch: Batch) -> Slot {
+  Slot { time: batch.stretch.end, phase: :count_ends, pass: batch.pass }
+}
+
+fn Timing.time_of(self, machine: Str, slot: Slot) -> Moment {
   minute = minute_of(slot.time)
   if not @rough.has(minute) { return slot.time }
   if @last_pass.get(minute) is some(last) {
@@ -61,7 +118,7 @@ pub fn Timing.time_of(self, machine: Str, slot: Slot) -> Moment {
 }
 
 // When a count began, if its row says `start` and it's taken to end at `end`.
-pub fn Timing.start_of(self, start: Moment, end: Moment) -> Moment {
+fn Timing.start_of(self, start: Moment, end: Moment) -> Moment {
   minute = minute_of(start)
   if @rough.has(minute) { min(end_of(minute), end) } else { start }
 }
