@@ -35,8 +35,15 @@ pub const ticket_text = """
     \{"name": "inner", "per_booklet": 2, "passes": [\{"name": "print"}]}]}
   """
 
-pub fn job_from(shorthand: Str, given: Str = ticket_text) -> Job {
-  job.rebuild(ticket.parse(given), [log(shorthand)])
+pub fn job_of(take logs: List<List<Row>>, given: Str = ticket_text) -> Job {
+  job.rebuild(ticket.parse(given), logs)
+}
+
+pub fn job_from(shorthand: Str, given: Str = ticket_text) -> Job { job_of([log(shorthand)], given) }
+
+// Gives a ticket's binder this allowance.
+pub fn with_binding(allowance: Str, given: Str = ticket_text) -> Text {
+  given.replace(`"sheets"`, "\"binding\": {allowance}, \"sheets\"")
 }
 
 // Says what a piece counts as at each of a ticket's passes that has this name.
@@ -47,4 +54,22 @@ pub fn counting(pass: Str, counts_as: Int, given: Str = ticket_text) -> Text {
 // Gives an allowance to each of a ticket's passes that has this name.
 pub fn allowing(pass: Str, allowance: Str, given: Str = ticket_text) -> Text {
   given.replace("\"{pass}\"", "\"{pass}\", \"allow\": {allowance}")
+}
+
+// These write a ticket for job 7. What isn't given is left out, so that the program fills it in.
+pub fn ticket_for(booklets: Int, sheets: [Text]) -> Text {
+  "\{\"job\": \"7\", \"booklets\": {booklets}, \"sheets\": [{sheets.join(", ")}]}"
+}
+
+pub fn sheet(name: Str, passes: [Text], per_booklet: Int? = none) -> Text {
+  "\{\"name\": \"{name}\"{field("per_booklet", per_booklet)}, \"passes\": [{passes.join(", ")}]}"
+}
+
+pub fn pass(name: Str, cuts_into: Int? = none, counts_as: Int? = none, allow: Str? = none) -> Text {
+  numbers = field("cuts_into", cuts_into) + field("counts_as", counts_as)
+  "\{\"name\": \"{name}\"{numbers}{field("allow", allow)}}"
+}
+
+fn field<T: Shown>(name: Str, value: T?) -> Text {
+  if value is some(given) { ", \"{name}\": {given}" } else { "" }
 }

@@ -1,14 +1,12 @@
 import random
 import ./doubt { Reason }
-import ./helpers { log, ticket_text }
+import ./helpers { job_of, log }
 import ./job { Job }
-import ./ticket
 
 fn places(take logs: List<List<Row>>) -> List<Text> {
   of_each_machine(logs).map(rows => rows.map(row => "{row.place}").join(" "))
 }
 
-fn job_of(take logs: List<List<Row>>) -> Job { job.rebuild(ticket.parse(ticket_text), logs) }
 fn Job.leaves(self) -> Int { @accounts[1].route.finished }
 
 test "a reading stays before the reset that opens the next log" {

@@ -1,5 +1,5 @@
 import ./doubt { Reason }
-import ./helpers { counting, job_from, log, ticket_text }
+import ./helpers { counting, job_from, job_of, log }
 
 fn Job.finished(self) -> List<Int> { @accounts.map(account => account.route.finished) }
 fn Job.messages(self) -> List<Text> { @doubts.map(doubt => "{doubt}") }
@@ -206,5 +206,5 @@ test "one running machine is enough, though another has stopped there" {
 
 test "a machine isn't taken to be running on a guess at the order of its rows" {
   logs: List<List<Row>> = [log("09:00 a run 7 7/inner/print", "one"), log("09:00 a stop 5", "two")]
-  expect rebuild(ticket.parse(ticket_text), each(logs, logs.reversed())).running() == []
+  expect job_of(each(logs, logs.reversed())).running() == []
 }

@@ -1,6 +1,6 @@
 // These tests run the real main on a simulated machine.
 import server/scenarios { CommandResult, run_command, start_command, write_file }
-import ./helpers { allowing, header, log_text, ticket_text }
+import ./helpers { allowing, header, log_text, ticket_text, with_binding }
 
 const full_order = """
   08:00 press setup 0 7/cover/print; 08:30 press run 5; 09:00 press run 30 7/inner/print
@@ -125,7 +125,7 @@ test "a plan that's too large is refused by its sheet's name" with scenarios {
   huge = "\{\"setup\": {Int.max_value()}}"
   with_log(full_order, () => {
     write_file("pass", ticket_text.replace(`"print"}]`, allowing("print", huge, `"print"}]`)))
-    write_file("binder", ticket_text.replace("100", "100, \"binding\": {huge}"))
+    write_file("binder", with_binding(huge))
     expect run_command("--plan pass")
       == refused("there's no plan for inner, since its numbers grow too large")
     expect run_command("--plan binder")

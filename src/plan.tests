@@ -1,4 +1,4 @@
-import ./helpers { allowing, job_from, ticket_text }
+import ./helpers { allowing, job_from, ticket_for, with_binding }
 import ./pile { Outcome }
 import ./reprint
 import ./route { Route }
@@ -6,7 +6,8 @@ import ./allowance { Allowance }
 import ./waste { Share }
 
 fn sets_with(binding: Str, booklets: Int = 1000) -> Int? {
-  try sets_for(ticket.parse(ticket_text.replace("100", "{booklets}, \"binding\": {binding}")))
+  plain = ticket_for(booklets, [helpers.sheet("leaf", [helpers.pass("print")])])
+  try sets_for(ticket.parse(with_binding(binding, plain)))
 }
 
 test "the binder needs the fewest sets that leave the order" {

@@ -1,4 +1,4 @@
-import ./helpers { allowing, job_from, ticket_text }
+import ./helpers { allowing, job_from, with_binding }
 
 test "a reprint stays on the list until it has been through every pass" {
   short = """
@@ -38,10 +38,6 @@ const unfolded = """
   08:00 press run 0 7/cover/print; 09:00 press run 25 7/inner/print; 10:00 press stop 225
   09:00 cutter run 0 7/cover/cut; 09:30 cutter stop 25
   """
-
-fn with_binding(allowance: Str) -> Text {
-  ticket_text.replace("100", "100, \"binding\": {allowance}")
-}
 
 test "a sheet that fills the order is listed until it has enough for the binder" {
   expect remedies(job_from(unfolded, with_binding(`{"setup": 1}`))).lines() == [

@@ -4,7 +4,7 @@ import random
 import ./allowance { Allowance }
 import ./booklets
 import ./counter_log { Row }
-import ./helpers { header }
+import ./helpers { header, job_of }
 import ./job { Job }
 import ./pile { Positive }
 import ./plan { Step }
@@ -235,7 +235,7 @@ fn into_files(machines: [List<List<Text>>], edit rng: random.Rng) -> List<List<R
 }
 
 fn rebuild(machines: [List<List<Text>>], edit rng: random.Rng) -> Job {
-  job.rebuild(ticket.parse(ticket_text), into_files(machines, edit rng))
+  job_of(into_files(machines, edit rng), ticket_text)
 }
 
 // With doubts about the logs, a job may come out with less than the floor has, but never more.
@@ -415,7 +415,7 @@ test "multiplying every reading and every `counts_as` changes only the counts in
   factor = [2, 3, 4, 1_000_000_000_000][rng.below(4)]
   multiplied = logs.map(log => log.map(row => Row { ..row, counter: row.counter * factor }))
   expect report_and_plan(job.rebuild(ticket_counting(one_each.map(_ => factor)), multiplied))
-    == with_doubts_times(report_and_plan(job.rebuild(ticket.parse(ticket_text), logs)), factor)
+    == with_doubts_times(report_and_plan(job_of(logs, ticket_text)), factor)
 }
 
 // The shop's ticket, with these allowances for as many of its passes as they cover.
@@ -446,7 +446,7 @@ test "no allowance, however large, changes a count or stops the report" (
   shop = shop_after(actions, is_careful: true, edit rng)
   logs = into_files(shop.machines.map(machine => with_gap(machine.rows, edit rng)), edit rng)
   expect sections_that_count(job.rebuild(ticket_with(binding, allowances), logs))
-    == sections_that_count(job.rebuild(ticket.parse(ticket_text), logs))
+    == sections_that_count(job_of(logs, ticket_text))
 }
 
 // Feeds all that there is to each planned pass, and returns how many pieces are then finished.

@@ -1,4 +1,5 @@
 import ./allowance { Percent }
+import ./helpers { allowing, with_binding }
 
 const cover = `{"name": "cover", "passes": [{"name": "print"}, {"name": "cut", "cuts_into": 4}]}`
 
@@ -66,11 +67,9 @@ test "a slip in the JSON is given with its line" { expect refusal("{cover},").co
 // Gives the same allowance to the cover's print or to the binder, and returns it as it was read.
 fn read_allowance(text: Str, is_binding: Bool) -> Allowance? {
   plain = with_sheets(cover)
-  if is_binding {
-    return parse(plain.replace("100", "100, \"binding\": {text}")).binding
-  }
+  if is_binding { return parse(with_binding(text, plain)).binding }
 
-  parse(plain.replace(`"print"`, "\"print\", \"allow\": {text}")).sheets[0].passes[0].allow
+  parse(allowing("print", text, plain)).sheets[0].passes[0].allow
 }
 
 test "an allowance may leave out its setup, its percent or both" {

@@ -1,9 +1,7 @@
 import random
 import ./counter_log { Event }
-import ./helpers { job_from, log, ticket_text }
-import ./job
+import ./helpers { job_from, job_of, log }
 import ./route { Route }
-import ./ticket
 
 fn covers(rows: [Text]) -> Route { job_from(rows.join("; ")).accounts[0].route }
 
@@ -76,5 +74,5 @@ test "a row that lost its seconds to another job's on its machine isn't the firs
   ours = "07:00 a run 0 7/cover/print; 07:30 a run 25 7/cover/cut; 08:00:40 a stop 50"
     + "; 07:40 b run 0 7/cover/fold; 08:00:50 b empty 88"
   logs = [log(ours), log("08:00 b run 88 8/card/fold; 09:00 b stop 99")]
-  expect job.rebuild(ticket.parse(ticket_text), logs).accounts[0].route.piles[2].missing == 12
+  expect job_of(logs).accounts[0].route.piles[2].missing == 12
 }
