@@ -1,7 +1,7 @@
 // Whole reports and plans that the shop's owner has checked, from the real main on a simulated
 // machine.
 import server/scenarios { CommandResult, run_command, write_file }
-import ./helpers { log_text }
+import ./helpers { log_text, pass, sheet, ticket_for, with_binding }
 import ./main
 
 // The result has to be the same with the logs in reverse order, and with each given twice.
@@ -17,11 +17,10 @@ fn expect_result(ticket: Str, logs: [(Str, Text)], expected: CommandResult, opti
 }
 
 test "paper turns up during other work, and only some of it" with scenarios {
-  ticket = """
-    \{"job": "7", "booklets": 950, "sheets": [
-      \{"name": "cover", "passes": [\{"name": "print"}, \{"name": "fold"}]},
-      \{"name": "text", "passes": [\{"name": "print"}, \{"name": "fold"}]}]}
-    """
+  ticket = ticket_for(950, [
+    sheet("cover", [pass("print"), pass("fold")]),
+    sheet("text", [pass("print"), pass("fold")]),
+  ])
   shop = """
     08:00 press run 0 7/cover/print; 09:00 press run 1000 7/text/print; 10:00 press stop 2000
     11:00 folder run 0 7/cover/fold; 12:00 folder empty 900; 12:10 folder run 900 7/text/fold
@@ -60,10 +59,7 @@ test "paper turns up during other work, and only some of it" with scenarios {
 }
 
 test "a reprint that skipped a pass isn't taken for the next pass's missing paper" with scenarios {
-  ticket = """
-    \{"job": "7", "booklets": 1000, "sheets": [
-      \{"name": "cover", "passes": [\{"name": "front"}, \{"name": "back"}, \{"name": "fold"}]}]}
-    """
+  ticket = ticket_for(1000, [sheet("cover", [pass("front"), pass("back"), pass("fold")])])
   shop = """
     08:00 press run 0 7/cover/front; 09:00 press run 1000 7/cover/back; 10:00 press stop 2000
     11:00 folder run 0 7/cover/fold; 12:00 folder empty 900; 13:00 press run 2000 7/cover/front
@@ -106,10 +102,7 @@ test "a reprint that skipped a pass isn't taken for the next pass's missing pape
 }
 
 test "paper that's found at the time of a count doesn't supply it" with scenarios {
-  ticket = """
-    \{"job": "7", "booklets": 1000, "sheets": [
-      \{"name": "cover", "passes": [\{"name": "cut", "cuts_into": 2}, \{"name": "fold"}]}]}
-    """
+  ticket = ticket_for(1000, [sheet("cover", [pass("cut", cuts_into: 2), pass("fold")])])
   shop = """
     08:00 cutter run 0 7/cover/cut; 09:00 cutter stop 500; 11:00 folder run 0 7/cover/fold
     12:00 folder empty 900; 13:00 cutter run 500; 13:10 cutter stop 520; 14:00 folder run 900
@@ -146,11 +139,8 @@ test "paper that's found at the time of a count doesn't supply it" with scenario
   expect_result(ticket, [("shop.csv", log_text(shop))], CommandResult { exit_code: 1, stdout })
 }
 
-const one_pass = """
-  \{"job": "7", "booklets": 1000, "sheets": [\{"name": "cover", "passes": [\{"name": "print"}]}]}
-  """
-
 test "two ditto marks don't hide a jam" with scenarios {
+  ticket = ticket_for(1000, [sheet("cover", [pass("print")])])
   press = """
     time,machine,event,counter,job,sheet,pass,notes
     2027-01-04 08:00,press,setup,0,7,cover,print,new plates
@@ -162,10 +152,11 @@ test "two ditto marks don't hide a jam" with scenarios {
     """
   stderr =
     "sheets: press.csv: line 3: a cell holds a line break, so look for a stray quotation mark\n"
-  expect_result(one_pass, [("press.csv", press)], CommandResult { exit_code: 2, stderr })
+  expect_result(ticket, [("press.csv", press)], CommandResult { exit_code: 2, stderr })
 }
 
 test "a counter that's cleared at a change of job loses no run" with scenarios {
+  ticket = ticket_for(1000, [sheet("cover", [pass("print")])])
   press = """
     08:00 press run 0 6/card/print; 09:00 press read 900; 09:00 press setup 0 7/cover/print
     09:10 press run 40; 10:30 press stop 1100
@@ -186,14 +177,11 @@ test "a counter that's cleared at a change of job loses no run" with scenarios {
       print    1,100           40          0        0        0      1,060
 
     """
-  expect_result(one_pass, [("press.csv", log_text(press))], CommandResult { stdout })
+  expect_result(ticket, [("press.csv", log_text(press))], CommandResult { stdout })
 }
 
 test "one that's cleared some time after its last reading is doubted as a reset is" with scenarios {
-  ticket = """
-    \{"job": "7", "booklets": 1000, "sheets": [
-      \{"name": "cover", "passes": [\{"name": "front"}, \{"name": "back"}]}]}
-    """
+  ticket = ticket_for(1000, [sheet("cover", [pass("front"), pass("back")])])
   press = """
     08:00 press setup 0 7/cover/front; 08:10 press run 30; 09:00 press read 1080
     09:05 press setup 0 7/cover/back; 09:15 press run 40; 10:15 press stop 1050
@@ -224,6 +212,7 @@ test "one that's cleared some time after its last reading is doubted as a reset 
 }
 
 test "a job that interrupts another loses no run, with a log for each" with scenarios {
+  ticket = ticket_for(1000, [sheet("cover", [pass("print")])])
   job6 = """
     08:00 press setup 0 6/card/print; 08:10 press run 30; 09:00 press stop 900
     10:30 press setup 2000 6/card/print; 10:40 press run 2040; 11:30 press stop 3000
@@ -248,13 +237,14 @@ test "a job that interrupts another loses no run, with a log for each" with scen
 
     """
   expect_result(
-    one_pass,
+    ticket,
     [("job6.csv", log_text(job6)), ("job7.csv", log_text(job7))],
     CommandResult { stdout },
   )
 }
 
 test "nor does the job that's interrupted, with the counter cleared at each change" with scenarios {
+  ticket = ticket_for(1000, [sheet("cover", [pass("print")])])
   job6 = """
     09:00 press setup 0 6/card/print; 09:10 press run 20; 09:40 press stop 420
     """
@@ -284,24 +274,30 @@ test "nor does the job that's interrupted, with the counter cleared at each chan
 
     """
   expect_result(
-    one_pass,
+    ticket,
     [("job6.csv", log_text(job6)), ("job7.csv", log_text(job7))],
     CommandResult { stdout },
   )
 }
 
 test "a job is planned from its ticket alone" with scenarios {
-  ticket = """
-    \{"job": "7", "booklets": 1000, "binding": \{"setup": 10, "percent": 2}, "sheets": [
-      \{"name": "cover", "passes": [
-        \{"name": "print", "allow": \{"setup": 40, "percent": 2.5}},
-        \{"name": "cut", "cuts_into": 4, "allow": \{"setup": 3}},
-        \{"name": "fold", "allow": \{"setup": 20, "percent": 2}}]},
-      \{"name": "ruled", "per_booklet": 3, "passes": [
-        \{"name": "front", "allow": \{"setup": 50, "percent": 1}},
-        \{"name": "back", "allow": \{"setup": 50, "percent": 1.5}},
-        \{"name": "cut", "cuts_into": 2}]}]}
-    """
+  unbound = ticket_for(1000, [
+    sheet("cover", [
+      pass("print", allow: `{"setup": 40, "percent": 2.5}`),
+      pass("cut", cuts_into: 4, allow: `{"setup": 3}`),
+      pass("fold", allow: `{"setup": 20, "percent": 2}`),
+    ]),
+    sheet(
+      "ruled",
+      [
+        pass("front", allow: `{"setup": 50, "percent": 1}`),
+        pass("back", allow: `{"setup": 50, "percent": 1.5}`),
+        pass("cut", cuts_into: 2),
+      ],
+      per_booklet: 3,
+    ),
+  ])
+  ticket = with_binding(`{"setup": 10, "percent": 2}`, unbound)
   stdout = """
     Job 7: plan 1,031 sets for an order of 1,000.
 
@@ -327,12 +323,7 @@ test "a job is planned from its ticket alone" with scenarios {
 }
 
 test "the setup that a waiting pile still faces calls for a reprint" with scenarios {
-  ticket = """
-    \{"job": "7", "booklets": 1000, "sheets": [
-      \{"name": "cover", "passes": [
-        \{"name": "print"},
-        \{"name": "fold"}]}]}
-    """
+  ticket = ticket_for(1000, [sheet("cover", [pass("print"), pass("fold")])])
   shop = """
     08:00 press run 0 7/cover/print; 08:30 press stop 1005; 09:00 folder setup 0 7/cover/fold
     09:05 folder run 4; 09:30 folder stop 400
@@ -362,12 +353,12 @@ test "the setup that a waiting pile still faces calls for a reprint" with scenar
 }
 
 test "a folder that's still running needs no setup, and its percent is exact" with scenarios {
-  ticket = """
-    \{"job": "7", "booklets": 1385, "sheets": [
-      \{"name": "cover", "passes": [
-        \{"name": "print", "allow": \{"setup": 40}},
-        \{"name": "fold", "allow": \{"setup": 20, "percent": 1.1}}]}]}
-    """
+  ticket = ticket_for(1385, [
+    sheet("cover", [
+      pass("print", allow: `{"setup": 40}`),
+      pass("fold", allow: `{"setup": 20, "percent": 1.1}`),
+    ]),
+  ])
   shop = """
     08:00 press run 0 7/cover/print; 08:30 press stop 1400; 09:00 folder setup 0 7/cover/fold
     09:05 folder run 4; 09:30 folder read 400
@@ -388,15 +379,15 @@ test "a folder that's still running needs no setup, and its percent is exact" wi
 }
 
 test "a plan uses the waste so far and the waiting piles, and lists the doubts" with scenarios {
-  ticket = """
-    \{"job": "7", "booklets": 1000, "binding": \{"percent": 2}, "sheets": [
-      \{"name": "cover", "passes": [
-        \{"name": "print", "allow": \{"setup": 40, "percent": 2.5}},
-        \{"name": "cut", "cuts_into": 4},
-        \{"name": "fold", "allow": \{"setup": 25}}]},
-      \{"name": "insert", "passes": [
-        \{"name": "print", "allow": \{"setup": 30}}]}]}
-    """
+  unbound = ticket_for(1000, [
+    sheet("cover", [
+      pass("print", allow: `{"setup": 40, "percent": 2.5}`),
+      pass("cut", cuts_into: 4),
+      pass("fold", allow: `{"setup": 25}`),
+    ]),
+    sheet("insert", [pass("print", allow: `{"setup": 30}`)]),
+  ])
+  ticket = with_binding(`{"percent": 2}`, unbound)
   shop = """
     08:00 press setup 0 7/cover/print; 08:20 press run 35; 08:40 press setup 255 7/insert/print
     08:50 press run 285; 09:20 press stop 1335; 09:00 cutter setup 0 7/cover/cut
@@ -432,13 +423,14 @@ test "a plan uses the waste so far and the waiting piles, and lists the doubts" 
 }
 
 test "a filled order is still short for the binder, and two passes are over" with scenarios {
-  ticket = """
-    \{"job": "7", "booklets": 500, "binding": \{"setup": 10, "percent": 2}, "sheets": [
-      \{"name": "cover", "passes": [
-        \{"name": "print", "allow": \{"setup": 40, "percent": 2}},
-        \{"name": "cut", "cuts_into": 2, "allow": \{"setup": 5, "percent": 0}},
-        \{"name": "fold", "allow": \{"setup": 20, "percent": 2}}]}]}
-    """
+  unbound = ticket_for(500, [
+    sheet("cover", [
+      pass("print", allow: `{"setup": 40, "percent": 2}`),
+      pass("cut", cuts_into: 2, allow: `{"setup": 5, "percent": 0}`),
+      pass("fold", allow: `{"setup": 20, "percent": 2}`),
+    ]),
+  ])
+  ticket = with_binding(`{"setup": 10, "percent": 2}`, unbound)
   shop = """
     08:00 press setup 0 7/cover/print; 08:20 press run 40; 08:30 press setup 190 8/flyer/front
     09:00 press setup 220 7/cover/print; 09:15 press run 255; 09:30 press stop 395
@@ -485,12 +477,12 @@ test "a filled order is still short for the binder, and two passes are over" wit
 }
 
 test "the report's figure for waste follows the ticket's allowances" with scenarios {
-  ticket = """
-    \{"job": "7", "booklets": 1000, "sheets": [
-      \{"name": "cover", "passes": [
-        \{"name": "print", "allow": \{"setup": 40, "percent": 2}},
-        \{"name": "fold", "allow": \{"setup": 20, "percent": 2}}]}]}
-    """
+  ticket = ticket_for(1000, [
+    sheet("cover", [
+      pass("print", allow: `{"setup": 40, "percent": 2}`),
+      pass("fold", allow: `{"setup": 20, "percent": 2}`),
+    ]),
+  ])
   shop = """
     08:00 press setup 0 7/cover/print; 08:20 press run 30; 08:40 press stop 930
     """
@@ -519,12 +511,7 @@ test "the report's figure for waste follows the ticket's allowances" with scenar
 }
 
 test "a pass that has spoiled all its runs leaves no plan" with scenarios {
-  ticket = """
-    \{"job": "7", "booklets": 100, "sheets": [
-      \{"name": "cover", "passes": [
-        \{"name": "print"},
-        \{"name": "fold", "allow": \{"setup": 5}}]}]}
-    """
+  ticket = ticket_for(100, [sheet("cover", [pass("print"), pass("fold", allow: `{"setup": 5}`)])])
   shop = """
     08:00 press run 0 7/cover/print; 08:10 press stop 150; 09:00 folder spoil 0 7/cover/fold
     09:05 folder stop 30
@@ -540,21 +527,15 @@ test "a pass that has spoiled all its runs leaves no plan" with scenarios {
 }
 
 test "a percent in thousandths is refused" with scenarios {
-  ticket = """
-    \{"job": "7", "booklets": 100, "sheets": [
-      \{"name": "cover", "passes": [
-        \{"name": "print", "allow": \{"setup": 5, "percent": 2.125}}]}]}
-    """
+  ticket =
+    ticket_for(100, [sheet("cover", [pass("print", allow: `{"setup": 5, "percent": 2.125}`)])])
   stderr = `sheets: ticket.json: "sheets[0].passes[0].allow.percent": `
     + "must be a number from 0 to 99.99, in hundredths\n"
   expect_result(ticket, [], CommandResult { exit_code: 2, stderr }, "--plan")
 }
 
 test "a press that counts sides doesn't fill an order that's half done" with scenarios {
-  ticket = """
-    \{"job": "7", "booklets": 1000, "sheets": [
-      \{"name": "flyer", "passes": [\{"name": "print", "counts_as": 2}]}]}
-    """
+  ticket = ticket_for(1000, [sheet("flyer", [pass("print", counts_as: "2")])])
   press = """
     08:00 press run 70001 7/flyer/print; 08:30 press stop 71001
     """
@@ -577,13 +558,13 @@ test "a press that counts sides doesn't fill an order that's half done" with sce
 }
 
 test "every kind of count is divided, on each machine that takes the pass" with scenarios {
-  ticket = """
-    \{"job": "7", "booklets": 400, "sheets": [
-      \{"name": "cover", "passes": [
-        \{"name": "print", "counts_as": 2},
-        \{"name": "slit", "cuts_into": 4, "counts_as": 4},
-        \{"name": "fold"}]}]}
-    """
+  ticket = ticket_for(400, [
+    sheet("cover", [
+      pass("print", counts_as: "2"),
+      pass("slit", cuts_into: 4, counts_as: "4"),
+      pass("fold"),
+    ]),
+  ])
   press = """
     08:00 press setup 5003 7/cover/print; 08:10 press run 5043; 08:20 press spoil 5163
     08:22 press run 5173; 08:40 press stop 5293
@@ -628,13 +609,10 @@ test "every kind of count is divided, on each machine that takes the pass" with 
 }
 
 test "one counter serves passes that count differently, across a reset" with scenarios {
-  ticket = """
-    \{"job": "7", "booklets": 300, "sheets": [
-      \{"name": "cover", "passes": [\{"name": "print"}]},
-      \{"name": "text", "passes": [
-        \{"name": "print", "counts_as": 2},
-        \{"name": "cut", "cuts_into": 3}]}]}
-    """
+  ticket = ticket_for(300, [
+    sheet("cover", [pass("print")]),
+    sheet("text", [pass("print", counts_as: "2"), pass("cut", cuts_into: 3)]),
+  ])
   shop = """
     08:00 press setup 100 7/cover/print; 08:05 press run 115; 08:25 press setup 420 7/text/print
     08:30 press run 440; 08:40 press read 560; 08:40 press reset 7; 08:50 press run 97 8/card/print
@@ -667,12 +645,9 @@ test "one counter serves passes that count differently, across a reset" with sce
 }
 
 test "doubts keep the counter's numbers" with scenarios {
-  ticket = """
-    \{"job": "7", "booklets": 400, "sheets": [
-      \{"name": "card", "passes": [
-        \{"name": "print", "counts_as": 2},
-        \{"name": "slit", "cuts_into": 4, "counts_as": 4}]}]}
-    """
+  ticket = ticket_for(400, [
+    sheet("card", [pass("print", counts_as: "2"), pass("slit", cuts_into: 4, counts_as: "4")]),
+  ])
   shop = """
     08:00 press run 0 7/card/print; 08:20 press stop 180; 08:30 press read 192
     09:00 slitter run 50 7/card/slit; 09:30 slitter stop 450
@@ -702,12 +677,13 @@ test "doubts keep the counter's numbers" with scenarios {
 }
 
 test "allowances, the advice and the plan stay in pieces" with scenarios {
-  ticket = """
-    \{"job": "7", "booklets": 600, "binding": \{"setup": 6}, "sheets": [
-      \{"name": "cover", "passes": [
-        \{"name": "print", "counts_as": 2, "allow": \{"setup": 10, "percent": 2}},
-        \{"name": "slit", "cuts_into": 2, "counts_as": 3}]}]}
-    """
+  unbound = ticket_for(600, [
+    sheet("cover", [
+      pass("print", counts_as: "2", allow: `{"setup": 10, "percent": 2}`),
+      pass("slit", cuts_into: 2, counts_as: "3"),
+    ]),
+  ])
+  ticket = with_binding(`{"setup": 6}`, unbound)
   shop = """
     08:00 press setup 1000 7/cover/print; 08:10 press run 1060; 08:30 press spoil 1440
     08:32 press stop 1460; 09:00 slitter setup 0 7/cover/slit; 09:05 slitter run 15
@@ -765,22 +741,14 @@ test "allowances, the advice and the plan stay in pieces" with scenarios {
 
 test "a piece can't count as 0, or as a fraction" with scenarios {
   (value, reason) = each(("0", "must be at least 1"), ("1.5", "must be a whole number"))
-  ticket = """
-    \{"job": "7", "booklets": 1000, "sheets": [
-      \{"name": "flyer", "passes": [\{"name": "print", "counts_as": {value}}]}]}
-    """
+  ticket = ticket_for(1000, [sheet("flyer", [pass("print", counts_as: value)])])
   press = "08:00 press run 70001 7/flyer/print; 08:30 press stop 71001"
   stderr = `sheets: ticket.json: "sheets[0].passes[0].counts_as": ` + "{reason}\n"
   expect_result(ticket, [("press.csv", log_text(press))], CommandResult { exit_code: 2, stderr })
 }
 
-// A ticket for 1,000 booklets of one leaf, which takes these passes.
-fn leaf_ticket(passes: Str) -> Text {
-  list = passes.words().map(name => "\{\"name\": \"{name}\"}").join(", ")
-  "\{\"job\": \"7\", \"booklets\": 1000, \"sheets\": [\{\"name\": \"leaf\", \"passes\": [{list}]}]}"
-}
-
 test "a log of one start doesn't take the old counter's stop for its run" with scenarios {
+  ticket = ticket_for(1000, [sheet("leaf", [pass("print")])])
   a = log_text("08:00 press stop 5000; 09:00 press run 0 6/card/print")
   b = log_text("08:00 press run 0 7/leaf/print")
   stdout = """
@@ -799,13 +767,11 @@ test "a log of one start doesn't take the old counter's stop for its run" with s
       print        0            0          0        0        0          0
 
     """
-  expect_result(leaf_ticket("print"), [("a.csv", a), ("b.csv", b)], CommandResult {
-    exit_code: 1,
-    stdout,
-  })
+  expect_result(ticket, [("a.csv", a), ("b.csv", b)], CommandResult { exit_code: 1, stdout })
 }
 
 test "a log of one reading doesn't take back the run that ends in its minute" with scenarios {
+  ticket = ticket_for(1000, [sheet("leaf", [pass("print")])])
   a = log_text("08:00 press run 0 7/leaf/print; 09:00 press stop 1000")
   b = log_text("09:00 press read 990")
   stdout = """
@@ -820,7 +786,7 @@ test "a log of one reading doesn't take back the run that ends in its minute" wi
       print    1,000            0          0        0        0      1,000
 
     """
-  expect_result(leaf_ticket("print"), [("a.csv", a), ("b.csv", b)], CommandResult { stdout })
+  expect_result(ticket, [("a.csv", a), ("b.csv", b)], CommandResult { stdout })
 }
 
 // The press stops printing backs at 10:00, and later reprints 100 fronts.
@@ -830,6 +796,7 @@ const unbacked_reprint = """
   """
 
 test "seconds on the press don't hide the paper that an in-line folder lost" with scenarios {
+  ticket = ticket_for(1000, [sheet("leaf", [pass("front"), pass("back"), pass("fold")])])
   press = log_text(unbacked_reprint.replace("10:00", "10:00:10"))
   folder = log_text("""
     09:05 folder run 0 7/leaf/fold; 10:00 folder empty 900; 14:00 folder run 900
@@ -869,10 +836,11 @@ test "seconds on the press don't hide the paper that an in-line folder lost" wit
 
     """
   logs = [("press.csv", press), ("folder.csv", folder)]
-  expect_result(leaf_ticket("front back fold"), logs, CommandResult { exit_code: 1, stdout })
+  expect_result(ticket, logs, CommandResult { exit_code: 1, stdout })
 }
 
 test "nor do they keep the press's last sheets from the folder" with scenarios {
+  ticket = ticket_for(1000, [sheet("leaf", [pass("print"), pass("fold")])])
   press =
     log_text("08:00 press run 0 7/leaf/print; 09:00:10 press read 995; 09:00:30 press stop 1000")
   folder = log_text("08:05 folder run 0 7/leaf/fold; 09:00 folder stop 1000")
@@ -890,10 +858,11 @@ test "nor do they keep the press's last sheets from the folder" with scenarios {
 
     """
   logs = [("press.csv", press), ("folder.csv", folder)]
-  expect_result(leaf_ticket("print fold"), logs, CommandResult { stdout })
+  expect_result(ticket, logs, CommandResult { stdout })
 }
 
 test "seconds on the folder don't void a `found` in the minute of its `empty`" with scenarios {
+  ticket = ticket_for(1000, [sheet("leaf", [pass("print"), pass("fold")])])
   press = log_text(
     "08:00 press run 0 7/leaf/print; 08:30 press stop 1000; 09:00 press found 1000 7/leaf/fold"
   )
@@ -910,10 +879,11 @@ test "seconds on the folder don't void a `found` in the minute of its `empty`" w
 
     """
   logs = [("press.csv", press), ("folder.csv", folder)]
-  expect_result(leaf_ticket("print fold"), logs, CommandResult { stdout }, "--plan")
+  expect_result(ticket, logs, CommandResult { stdout }, "--plan")
 }
 
 test "an `empty` that's noted in another log than the stop isn't dropped" with scenarios {
+  ticket = ticket_for(1000, [sheet("leaf", [pass("front"), pass("back"), pass("fold")])])
   folder = log_text("""
     11:00 folder run 0 7/leaf/fold; 11:58 folder read 900; 12:00 folder stop 900
     14:00 folder run 900 7/leaf/fold; 14:10 folder stop 1000
@@ -955,11 +925,12 @@ test "an `empty` that's noted in another log than the stop isn't dropped" with s
 
     """
   logs = [("press.csv", log_text(unbacked_reprint)), ("folder.csv", folder), ("hand.csv", hand)]
-  expect_result(leaf_ticket("front back fold"), logs, CommandResult { exit_code: 1, stdout })
+  expect_result(ticket, logs, CommandResult { exit_code: 1, stdout })
 }
 
 test "only the counts around rows of unknown order are doubted, whatever the logs are called"
     with scenarios {
+  ticket = ticket_for(1000, [sheet("leaf", [pass("print")])])
   other = log_text(
     "09:00 press run 100 6/card/print; 10:00 press stop 600; 13:00 press run 1100 6/card/print"
   )
@@ -991,16 +962,11 @@ test "only the counts around rows of unknown order are doubted, whatever the log
 
     """
   logs = [(each("other.csv", "job6.csv"), other), ("job7.csv", ours)]
-  expect_result(leaf_ticket("print"), logs + each([], [("later.csv", ours)]), CommandResult {
-    stdout,
-  })
+  expect_result(ticket, logs + each([], [("later.csv", ours)]), CommandResult { stdout })
 }
 
 test "halves of two sheets aren't joined across another job" with scenarios {
-  ticket = """
-    \{"job": "7", "booklets": 100, "sheets": [
-      \{"name": "leaf", "passes": [\{"name": "print", "counts_as": 2}]}]}
-    """
+  ticket = ticket_for(100, [sheet("leaf", [pass("print", counts_as: "2")])])
   press = """
     08:00 press run 0 7/leaf/print; 09:00 press stop 101; 09:10 press run 0 8/card/print
     09:30 press run 101 7/leaf/print; 10:00 press stop 200
@@ -1034,6 +1000,7 @@ test "halves of two sheets aren't joined across another job" with scenarios {
 }
 
 test "a machine's own order wins over dropping its seconds" with scenarios {
+  ticket = ticket_for(1000, [sheet("leaf", [pass("print"), pass("fold")])])
   press = log_text("08:00 press run 0 7/leaf/print; 09:00 press stop 1000")
   folder = log_text("""
     08:05 folder run 0 7/leaf/fold; 09:00:10 folder found 890; 09:00:40 folder empty 900
@@ -1059,10 +1026,11 @@ test "a machine's own order wins over dropping its seconds" with scenarios {
 
     """
   logs = [("press.csv", press), ("folder.csv", folder)]
-  expect_result(leaf_ticket("print fold"), logs, CommandResult { exit_code: 1, stdout })
+  expect_result(ticket, logs, CommandResult { exit_code: 1, stdout })
 }
 
 test "a lone reading in the minute of another log's reset is doubted" with scenarios {
+  ticket = ticket_for(1000, [sheet("leaf", [pass("print")])])
   a = log_text("08:00 press run 100 7/leaf/print; 08:50 press read 500")
   b = log_text("09:00 press read 600")
   c = log_text("09:00 press reset 0; 09:20 press read 200; 10:00 press stop 700")
@@ -1088,10 +1056,11 @@ test "a lone reading in the minute of another log's reset is doubted" with scena
 
     """
   logs = [("a.csv", a), ("b.csv", b), ("c.csv", c)]
-  expect_result(leaf_ticket("print"), logs, CommandResult { exit_code: 1, stdout })
+  expect_result(ticket, logs, CommandResult { exit_code: 1, stdout })
 }
 
 test "a row with no seconds may follow one of its minute that has them" with scenarios {
+  ticket = ticket_for(1000, [sheet("leaf", [pass("print")])])
   press = log_text("""
     08:00 press run 0 7/leaf/print; 09:00:20 press read 995; 09:00 press stop 1000
     """)
@@ -1108,11 +1077,12 @@ test "a row with no seconds may follow one of its minute that has them" with sce
 
     """
   logs = [("press.csv", press)]
-  expect_result(leaf_ticket("print"), logs, CommandResult { stdout })
+  expect_result(ticket, logs, CommandResult { stdout })
 }
 
 test "a cleared counter's reading in a log of its own doesn't take back the run before it"
     with scenarios {
+  ticket = ticket_for(1000, [sheet("leaf", [pass("print")])])
   a = log_text("08:00 press run 100 7/leaf/print; 09:00 press stop 1100")
   b = log_text("09:00 press read 0")
   stdout = """
@@ -1128,10 +1098,11 @@ test "a cleared counter's reading in a log of its own doesn't take back the run 
 
     """
   logs = [("a.csv", a), ("b.csv", b)]
-  expect_result(leaf_ticket("print"), logs, CommandResult { stdout })
+  expect_result(ticket, logs, CommandResult { stdout })
 }
 
 test "a reading that's too low and one that's too high add nothing to a run" with scenarios {
+  ticket = ticket_for(1000, [sheet("leaf", [pass("print")])])
   press = log_text("""
     08:00 press run 50900 7/leaf/print; 08:10 press read 51000; 08:20 press read 5120
     08:30 press read 51500; 08:40 press read 51600; 08:50 press read 517000
@@ -1160,10 +1131,11 @@ test "a reading that's too low and one that's too high add nothing to a run" wit
 
     """
   logs = [("press.csv", press)]
-  expect_result(leaf_ticket("print"), logs, CommandResult { exit_code: 1, stdout })
+  expect_result(ticket, logs, CommandResult { exit_code: 1, stdout })
 }
 
 test "an `empty` leaves paper for another machine that's still on the pass" with scenarios {
+  ticket = ticket_for(1000, [sheet("leaf", [pass("print"), pass("fold")])])
   shop = log_text("""
     08:00 press run 0 7/leaf/print; 08:10 folder run 0 7/leaf/fold; 08:30 folder read 200
     09:00 press stop 1050; 09:05 spare run 70 7/leaf/fold; 10:00 folder empty 600
@@ -1192,11 +1164,12 @@ test "an `empty` leaves paper for another machine that's still on the pass" with
 
     """
   logs = [("shop.csv", shop)]
-  expect_result(leaf_ticket("print fold"), logs, CommandResult { stdout })
+  expect_result(ticket, logs, CommandResult { stdout })
 }
 
 test "a misspelled pass, an unannounced change and the run after its 0 are each doubted"
     with scenarios {
+  ticket = ticket_for(1000, [sheet("leaf", [pass("print")])])
   press = log_text("""
     06:00 press run 0 7/leaf/Print; 07:00 press run 50 6/card/print
     08:00 press read 900 7/leaf/print; 08:10 press run 0 7/leaf/print; 09:00 press stop 1000
@@ -1223,12 +1196,13 @@ test "a misspelled pass, an unannounced change and the run after its 0 are each 
 
     """
   logs = [("press.csv", press)]
-  expect_result(leaf_ticket("print"), logs, CommandResult { exit_code: 1, stdout })
+  expect_result(ticket, logs, CommandResult { exit_code: 1, stdout })
 }
 
 test "a log whose times go back is refused" with scenarios {
+  ticket = ticket_for(1000, [sheet("leaf", [pass("print")])])
   press = log_text("08:00 press run 0 7/leaf/print; 09:00 press read 500; 08:30 press stop 1000")
   stderr = "sheets: press.csv: line 4: this is earlier than the row before it for press\n"
   logs = [("press.csv", press)]
-  expect_result(leaf_ticket("print"), logs, CommandResult { exit_code: 2, stderr })
+  expect_result(ticket, logs, CommandResult { exit_code: 2, stderr })
 }

@@ -65,7 +65,8 @@ pub fn sheet(name: Str, passes: [Text], per_booklet: Int? = none) -> Text {
   "\{\"name\": \"{name}\"{field("per_booklet", per_booklet)}, \"passes\": [{passes.join(", ")}]}"
 }
 
-pub fn pass(name: Str, cuts_into: Int? = none, counts_as: Int? = none, allow: Str? = none) -> Text {
+// `counts_as` and `allow` are JSON, so that a test can give a bad one.
+pub fn pass(name: Str, cuts_into: Int? = none, counts_as: Str? = none, allow: Str? = none) -> Text {
   numbers = field("cuts_into", cuts_into) + field("counts_as", counts_as)
   "\{\"name\": \"{name}\"{numbers}{field("allow", allow)}}"
 }
