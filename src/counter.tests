@@ -18,7 +18,7 @@ test "a counter that falls and comes back is credited with none of that" {
   ]
 }
 
-test "nor is one that jumps and goes back" {
+test "a counter that jumps and goes back is credited with none of that" {
   expect credited([51_000, 512_000, 51_500]) == 0
   expect credited([51_000, 512_000, 512_000, 51_500]) == 0
   expect messages([51_000, 512_000, 51_500])[0]

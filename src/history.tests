@@ -127,7 +127,7 @@ fn start_beside_reading(before: Str, start: Str) -> Job {
   ])
 }
 
-test "one that may be from before new work cleared the counter is doubted as at a logged reset" {
+test "a reading that may be from before a clearing for new work is doubted as at a logged reset" {
   before = "08:00 press {each("run 0", "run 30", "stop 900")} 7/cover/print"
   start = "09:00 press run 0 7/inner/print"
   cleared = start_beside_reading(before, start)
@@ -136,7 +136,7 @@ test "one that may be from before new work cleared the counter is doubted as at 
   expect cleared.reasons().count(reason => reason is :order_unknown(_)) == 2
 }
 
-test "one that's too low for the old counter goes after the clearing, and costs no whole run" {
+test "a reading that's too low for the old counter goes after the clearing, and costs no whole run" {
   rebuilt =
     start_beside_reading("08:00 press stop 5000 8/flyer/print", "09:00 press run 0 7/inner/print")
   expect (rebuilt.leaves(), rebuilt.reasons()) == (200, [:suspect_rise(:at_reset, 900)])
@@ -152,7 +152,7 @@ test "a reading goes after a start at 0 if the machine had no other work in hand
   expect (rebuilt.leaves(), rebuilt.doubts) == (1100, [])
 }
 
-test "a short log's reading, or one at the machine's first time, may be the old counter's too" {
+test "a short log's reading, or one at the machine's first time, may be the old counter's" {
   start = "09:00 press run 0 7/inner/print"
   (events, readings) = each(
     ("08:00 press run 0 8/flyer/print; {start}", "09:00 press read 5000"),
@@ -174,7 +174,7 @@ test "a jump isn't credited because the rows that take it back are in an unknown
   expect rebuilt.reasons().has(:suspect_rise(:taken_back, 461_000))
 }
 
-test "nor is the rise after a reading that falls from such rows" {
+test "the rise after a reading that falls from rows of unknown order isn't credited" {
   event = each("reset", "run")
   events = "08:00 press run 50900 7/inner/print; 09:00 press {event} 51000"
     + "; 10:00 press run 5120 7/inner/print; 11:00 press stop 51500"
@@ -227,7 +227,7 @@ test "an empty pile isn't put down to a pass that's only a guess" {
   expect rebuilt.reasons() == [:order_unknown(0), :order_unknown(0)]
 }
 
-test "nor is paper that turns up, unless the row names its pass" {
+test "a `found` isn't put down to a pass that's only a guess, but takes effect if it names one" {
   (work, missing) = each(("", 25), ("7/cover/cut", 0))
   rebuilt = job_of([
     log("07:00 press run 0 7/cover/print; 08:00 press stop 25", "a"),
@@ -271,12 +271,12 @@ test "a row with no seconds isn't taken to be the first of its minute" {
   expect (rebuilt.leaves(), rebuilt.doubts) == (860, [])
 }
 
-test "nor is one that's typed into a log that has them" {
+test "a row with no seconds that's typed into a log that has them isn't the first of its minute" {
   rows = log("08:00 press run 0 7/inner/print; 09:00:20 press read 995; 09:00 press stop 1000")
   expect (job_of([rows]).leaves(), job_of([rows]).doubts) == (1000, [])
 }
 
-test "nor is a reset with no seconds, which would make the old readings a run" {
+test "a reset with no seconds isn't the first of its minute, which would make old readings a run" {
   events = "08:00 press run 51000 7/inner/print; 12:00 press reset 0; 13:00 press stop 200"
   readings = """
     11:59:50 press read 51490; 12:00:10 press read 51500; 12:00:30 press read 51510
@@ -443,7 +443,7 @@ test "a short log's reading goes by the counter where one job's log ends and ano
   expect (rebuilt.leaves(), rebuilt.doubts) == (1000, [])
 }
 
-test "beside a reset its order is unknown, so that the reset's jump isn't a run" {
+test "a lone reading beside a reset is in an unknown order, so that the reset's jump isn't a run" {
   rebuilt = job_of([
     log("08:00 press run 100 7/inner/print", "a"),
     log("09:00 press read 90005", "b"),
@@ -453,7 +453,7 @@ test "beside a reset its order is unknown, so that the reset's jump isn't a run"
   expect rebuilt.reasons().count(reason => reason is :order_unknown(_)) == 2
 }
 
-test "a short log that comes under neither rule is taken as cut from the other" {
+test "a short log that no rule for readings or stops places is taken as cut from the other" {
   ours = "08:00 press run 5000 7/inner/print; 09:00 press stop 6000"
   started = job_of([log(ours, each("a", "z")), log("08:00 press run 5000 8/flyer/print")])
   expect (started.leaves(), started.doubts) == (1000, [])

@@ -165,7 +165,7 @@ test "a piece that takes two counts still needs its paper" {
   expect job.messages() == ["log:5: a counted 4 more than was waiting at cover / cut."]
 }
 
-test "it's the pieces that have to be few enough to add up, and not the counts" {
+test "the pieces have to be few enough to add up, but the counters' rises needn't be" {
   most = Int.max_value()
   once = "08:00 a run 0 7/inner/print; 09:00 a stop {most}"
   expect counted_job("{once}; {once.replace(" a ", " b ")}").finished() == [0, most - 1]
@@ -191,12 +191,12 @@ test "a machine is left running if its log ends in a run or a jam, whatever read
   expect job_from("08:00 a {start} 0 7/inner/print; 09:00 a {last}").running() == ["inner/print"]
 }
 
-test "it isn't once it has stopped, begun a setup or turned to other work" {
+test "a machine isn't left running once it has stopped, begun a setup or turned to other work" {
   last = each("stop 5", "empty 5", "setup 5", "read 5 7/cover/print", "run 5 8/inner/print")
   expect job_from("08:00 a run 0 7/inner/print; 09:00 a {last}").running() == []
 }
 
-test "one running machine is enough, though another has stopped there" {
+test "a pass is left running if one machine is, though another has stopped there" {
   job = job_from("""
     08:00 a run 0 7/cover/print; 08:00 b run 0 7/cover/print; 09:00 b stop 5
     09:00 c run 0 7/cover/fold

@@ -70,7 +70,7 @@ test "a reset that's pasted into a log twice isn't a run from zero" {
   expect seen.reasons() == [:suspect_rise(:at_reset, 150)]
 }
 
-test "nor is a stopped machine's counter that's cleared with no reset row" {
+test "a stopped machine's clearing that's pasted into a log twice isn't a run from zero" {
   minute = "09:00 m stop 150; 09:00 m run 0"
   seen = after_start("{minute}; {minute}; 10:00 m stop 30")
   expect seen.counts() == "front good 50, front good 30"
@@ -105,7 +105,7 @@ test "a `found` row is for the pass that it names, or else the machine's own" {
   expect activity(log("09:00 m found 0; 10:00 m found 0 7/cover/back"), "7").found_at() == ["back"]
 }
 
-test "in every other way it's a plain reading" {
+test "a `found` row is a plain reading, apart from the paper that it brings back" {
   work = each("", "7/cover/front", "7/cover/back", "8/flyer/front")
   rest = each("09:00 m read 150", "09:00 m stop 150", "09:00 m setup 150 8/flyer/front")
   reading = each(0, 150, 170)

@@ -43,7 +43,7 @@ test "a running machine needs no setup only while its waiting pile covers the ru
   expect cover_plan("read", 101).feeds() == [2, 2, 66]
 }
 
-test "a running machine on the first pass needs none however long the run" {
+test "a running machine on the first pass needs no setup however long the run" {
   given = allowing("print", `{"setup": 30}`)
   start = "08:00 press run 0 7/inner/print; 09:00 press"
   expect for_sheet(job_from("{start} read 50", given).accounts[1], 100).fresh_sheets == 150

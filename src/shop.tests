@@ -276,7 +276,10 @@ test "a rebuilt job matches the paper on the floor" (seed: u64, actions: u8, is_
   shop.expect_match(rebuild(machines, edit rng))
 }
 
-test "so does one whose logs are cut up, overlapped and mixed" (seed: u64, actions: u8) {
+test "a job matches the floor when its logs are cut up, overlapped and mixed" (
+  seed: u64,
+  actions: u8,
+) {
   var rng = random.new(seed)
   shop = shop_after(actions, is_careful: true, edit rng)
   machines = shop.machines.map(machine => {
@@ -296,7 +299,7 @@ fn with_seconds(rows: [Text]) -> List<Text> {
   })
 }
 
-test "so does one whose logs have seconds in some parts and copies, and not in others" (
+test "a job matches the floor when only some parts and copies of its logs have seconds" (
   seed: u64,
   actions: u8,
   is_careful: Bool,
@@ -320,7 +323,7 @@ fn has_reading_and_reset(rows: [Text], time: Str) -> Bool {
     and own.any(row => row.contains(",reset,") or row.contains(",setup,0,"))
 }
 
-test "a part that lies within one minute changes no total, unless it's doubted" (
+test "a part of a log that lies within one minute changes no total, unless it's doubted" (
   seed: u64,
   actions: u8,
 ) {

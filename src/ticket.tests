@@ -33,7 +33,7 @@ test "a misspelled cut isn't taken for no cut" {
     == `"sheets[0].passes[1]": line 2: cut_into isn't allowed here. Did you mean cuts_into?`
 }
 
-test "nothing may be empty or zero" {
+test "a ticket with no sheets, a sheet with no passes and a cut into 0 are refused" {
   expect refusal("").ends_with("needs at least one sheet")
   expect refusal(`{"name": "cover", "passes": []}`).ends_with("needs at least one pass")
   expect refusal(cover.replace("4", "0")) == `"sheets[0].passes[1].cuts_into": must be at least 1`
@@ -89,13 +89,13 @@ test "every percent from 0 to 99.99 is read exactly" {
   }
 }
 
-test "any other percent is refused" {
+test "a percent that isn't in hundredths from 0 to 99.99 is refused" {
   percent = each("100", "99.991", "2.125", "-0.01", "1e400", `"2.5"`, ` "2"`, "null", "true", "[]")
   expect refusal(cover.replace(`"print"`, "\"print\", \"allow\": \{\"percent\": {percent}}"))
     == `"sheets[0].passes[0].allow.percent": must be a number from 0 to 99.99, in hundredths`
 }
 
-test "so is any other allowance" {
+test "an allowance that isn't just a whole setup and a percent is refused" {
   text = each(
     `{"setup": -1}`,
     `{"setup": 1.5}`,

@@ -39,7 +39,9 @@ const morning = """
   07:50 a stop 135
   """
 
-test "a machine's own rows keep their order there" (seed: u64) {
+test "a machine's own rows keep their order in a minute where another's row has no seconds" (
+  seed: u64,
+) {
   var rng = random.new(seed), counter = 135, own: List<Text> = [morning]
   for second in 0..rng.below(10) {
     counter += rng.below(2) * rng.below(50)

@@ -137,7 +137,7 @@ test "whatever was logged before, a reprint that misses a pass finishes nothing"
   expect follow_sheet(before + after).route.finished == follow_sheet(before).route.finished
 }
 
-test "nor does it if the piles ran out, whatever turns up before the pass that it missed" (
+test "a reprint that misses a pass finishes no missing paper, whatever turns up before that pass" (
   earlier: List<AnyFeed>,
   earlier_finds: List<(PassNumber, Hours)>,
   reprint: List<AnyFeed>,

@@ -28,7 +28,8 @@ test "a counter that's cleared at a change of job loses no run" with scenarios {
   expect_result(ticket, [("press.csv", log_text(press))], CommandResult { stdout })
 }
 
-test "one that's cleared some time after its last reading is doubted as a reset is" with scenarios {
+test "a counter that's cleared long after its last reading is doubted as a reset is"
+    with scenarios {
   ticket = ticket_for(1000, [sheet("cover", [pass("front"), pass("back")])])
   press = """
     08:00 press setup 0 7/cover/front; 08:10 press run 30; 09:00 press read 1080

@@ -113,7 +113,7 @@ test "one counter serves passes that count differently, across a reset" with sce
   expect_result(ticket, [("log.csv", log_text(shop))], CommandResult { stdout })
 }
 
-test "doubts keep the counter's numbers" with scenarios {
+test "the report's doubts keep the counter's numbers, whatever a piece counts as" with scenarios {
   ticket = ticket_for(400, [
     sheet("card", [pass("print", counts_as: "2"), pass("slit", cuts_into: 4, counts_as: "4")]),
   ])
@@ -145,7 +145,8 @@ test "doubts keep the counter's numbers" with scenarios {
   expect_result(ticket, [("log.csv", log_text(shop))], CommandResult { exit_code: 1, stdout })
 }
 
-test "allowances, the advice and the plan stay in pieces" with scenarios {
+test "allowances, the advice and the plan stay in pieces, whatever a piece counts as"
+    with scenarios {
   unbound = ticket_for(600, [
     sheet("cover", [
       pass("print", counts_as: "2", allow: `{"setup": 10, "percent": 2}`),

@@ -35,7 +35,7 @@ test "a job that interrupts another loses no run, with a log for each" with scen
   )
 }
 
-test "nor does the job that's interrupted, with the counter cleared at each change" with scenarios {
+test "an interrupted job loses no run, with the counter cleared at each change" with scenarios {
   ticket = ticket_for(1000, [sheet("cover", [pass("print")])])
   job6 = """
     09:00 press setup 0 6/card/print; 09:10 press run 20; 09:40 press stop 420

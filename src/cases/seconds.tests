@@ -69,7 +69,7 @@ test "seconds on the press don't hide the paper that an in-line folder lost" wit
   expect_result(ticket, logs, CommandResult { exit_code: 1, stdout })
 }
 
-test "nor do they keep the press's last sheets from the folder" with scenarios {
+test "seconds on the press don't keep its last sheets from the folder" with scenarios {
   ticket = ticket_for(1000, [sheet("leaf", [pass("print"), pass("fold")])])
   press =
     log_text("08:00 press run 0 7/leaf/print; 09:00:10 press read 995; 09:00:30 press stop 1000")
