@@ -9,12 +9,12 @@ There are no open questions.
 4. A piece, reprinted or not, is finished only after it has been through every pass, in order. Waste is never finished.
 5. The scarcest sheet limits the booklets: we never promise one that lacks a sheet, or hold back one that's complete.
 6. The least reprint that we ask for covers the shortage, and one sheet fewer wouldn't.
-7. Interrupting a pass, giving the same log twice, or cutting logs up and overlapping them changes no total, and nor does the order of the logs. Where they don't show the order of their rows, we list a doubt and never guess, except that a stop goes before the start that follows on from it, and a short log that no rule places is taken as cut from another.
+7. Within README.md's limits, interrupting a pass, giving the same log twice, or cutting logs up and overlapping them changes no total, and nor does the order of the logs. Where they don't show the order of their rows, we list a doubt and never guess, except that a stop goes before the start that follows on from it, and a short log that no rule places is taken as cut from another.
 8. Every count for the job is in a total or in a doubt, and never in both.
 9. One wrong reading, between right ones with no reset, never adds to a machine's count, unless it's a 0 on a stopped machine or as new work starts.
 10. Missing pieces are never fed, and so never finished, unless a `found` row has brought them back.
 11. Clearing a counter as new work starts gives the same totals as logging that reset, wherever the rows' order is known and is the same both ways.
-12. If nothing wastes more than the plan allows, following it fills the order. With just that waste, one fresh sheet fewer wouldn't.
+12. If the piles that are shown as waiting are there, and nothing wastes more than the plan allows, following it fills the order. With just that waste, one fresh sheet fewer wouldn't.
 13. Allowances change no count of paper or complete booklets, nor the report's exit code.
 14. A pass's pieces, times its `counts_as`, are never more than its counters rose. Doubts give the counter's numbers, and all else is in pieces.
 15. If every reading is multiplied by one number, and every pass counts as that number, only the counts in the doubts change, in the report or the plan.
@@ -27,7 +27,6 @@ There are no open questions.
 - A ticket with an unknown field or a repeated name is refused, and so is a log with any bad row, even another job's.
 - Within one file, a machine's times can't go back, though a row with no seconds may come anywhere in its minute. A log that spans the clocks going back needs its times mended first.
 - A machine's rows of one time keep their order within a log. The log that has earlier rows for that machine goes first, and the one that has later rows goes last.
-- Rows where two logs overlap are taken once, even if the machine really logged them twice at that time.
 - Logs that run side by side may differ in `found` rows, and in `read` rows that name no work. Those go in by the counter, ahead of other rows with the same reading. They can't if that time has a reset, or if new work starts at 0 and one of them could be the old counter's. At a machine's first time, any reading above 0 could be.
 - A `found` that names no pass keeps its place among its own log's events of that time, or else the order is unknown.
 - Where none of that gives an order, a stop goes before a start if, apart from copies, the rows are just one `stop` or `empty` and one `setup`, `run` or `spoil`. The start has to have the stop's reading or 0, and no log may have both with the start first.
@@ -47,8 +46,7 @@ There are no open questions.
 - Unless it went to 0 while stopped or as new work started, the rise that next reaches the old reading is a doubt, however much later. So is the last rise before the fall, if the counter fell to no lower than where that began, unless the fall may be from a reset of unknown order.
 - A rise that's logged after a reset, but with the same time, is a doubt, since the reading may be from before it. A fall to 0 on a stopped machine, or as new work starts, is a reset here too.
 - Counts on a stopped machine are a doubt for the job that it had and the job that the next row names, unless that's a `found` row.
-- Only `setup`, `run` and `spoil` start new work. Any other event but `found` that names a different pass stops the machine, and the count since the last row is a doubt.
-- Pieces whose count is doubted at a pass are still shown as waiting or missing there.
+- Only `setup`, `run` and `spoil` start new work. Any other event but `found` that names a different pass ends the run, and the count since the last row is a doubt. Only a `stop` or an `empty` makes the next 0 trusted.
 - Counts for a sheet or a pass that isn't on the ticket are doubts. Doubts don't change the exit code.
 - A `counts_as` that's `null`, in quotes, written with a point or beyond 64 bits is refused.
 - Part of a piece is carried on if the counter's next move is a count at the same pass, and of the same kind: setup waste, good or run waste. That may be after a stop, but not after a reset, even to the same number. The piece is fed in the count that finishes it, so a doubt about its paper includes the part that was carried.
