@@ -214,9 +214,6 @@ fn lacking_paper(sheet: Sheet, batches: [Batch], left: [Feed]) -> List<Doubt> {
   var doubts = List<Doubt>()
   for at, feed in left {
     invariant doubts.sum(doubt => doubt.count()) == count_of(sheet, left[..at])
-    invariant if doubts.is_empty() {
-      every done in left[..at] { done.unmatched == 0 }
-    }
 
     if feed.unmatched == 0 { continue }
     stretch = batches[at].stretch

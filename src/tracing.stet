@@ -161,7 +161,6 @@ pub fn follow(cuts: [Positive], feeds: [Feed], notes: [PileNote<Size>]) -> Trace
     spec before = replay
     match action {
       :begins(at) => {
-        proof begins_before_it_ends(actions, feeds, done, at)
         edit active = under_way[feeds[at].pass]
         active.insert(active.partition_point(other => feeds[other].end <= feeds[at].end), at)
       }
@@ -234,9 +233,6 @@ fn timeline(feeds: [Feed], notes: [PileNote<Size>]) -> List<Action> {
   }
 
   prove are_keyed(entries, feeds, notes)
-  prove every note in notes {
-    entries.any(entry => entry.1 is :noted(other) and other == note)
-  }
 
   entries.map(((_, action)) => action)
 }

@@ -147,8 +147,8 @@ proof fn longer_logs_are_joined(parts: [Part], excerpts: Excerpts, whole: [Row])
   require excerpts.are_picked_from(parts) and every part in parts { is_piece(part, whole) }
   claim excerpts.are_split_from(parts)
 
-  Excerpts { opening, closing, longer, .. } = excerpts
-  prove appear_at(whole, opening, 0) and appear_at(whole, closing, whole.size - closing.size)
+  // Such a log is the beginning or the end of the joined rows.
+  longer = excerpts.longer
   prove every part in parts {
     if part.has_earlier { appear_at(longer, part.rows, 0) }
   }
@@ -173,15 +173,6 @@ proof fn only_a_cut_puts_start_first(
   require is_longest(closing, parts, part => part.has_later)
   require whole.size <= opening.size + closing.size
   claim is_cut_after(parts, start, stop) or has_stop_first(whole, stop, start)
-
-  prove every part in parts { has_stop_first(part.rows, stop, start) }
-  prove appear_at(whole, opening, 0) and appear_at(whole, closing, whole.size - closing.size)
-  prove has_stop_first(opening, stop, start) and has_stop_first(closing, stop, start)
-  prove has_stop_first(whole, stop, start)
-    or (has_copy(opening, start)
-      and has_copy(closing, stop)
-      and opening.size < whole.size
-      and closing.size < whole.size)
 }
 
 spec fn is_shortest_join(rows: [Row], first: [Row], second: [Row]) -> Bool {

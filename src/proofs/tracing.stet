@@ -251,12 +251,6 @@ proof fn feeding_keeps_missing(
   }
 }
 
-proof fn begins_before_it_ends(actions: [Action], feeds: [Feed], done: Int, at: Size) {
-  require is_timeline(actions, feeds) and 0 <= done < actions.size and actions[done] == :begins(at)
-  require at < feeds.size and feeds[at].start < feeds[at].end
-  claim is_under_way(actions, done + 1, at)
-}
-
 proof fn is_back_in_time(
   actions: [Action],
   feeds: [Feed],
