@@ -15,7 +15,7 @@ These go by what the logs show. README.md's limits say where that can differ fro
 
 5. Every count for the job is in a total or in a doubt, and never in both.
 6. A counter reset never counts as production. Clearing a counter as new work starts gives the same totals as logging that reset, wherever the rows' order is known and is the same both ways.
-7. One wrong reading, between right ones with no reset, never adds to a machine's count, unless it's a 0 after a `stop` or an `empty`, or as new work starts.
+7. One wrong reading, between right ones with no reset, never adds to a machine's count, unless it's a 0 on a stopped machine, or as new work starts.
 8. A pass's pieces, times its `counts_as`, are never more than its counters rose. Doubts give the counter's numbers, and all else is in pieces. So if every reading is multiplied by one number, and every pass counts as that number, only the counts in the doubts change, in the report or the plan.
 
 **Logs**
