@@ -11,7 +11,7 @@ pub type Reason =
   | suspect_rise(Suspicion, Count)
   | order_unknown(Count)
   | after_unknown_order(Count)
-  | counted_while_stopped(Count)
+  | counted_outside_work(Count)
   | unannounced_change(Count)
   | not_on_ticket(Work, Count)
   | no_paper(Work, Count)
@@ -34,7 +34,7 @@ pub spec fn Doubt.count(self) -> Int {
     :counter_fell | :reset_unread => 0
     :suspect_rise(_, count) => count
     :order_unknown(count) | :after_unknown_order(count) => count
-    :counted_while_stopped(count) | :unannounced_change(count) => count
+    :counted_outside_work(count) | :unannounced_change(count) => count
     :not_on_ticket(_, count) | :no_paper(_, count) | :part_of_a_piece(_, count) => count
   }
 }
@@ -46,7 +46,7 @@ fn Reason.message(self) -> Text {
     :suspect_rise(suspicion, count) => "counted {count.with_commas()} {suspicion.wording}"
     :order_unknown(count) => "counted {count.with_commas()} up to this row, whose order among others of that time is unknown"
     :after_unknown_order(count) => "counted {count.with_commas()} after rows whose order is unknown"
-    :counted_while_stopped(count) => "counted {count.with_commas()} outside any setup or run"
+    :counted_outside_work(count) => "counted {count.with_commas()} outside any setup or run"
     :unannounced_change(count) =>
       "counted {count.with_commas()}, but began on one pass and ended on another"
     :not_on_ticket(work, count) =>

@@ -199,7 +199,7 @@ fn judge(
   }
 
   (some(work), :feeding(outcome)) = (state.work, state.mode) else {
-    return if count > 0 { :doubtful(:counted_while_stopped(count)) } else { :nothing }
+    return if count > 0 { :doubtful(:counted_outside_work(count)) } else { :nothing }
   }
 
   if count > 0 and contradicts(later, work) { return :doubtful(:unannounced_change(count)) }

@@ -78,9 +78,9 @@ test "a stopped machine's clearing that's pasted into a log twice isn't a run fr
 }
 
 test "pieces that no pass can claim are doubted" {
-  expect after_start("08:00 m stop 100; 09:00 m run 140").reasons() == [:counted_while_stopped(40)]
+  expect after_start("08:00 m stop 100; 09:00 m run 140").reasons() == [:counted_outside_work(40)]
   expect activity(log("07:00 m read 5; 08:00 m run 9 7/cover/front"), "7").reasons()
-    == [:counted_while_stopped(4)]
+    == [:counted_outside_work(4)]
 
   seen = after_start("09:00 m read 150 8/cover/front; 10:00 m stop 900")
   expect seen.counts() == ""

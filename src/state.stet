@@ -20,6 +20,10 @@ pub data State {
   sitting: Int = 0,  // goes up each time the machine restarts or changes its work
 }
 
+spec fn State.outcome(self) -> Outcome? {
+  if @mode is :feeding(outcome) { outcome } else { none }
+}
+
 // Holds if the state agrees with the rows before `at`, as far as it claims to know.
 pub spec fn State.follows(self, rows: [Row], at: Int) -> Bool {
   @work == logged.work_before(rows, at)
@@ -59,10 +63,6 @@ pub fn State.after(self, row: Row) -> State {
 
 // Returns true if the row can change what its machine is doing.
 pub fn may_change(row: Row) -> Bool { row.starts_or_stops() or row.machine_work() is not none }
-
-pub fn State.outcome(self) -> Outcome? {
-  if @mode is :feeding(outcome) { outcome } else { none }
-}
 
 // The work of this job that the machine is on, given what that was `before` the last row. While its
 // work is a guess it's taken to stay on the job, so that the job hears of its counts.
